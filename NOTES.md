@@ -1,0 +1,21 @@
+# Notes
+
+## Open questions about the spec
+- **Should progress far in the future be refused?** The watermark never moves back, so if every pipeline reports a time that's too late (microseconds for milliseconds, say), ordinary writes are refused for good. The spec gives times no unit and no clock, so any time is accepted.
+- **Should a write name its pipeline?** The spec only refuses a write by the watermark. So a write names none, and one that's behind its own pipeline's progress is accepted while it's above the watermark.
+- **May old values ever be dropped?** The spec gives no retention, so every value is kept, and all of them have to fit in memory.
+
+## Rules that must always hold
+1. A read that was answered gives the same answer forever. Writes at or below the watermark are refused, and so are reads above it.
+2. The watermark never moves backward, whatever a pipeline reports, and whoever joins or leaves.
+3. The watermark is the earliest time that every registered pipeline has passed, so it neither runs ahead of a pipeline nor lags behind them all.
+4. A read never sees the future. It gets the value with the latest time that isn't after the one it asked for, and a tie goes to the write that was accepted later.
+5. Nothing that a client was told is undone by a restart, a crash or a power failure.
+6. Every answer and refusal fits some one-at-a-time order of the requests that overlapped it.
+
+## Other rules
+- A new pipeline counts as having passed the current watermark, and holds it there until it reports more.
+- Registering a pipeline again changes nothing, and nor does reporting older progress. Both succeed.
+- Removing the slowest pipeline moves the watermark up to the slowest of the rest. With no pipelines it stays where it is.
+- A removed pipeline's values are kept, and its progress is forgotten.
+- Until the watermark first moves, every read is refused and no write is late.
