@@ -1,0 +1,81 @@
+// These tests run the real main on a simulated network and clock.
+import server/scenarios { checkpoint, send_sigterm, write_bytes }
+
+fn with_server(scenario: fn()) {
+  scenarios.run(main, settings: ["--listen", "127.0.0.1:8090"], scenario)
+}
+
+// Sends text on the named connection, which stays open, and returns what arrives within a second.
+fn send(connection: Str, text: Str) -> Text {
+  write_bytes(connection, text, 1s).bytes().utf8_lossy()
+}
+
+// Sends one request, and returns its reply without the last newline.
+fn ask(request: Str) -> Text { send("client", "{request}\n").trim_suffix("\n") }
+
+// ## The watermark
+
+test "the watermark follows the slowest pipeline" with scenarios {
+  with_server(() => {
+    expect ask("WATERMARK") == "OK none"
+    expect ask("REGISTER orders") == "OK none"
+    expect ask("REGISTER clicks") == "OK none"
+    expect ask("PROGRESS clicks 30") == "OK none"
+    expect ask("PIPELINES") == "OK 2\nclicks 30\norders none"
+    expect ask("PROGRESS orders 10") == "OK 10"
+    expect ask("PROGRESS orders 50") == "OK 30"
+    expect send("another client", "WATERMARK\r\n") == "OK 30\n"
+  })
+}
+
+test "older progress and a second registration change nothing" with scenarios {
+  with_server(() => {
+    _ = ask("REGISTER clicks\nREGISTER orders\nPROGRESS clicks 30\nPROGRESS orders 10")
+    expect ask("PROGRESS orders 5") == "OK 10"
+    expect ask("PROGRESS clicks 20") == "OK 10"
+    expect ask("REGISTER clicks") == "OK 10"
+    expect ask("PIPELINES") == "OK 2\nclicks 30\norders 10"
+  })
+}
+
+test "a new pipeline holds the watermark where it is" with scenarios {
+  with_server(() => {
+    _ = ask("REGISTER clicks\nPROGRESS clicks 30")
+    expect ask("REGISTER orders") == "OK 30"
+    expect ask("PROGRESS clicks 90") == "OK 30"
+    expect ask("PROGRESS orders 7") == "OK 30"
+    expect ask("PROGRESS orders 40") == "OK 40"
+  })
+}
+
+test "removing a pipeline never lowers the watermark" with scenarios {
+  with_server(() => {
+    _ = ask("REGISTER clicks\nREGISTER orders\nPROGRESS clicks 30\nPROGRESS orders 10")
+    expect ask("REMOVE orders") == "OK 30"
+    expect ask("REMOVE clicks") == "OK 30"
+    expect ask("REMOVE clicks") == "ERR unknown_pipeline"
+    expect ask("PROGRESS clicks 99") == "ERR unknown_pipeline"
+    expect ask("REGISTER orders") == "OK 30"
+  })
+}
+
+// ## Connections
+
+test "a bad line closes the connection, and the lines after it aren't run" with scenarios {
+  with_server(() => {
+    reply = write_bytes("stranger", "WATERMARK\nHELLO\nREGISTER clicks\n", 1s)
+    expect reply.bytes() == "OK none\nERR bad_request\n"
+    expect reply.is_closed()
+    expect ask("PIPELINES") == "OK 0"
+  })
+}
+
+test "a shutdown doesn't wait for an idle client" with scenarios {
+  with_server(() => {
+    expect ask("WATERMARK") == "OK none"
+    since = checkpoint()
+    send_sigterm()
+    expect since.exit_codes() == [0]
+    expect checkpoint().at - since.at < 1000
+  })
+}

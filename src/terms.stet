@@ -1,0 +1,20 @@
+// The kinds of value that requests are made of, and the range of each.
+
+pub const max_name_size = 256
+
+// The name of a pipeline, an entity or a feature.
+pub type Name = Text where is_name(it)
+
+// Spaces and commas separate names in a request, so a name can't hold them.
+fn is_name(text: Str) -> Bool {
+  1 <= text.size <= max_name_size and text.bytes.all(b => b > ' ' and b != ',' and b != 0x7f)
+}
+
+// How far a pipeline or the watermark has got. It's either a Time or `not_started`.
+pub type Mark = Int
+
+// This is below every Time, so it needs no special case in a comparison.
+pub const not_started: Mark = Int.min_value()
+
+// The clients choose the unit, since the server only compares times.
+pub type Time = Int where it > not_started
