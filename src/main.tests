@@ -1,4 +1,5 @@
 // These tests run the real main on a simulated network and clock.
+import tasks
 import server/scenarios { checkpoint, send_sigterm, write_bytes }
 
 fn with_server(scenario: fn()) {
@@ -56,6 +57,60 @@ test "removing a pipeline never lowers the watermark" with scenarios {
     expect ask("REMOVE clicks") == "ERR unknown_pipeline"
     expect ask("PROGRESS clicks 99") == "ERR unknown_pipeline"
     expect ask("REGISTER orders") == "OK 30"
+  })
+}
+
+// ## Writes and reads
+
+test "a read gets the latest value that isn't after its time" with scenarios {
+  with_server(() => {
+    _ = ask("REGISTER p\nWRITE ann plan 30 gold\nWRITE ann plan 10 free\nWRITE ann plan 20 silver")
+    _ = ask("WRITE ann plan 41 platinum\nPROGRESS p 40")
+    expect ask("READ 9 ann plan") == "OK 1\nann plan none"
+    expect ask("READ 10 ann plan") == "OK 1\nann plan 10 free"
+    expect ask("READ 29 ann plan") == "OK 1\nann plan 20 silver"
+    expect ask("READ 40 ann plan") == "OK 1\nann plan 30 gold"
+  })
+}
+
+test "a tie goes to the write that was accepted later" with scenarios {
+  with_server(() => {
+    expect send("a", "WRITE ann plan 10 silver\n") == "OK none\n"
+    expect send("b", "WRITE ann plan 10 gold\n") == "OK none\n"
+    _ = ask("REGISTER p\nPROGRESS p 10")
+    expect ask("READ 10 ann plan") == "OK 1\nann plan 10 gold"
+  })
+}
+
+test "a read has a row for each entity and feature, in the order asked" with scenarios {
+  with_server(() => {
+    _ = ask("WRITE ann city -5  New York \nWRITE bob plan 2 none\nWRITE bob city 3 ")
+    _ = ask("REGISTER p\nPROGRESS p 10")
+    expect ask("READ 10 bob,ann plan,city")
+      == "OK 4\nbob plan 2 none\nbob city 3 \nann plan none\nann city -5  New York "
+  })
+}
+
+test "the watermark itself can be read but not written" with scenarios {
+  with_server(() => {
+    expect ask("READ -9223372036854775807 ann plan") == "ERR early none"
+    _ = ask("REGISTER p\nPROGRESS p 10")
+    expect ask("READ 11 ann plan") == "ERR early 10"
+    expect ask("WRITE ann plan 10 gold") == "ERR late 10"
+    expect ask("WRITE ann plan 11 gold") == "OK 10"
+    expect ask("READ 10 ann plan") == "OK 1\nann plan none"
+  })
+}
+
+test "a long reply arrives whole, while another client writes" with scenarios {
+  with_server(() => {
+    value = "v".repeat(60_000)
+    _ = ask("WRITE ann bio 1 {value}\nREGISTER p\nPROGRESS p 10")
+    replies = tasks.all(
+      () => send("reader", "READ 10 ann,ann,ann,ann bio\n"),
+      () => send("writer", "WRITE ann bio 11 short\nPROGRESS p 20\n"),
+    )
+    expect replies == ("OK 4\n" + "ann bio 1 {value}\n".repeat(4), "OK 10\nOK 20\n")
   })
 }
 

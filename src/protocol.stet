@@ -2,13 +2,22 @@
 must only panic explicitly
 
 import ./state { Change, Refusal }
-import ./terms { Mark, Name, not_started, Time }
+import ./terms { Cell, Mark, Name, not_started, Time, Value, Version }
 
 pub const max_line_size = 1 << 20
+pub const max_cells_per_read = 1_000_000
 
-pub type Request = change(Change) | watermark | pipelines
+// Asks for each of the features of each of the entities.
+pub data Query { time: Time, entities: List<Name>, features: List<Name> }
+  where i128(entities.size) * features.size <= max_cells_per_read
 
-pub type Reply = ok(watermark: Mark) | pipelines(List<(Name, Mark)>) | refused(Refusal)
+pub type Request = change(Change) | read(Query) | watermark | pipelines
+
+pub type Reply =
+  | ok(watermark: Mark)
+  | snapshot(Query)  // The read is allowed. Its rows are looked up as they're sent.
+  | pipelines(List<(Name, Mark)>)
+  | refused(Refusal)
 
 // Returns none if the line isn't a request.
 pub fn parse(line: [u8]) -> Request? {
@@ -22,8 +31,35 @@ pub fn parse(line: [u8]) -> Request? {
       (name, time) = try next_word(try rest)
       :change(:progress(try parse_name(name), try parse_time(time)))
     }
+    "WRITE" => :change(try parse_write(try rest))
+    "READ" => :read(try parse_query(try rest))
     else => none
   }
+}
+
+fn parse_write(text: Str) -> Change? {
+  (entity, after_entity) = try next_word(text)
+  (feature, after_feature) = try next_word(after_entity)
+  (time, value) = try next_word(after_feature)
+  :write(
+    Cell { entity: try parse_name(entity), feature: try parse_name(feature) },
+    Version { time: try parse_time(time), value: try Value.of(value) },
+  )
+}
+
+fn parse_query(text: Str) -> Query? {
+  (time, after_time) = try next_word(text)
+  (entity_list, feature_list) = try next_word(after_time)
+  entities = try parse_names(entity_list)
+  features = try parse_names(feature_list)
+  if i128(entities.size) * features.size > max_cells_per_read { return none }
+  Query { time: try parse_time(time), entities, features }
+}
+
+fn parse_names(text: Str) -> List<Name>? {
+  var names = List<Name>()
+  for word in text.split(',') { names.push(try parse_name(word)) }
+  names
 }
 
 // Returns what's before the first space, and what's after it.
@@ -36,17 +72,26 @@ fn parse_name(word: Str) -> Name? { Name.of(word) }
 
 fn parse_time(word: Str) -> Time? { Time.of(try word.to_int()) }
 
+// Returns the whole reply, apart from the rows of a snapshot.
 pub fn Reply.text(self) -> Text {
   match self {
     :ok(watermark) => "OK {mark_text(watermark)}\n"
+    :snapshot(query) => "OK {query.entities.size * query.features.size}\n"
     :pipelines(progress) => {
       var text = "OK {progress.size}\n"
       for (name, passed) in progress.sorted() { text.add("{name} {mark_text(passed)}\n") }
       text
     }
+    :refused(:late(watermark)) => "ERR late {mark_text(watermark)}\n"
+    :refused(:early(watermark)) => "ERR early {mark_text(watermark)}\n"
     :refused(:unknown_pipeline) => "ERR unknown_pipeline\n"
     :refused(:too_many_pipelines) => "ERR too_many_pipelines\n"
   }
+}
+
+pub fn row_text(cell: Cell, found: Version?) -> Text {
+  version = found else return "{cell.entity} {cell.feature} none\n"
+  "{cell.entity} {cell.feature} {version.time} {version.value}\n"
 }
 
 fn mark_text(mark: Mark) -> Text {

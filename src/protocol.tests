@@ -16,3 +16,23 @@ test "a line with a word too many or too few isn't a request" {
   expect parse(each("", "REGISTER", "PROGRESS p", "WATERMARK 1", "PIPELINES p", "watermark"))
     is none
 }
+
+test "a value is up to 64 KiB of UTF-8, with no line break" {
+  expect parse("WRITE e f 1 {"v".repeat(65_536)}") is not none
+  expect parse("WRITE e f 1 {"v".repeat(65_537)}") is none
+  expect parse("WRITE e f 1 a\rb") is none
+  expect parse(concat(["WRITE e f 1 ", [0xff]])) is none
+  expect parse("WRITE e f 1") is none
+}
+
+test "a read names at least one cell, and at most a million" {
+  thousand = List.filled(1_000, "n").join(",")
+  expect parse("READ 1 {thousand} {thousand}") is not none
+  expect parse("READ 1 {thousand},n {thousand}") is none
+  expect parse(each("READ 1 e", "READ 1 e ", "READ 1 e, f", "READ 1 e f g", "READ e f")) is none
+}
+
+test "any write is parsed as it was sent" (cell: Cell, version: Version) {
+  line = "WRITE {cell.entity} {cell.feature} {version.time} {version.value}"
+  expect parse(line) == :change(:write(cell, version))
+}

@@ -3,7 +3,10 @@ import net
 import tasks
 import server/listener
 import ./engine { Engine }
-import ./protocol { max_line_size }
+import ./protocol { max_line_size, Query, Reply }
+import ./terms { Cell }
+
+const chunk_size = 64 << 10
 
 pub const options: listener.Options = listener.Options {
   idle_timeout: 10m,
@@ -20,7 +23,28 @@ pub fn handle_connection(edit connection: listener.Connection) {
 
     // A bad line closes the connection, since the client may be speaking some other protocol.
     request = protocol.parse(line) else return connection.send("ERR bad_request\n")
-    connection.send(Engine.run(request).text())
+    send_reply(edit connection, Engine.run(request))
+  }
+}
+
+fn send_reply(edit connection: listener.Connection, reply: Reply) {
+  var output = reply.text()
+  if reply is :snapshot(query) { add_rows(edit connection, edit output, query) }
+  connection.send(output)
+}
+
+// Adds a snapshot's rows to `output`, which is sent whenever it's full. Other clients' changes go
+// on in between, which is safe because none of them can alter a snapshot that may be read.
+fn add_rows(edit connection: listener.Connection, edit output: Text, query: Query) {
+  for entity in query.entities {
+    for feature in query.features {
+      cell = Cell { entity, feature }
+      output.add(protocol.row_text(cell, Engine.read(cell, query.time)))
+      if output.size >= chunk_size {
+        connection.send(replace(edit output, ""))
+        if not tasks.yield_now() { fail listener.EndReason.aborted }
+      }
+    }
   }
 }
 

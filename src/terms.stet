@@ -18,3 +18,14 @@ pub const not_started: Mark = Int.min_value()
 
 // The clients choose the unit, since the server only compares times.
 pub type Time = Int where it > not_started
+
+pub const max_value_size = 64 << 10
+
+// A value is sent as the end of a line, so it can't hold a line break.
+pub type Value = Text where it.size <= max_value_size and not it.has('\n') and not it.has('\r')
+
+// One feature of one entity.
+pub data Cell { entity: Name, feature: Name }
+
+// A value, and the time at which it became true.
+pub data Version { time: Time, value: Value }
