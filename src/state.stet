@@ -4,7 +4,7 @@ must only panic explicitly
 
 import ./history { History }
 import ./pipelines { Pipelines }
-import ./terms { Cell, Mark, Name, Time, Version }
+import ./terms { Cell, Mark, Name, Time, Value, Version }
 
 pub const max_pipelines = 10_000
 
@@ -20,8 +20,24 @@ pub type State {
   pub readonly pipelines: Pipelines = Pipelines.new(),
   histories: Map<Cell, History> = Map(),
 }
+  // The watermark never moves backward, and nothing at or below it ever changes.
+  claim every method { @watermark() >= old @watermark() }
+  claim every method {
+    every cell: Cell, time: Time {
+      if time <= old @watermark() { @written_at(cell, time) == (old self).written_at(cell, time) }
+    }
+  }
 
-pub fn State.new() -> State { State {} }
+// The value of the last accepted write to a cell with exactly this time.
+spec fn State.written_at(self, cell: Cell, time: Time) -> Value? {
+  if @histories.get(cell) is some(history) { history.written_at(time) } else { none }
+}
+
+pub fn State.new() -> State {
+  claim every cell: Cell, time: Time { result.written_at(cell, time) is none }
+
+  State {}
+}
 
 pub fn State.watermark(self) -> Mark { @pipelines.watermark }
 
@@ -42,6 +58,20 @@ pub fn State.refusal(self, change: Change) -> Refusal? {
 }
 
 pub fn State.apply(edit self, change: Change) fails Refusal {
+  claim succeeds == ((old self).refusal(change) is none)
+  claim if fails { identical(self, old self) }
+
+  // A write is accepted exactly when it's above the watermark. It then wins over any earlier one
+  // with the same time, and no other value is added or lost.
+  claim if change is :write(_, version) { succeeds == (version.time > old @watermark()) }
+  claim every cell: Cell, time: Time {
+    if succeeds and change is :write(target, version) and target == cell and version.time == time {
+      @written_at(cell, time) == version.value
+    } else {
+      @written_at(cell, time) == (old self).written_at(cell, time)
+    }
+  }
+
   if @refusal(change) is some(reason) { fail reason }
   match change {
     :register(name) => @pipelines.register(name)
@@ -57,6 +87,41 @@ pub fn State.check_readable(self, time: Time) fails Refusal {
 
 // Returns what a cell held at a time, or none if it had no value yet.
 pub fn State.read(self, cell: Cell, time: Time) -> Version? fails Refusal {
+  claim if time <= @watermark() { succeeds } else { fails :early(given) and given == @watermark() }
+
+  // What it returns was written, isn't from the future, and is the latest such value.
+  claim if succeeds and result is some(found) {
+    found.time <= time and @written_at(cell, found.time) == found.value
+  }
+
+  claim every other: Time {
+    if succeeds and other <= time and @written_at(cell, other) is not none {
+      result is some(found) and other <= found.time
+    }
+  }
+
   @check_readable(time)
   (try @histories.get(cell)).as_of(time)
+}
+
+// The harm that the server exists to prevent, in a reader's terms: a read that was answered gets
+// the same answer after any changes at all. Only the prover uses this.
+pub fn is_answer_final(take state: State, cell: Cell, time: Time, changes: [Change]) -> Bool {
+  claim result
+
+  answer = state.read(cell, time) catch _ { return true }
+  spec before = state
+  for change in changes {
+    invariant time <= state.watermark()
+    invariant every past: Time {
+      if past <= time {
+        state.written_at(cell, past) == before.written_at(cell, past)
+      }
+    }
+
+    state.apply(change) catch _ {}
+  }
+
+  again = state.read(cell, time) catch _ { return false }
+  again == answer
 }
