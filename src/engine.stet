@@ -1,7 +1,10 @@
-// The one State that all connections share. No other task runs during a call of the port, which
-// is what puts overlapping requests in a one-at-a-time order.
+// The one State that all connections share, and its log. No other task runs during a call of the
+// port, which is what puts overlapping requests in a one-at-a-time order.
 must only panic explicitly
 
+import bytes
+import server/config
+import server/wal
 import ./protocol { Reply, Request }
 import ./state { Change, State }
 import ./terms { Cell, Time, Version }
@@ -12,6 +15,8 @@ pub type Core { state: State }
 
 pub fn Core.new(take state: State) -> Core { Core { state } }
 
+// The reply may show changes that aren't on disk yet, so it can't be sent before
+// `wait_until_saved`.
 fn Core.run(edit self, request: Request) -> Reply {
   match request {
     :change(change) => @make(change)
@@ -25,11 +30,30 @@ fn Core.run(edit self, request: Request) -> Reply {
 }
 
 fn Core.make(edit self, change: Change) -> Reply {
-  @state.apply(change) catch reason { return :refused(reason) }
+  if @state.refusal(change) is some(reason) { return :refused(reason) }
+
+  // A full server still takes progress, so that what it holds can be read.
+  if change is :write(_, _) and not config.has_memory_for_growth() { return :failed(:full) }
+  _ = wal.write(bytes.encode(change)) catch e {
+    return :failed(if e is :full { :full } else { :unavailable })
+  }
+
+  @state.apply(change) catch _ { panic("the change was just checked") }
   :ok(@state.watermark())
 }
 
 // Looks up one row of a read that `run` has allowed.
 fn Core.read(self, cell: Cell, time: Time) -> Version? {
   @state.read(cell, time) catch _ { panic("the watermark moved backward") }
+}
+
+// Waits until every change so far is on disk, and returns false if that can't be confirmed.
+pub fn wait_until_saved() -> Bool { wal.wait_synced(wal.last_seq()) }
+
+// Applies a record of the log, and returns false if it's not one that the server could have
+// written.
+pub fn replay(edit state: State, record: [u8]) -> Bool {
+  change = bytes.try_decode<Change>(record) else return false
+  state.apply(change) catch _ { return false }
+  true
 }

@@ -1,22 +1,34 @@
-// snapshots --listen HOST:PORT
+// snapshots --listen HOST:PORT --data FOLDER
 //
 // Keeps timestamped feature values, and answers as-of reads up to the watermark.
 import cli
 import net
+import system
 import tasks
 import server/listener
+import server/wal
 import ./engine { Core, Engine }
 import ./state { State }
 import ./talk
 
 data Options is cli.Cli {
   listen: net.Address,  // where clients connect
+  data: cli.File,       // the folder that holds the log
 }
 
-// The exit code is 2 for a bad option, and 1 for any other failure.
+// The exit code is 2 for a bad setting, 3 if the data is in use, 4 if it's damaged, and 1 for any
+// other failure.
 fn main() {
+  system.private_file_modes()  // so that this machine's other users can't read what it saves
   options = cli.read<Options>("snapshots")
-  with Engine = Core.new(State.new()) { serve(options.listen) }
+  var state = State.new()
+  var log = wal.open(options.data.path(), "changes", record => engine.replay(edit state, record))
+  log.disable_checkpoints()
+  with wal.Wal = edit log {
+    with Engine = Core.new(state) {
+      tasks.cancel_when(() => serve(options.listen), () => wal.run_writer(_ => false, _ => false))
+    }
+  }
 }
 
 fn serve(address: net.Address) {

@@ -1,9 +1,11 @@
 // These tests run the real main on a simulated network and clock.
 import tasks
-import server/scenarios { checkpoint, send_sigterm, write_bytes }
+import server/scenarios {
+  checkpoint, close, kill, power_loss, send_sigterm, set_disk_fault, start, wait, write_bytes,
+}
 
 fn with_server(scenario: fn()) {
-  scenarios.run(main, settings: ["--listen", "127.0.0.1:8090"], scenario)
+  scenarios.run(main, settings: ["--listen", "127.0.0.1:8090", "--data", "data"], scenario)
 }
 
 // Sends text on the named connection, which stays open, and returns what arrives within a second.
@@ -111,6 +113,88 @@ test "a long reply arrives whole, while another client writes" with scenarios {
       () => send("writer", "WRITE ann bio 11 short\nPROGRESS p 20\n"),
     )
     expect replies == ("OK 4\n" + "ann bio 1 {value}\n".repeat(4), "OK 10\nOK 20\n")
+  })
+}
+
+// ## Restarts and disk failures
+
+type Ending = shutdown | crash | power_failure
+
+fn restart(ending: Ending) {
+  match ending {
+    :shutdown => send_sigterm()
+    :crash => kill()
+    :power_failure => power_loss()
+  }
+
+  close("client")
+  start([])
+}
+
+test "values, ties, progress and the watermark survive a restart" with scenarios {
+  ending = each(Ending.all)
+  with_server(() => {
+    _ = ask("REGISTER p\nREGISTER q\nREGISTER gone\nWRITE ann plan 5 free\nWRITE ann plan 5 gold")
+    _ = ask("WRITE ann plan 15 silver\nPROGRESS p 10\nPROGRESS q 20\nREMOVE gone")
+    restart(ending)
+    expect ask("PIPELINES") == "OK 2\np 10\nq 20"
+    expect ask("READ 10 ann plan") == "OK 1\nann plan 5 gold"
+    expect ask("WRITE ann plan 10 late") == "ERR late 10"
+
+    _ = ask("REMOVE p\nREMOVE q")
+    restart(ending)
+    expect ask("READ 20 ann plan") == "OK 1\nann plan 15 silver"
+  })
+}
+
+test "nobody hears of a watermark before it's on disk" with scenarios {
+  (request, reply) = each(
+    ("READ 10 ann plan\n", "OK 1\nann plan none\n"),
+    ("READ 11 ann plan\n", "ERR early 10\n"),
+    ("WRITE ann plan 10 gold\n", "ERR late 10\n"),
+    ("WATERMARK\n", "OK 10\n"),
+  )
+  with_server(() => {
+    _ = ask("REGISTER p")
+    set_disk_fault(:slow(5s))
+    expect send("pipeline", "PROGRESS p 10\n") == ""
+    expect send("client", request) == ""
+
+    set_disk_fault(:ok)
+    wait(10s)
+    expect send("pipeline", "") == "OK 10\n"
+    expect send("client", "") == reply
+  })
+}
+
+test "on a full disk reads go on, and a failed write stops the progress behind it" with scenarios {
+  with_server(() => {
+    _ = ask("REGISTER p\nWRITE ann plan 5 free\nPROGRESS p 10")
+    set_disk_fault(:full)
+    reply = write_bytes("pipeline", "WRITE ann plan 15 gold\nWATERMARK\nPROGRESS p 20\n", 1s)
+    expect reply.bytes() == "ERR full\n"
+    expect reply.is_closed()
+    expect ask("READ 10 ann plan") == "OK 1\nann plan 5 free"
+
+    set_disk_fault(:ok)
+    wait(5s)
+    expect ask("WRITE ann plan 15 gold\nPROGRESS p 20") == "OK 10\nOK 20"
+  })
+}
+
+test "a change that can't be synced isn't confirmed" with scenarios {
+  with_server(() => {
+    _ = ask("REGISTER p")
+    set_disk_fault(:error)
+    reply = write_bytes("pipeline", "PROGRESS p 10\n", 5s)
+    expect reply.bytes() == "ERR unconfirmed\n"
+    expect reply.is_closed()
+
+    set_disk_fault(:ok)
+    wait(5s)
+    expect ask("WATERMARK") == "OK 10"
+    restart(:power_failure)
+    expect ask("WATERMARK") == "OK 10"
   })
 }
 

@@ -18,6 +18,17 @@ pub type Reply =
   | snapshot(Query)  // The read is allowed. Its rows are looked up as they're sent.
   | pipelines(List<(Name, Mark)>)
   | refused(Refusal)
+  | failed(Failure)
+
+// A failure ends the connection, and the lines after it aren't run. Otherwise a progress report
+// could overtake a write that was lost, and seal a snapshot without it.
+pub type Failure =
+  | bad_request
+  | too_long
+  | busy         // There's no room for the connection.
+  | full         // There's no room for the change, in memory or on disk.
+  | unavailable  // The disk failed, and the change wasn't made.
+  | unconfirmed  // The disk failed, and changes that haven't had a reply may or may not last.
 
 // Returns none if the line isn't a request.
 pub fn parse(line: [u8]) -> Request? {
@@ -82,12 +93,15 @@ pub fn Reply.text(self) -> Text {
       for (name, passed) in progress.sorted() { text.add("{name} {mark_text(passed)}\n") }
       text
     }
+    :failed(failure) => failure_text(failure)
     :refused(:late(watermark)) => "ERR late {mark_text(watermark)}\n"
     :refused(:early(watermark)) => "ERR early {mark_text(watermark)}\n"
     :refused(:unknown_pipeline) => "ERR unknown_pipeline\n"
     :refused(:too_many_pipelines) => "ERR too_many_pipelines\n"
   }
 }
+
+pub fn failure_text(failure: Failure) -> Text { "ERR {failure.name}\n" }
 
 pub fn row_text(cell: Cell, found: Version?) -> Text {
   version = found else return "{cell.entity} {cell.feature} none\n"

@@ -2,6 +2,7 @@
 // uses a port.
 must only panic explicitly
 
+import bytes { Bytes }
 import ./history { History }
 import ./pipelines { Pipelines }
 import ./terms { Cell, Mark, Name, Time, Value, Version }
@@ -9,6 +10,9 @@ import ./terms { Cell, Mark, Name, Time, Value, Version }
 pub const max_pipelines = 10_000
 
 pub type Change = register(Name) | progress(Name, Time) | remove(Name) | write(Cell, Version)
+
+// The log is a series of these.
+pub Change is Bytes { is_saved = true }
 
 pub type Refusal =
   | late(watermark: Mark)   // The write is at or below the watermark.

@@ -3,7 +3,7 @@ import net
 import tasks
 import server/listener
 import ./engine { Engine }
-import ./protocol { max_line_size, Query, Reply }
+import ./protocol { failure_text, max_line_size, Query, Reply }
 import ./terms { Cell }
 
 const chunk_size = 64 << 10
@@ -22,8 +22,13 @@ pub fn handle_connection(edit connection: listener.Connection) {
     line = connection.read_line(max_line_size)
 
     // A bad line closes the connection, since the client may be speaking some other protocol.
-    request = protocol.parse(line) else return connection.send("ERR bad_request\n")
-    send_reply(edit connection, Engine.run(request))
+    request = protocol.parse(line) else return connection.send(failure_text(:bad_request))
+    reply = Engine.run(request)
+    if reply is :failed(failure) { return connection.send(failure_text(failure)) }
+
+    // Reads and refusals wait too, or a power failure could undo the watermark that they relied on.
+    if not engine.wait_until_saved() { return connection.send(failure_text(:unconfirmed)) }
+    send_reply(edit connection, reply)
   }
 }
 
@@ -51,8 +56,8 @@ fn add_rows(edit connection: listener.Connection, edit output: Text, query: Quer
 // The listener calls this whenever a connection ends, unless handle_connection returned normally.
 pub fn send_goodbye(socket: net.Conn, reason: listener.EndReason) {
   match reason {
-    :full => _ = Net.write(socket, "ERR busy\n")
-    :too_long => _ = Net.write(socket, "ERR too_long\n")
+    :full => _ = Net.write(socket, failure_text(:busy).bytes)
+    :too_long => _ = Net.write(socket, failure_text(:too_long).bytes)
     :draining | :idle | :stopped(_) | :closed | :aborted => {}
   }
 }
