@@ -2,6 +2,7 @@
 import tasks
 import server/scenarios {
   checkpoint, close, kill, power_loss, send_sigterm, set_disk_fault, start, wait, write_bytes,
+  write_bytes_until,
 }
 
 fn with_server(scenario: fn()) {
@@ -206,6 +207,46 @@ test "a bad line closes the connection, and the lines after it aren't run" with 
     expect reply.bytes() == "OK none\nERR bad_request\n"
     expect reply.is_closed()
     expect ask("PIPELINES") == "OK 0"
+  })
+}
+
+test "a line that's too long closes the connection, after the earlier replies" with scenarios {
+  with_server(() => {
+    reply = write_bytes("pipeline", "REGISTER p\n{"x".repeat((1 << 20) + 1)}\nREMOVE p\n", 1s)
+    expect reply.bytes() == "OK none\nERR too_long\n"
+    expect reply.is_closed()
+    expect ask("PIPELINES") == "OK 1\np none"
+  })
+}
+
+test "a line may arrive in pieces, but isn't run if it's cut off" with scenarios {
+  with_server(() => {
+    expect send("pipeline", "REGISTER p\nPROGRESS p 1") == "OK none\n"
+    expect send("pipeline", "0\nWRITE ann plan 15 gol") == "OK 10\n"
+    close("pipeline")
+    expect ask("PROGRESS p 20\nREAD 20 ann plan") == "OK 20\nOK 1\nann plan none"
+  })
+}
+
+test "requests that arrive together share a sync, and are answered in order" with scenarios {
+  with_server(() => {
+    _ = ask("REGISTER p")
+    set_disk_fault(:slow(200ms))
+    requests = List.filled_by(100, i => "WRITE ann n {i} v{i}\nPROGRESS p {i}\nREAD {i} ann n\n")
+    replies = List.filled_by(
+      100,
+      i => "OK {if i == 0 { "none" } else { "{i - 1}" }}\nOK {i}\nOK 1\nann n {i} v{i}\n",
+    )
+    expected = replies.join("")
+
+    // The server reads these in two pieces. A sync for each change would take 40 s.
+    reply = write_bytes_until(
+      "client",
+      requests.join(""),
+      1s,
+      so_far => so_far.bytes().size >= expected.size,
+    )
+    expect reply.bytes() == expected
   })
 }
 

@@ -1,4 +1,4 @@
-// Handles one connection: it reads each line, has the engine run it, and sends the reply.
+// Handles one connection: it reads lines, has the engine run them, and sends the replies.
 import net
 import tasks
 import server/listener
@@ -6,6 +6,7 @@ import ./engine { Engine }
 import ./protocol { failure_text, max_line_size, Query, Reply }
 import ./terms { Cell }
 
+const max_batch_size = 1_024
 const chunk_size = 64 << 10
 
 pub const options: listener.Options = listener.Options {
@@ -19,23 +20,44 @@ pub const options: listener.Options = listener.Options {
 pub fn handle_connection(edit connection: listener.Connection) {
   loop {
     connection.mark_idle()  // A shutdown doesn't wait for a connection that is between requests.
-    line = connection.read_line(max_line_size)
-
-    // A bad line closes the connection, since the client may be speaking some other protocol.
-    request = protocol.parse(line) else return connection.send(failure_text(:bad_request))
-    reply = Engine.run(request)
-    if reply is :failed(failure) { return connection.send(failure_text(failure)) }
+    replies = run_batch(edit connection)
 
     // Reads and refusals wait too, or a power failure could undo the watermark that they relied on.
     if not engine.wait_until_saved() { return connection.send(failure_text(:unconfirmed)) }
-    send_reply(edit connection, reply)
+    send_replies(edit connection, replies)
+    if replies.last() is some(:failed(_)) { return }
   }
 }
 
-fn send_reply(edit connection: listener.Connection, reply: Reply) {
-  var output = reply.text()
-  if reply is :snapshot(query) { add_rows(edit connection, edit output, query) }
+// Waits for a request, and runs it and those that arrived with it, so that they share one sync.
+fn run_batch(edit connection: listener.Connection) -> List<Reply> {
+  var replies = List<Reply>()
+  loop {
+    reply = run_next(edit connection)
+
+    // A listing can be large, so a batch holds only one.
+    is_last = reply is :failed(_) | :pipelines(_)
+    replies.push(reply)
+    if is_last or replies.size >= max_batch_size or not connection.buffered().has('\n') {
+      return replies
+    }
+  }
+}
+
+fn run_next(edit connection: listener.Connection) -> Reply {
+  line = connection.read_line(max_line_size) catch :too_long { return :failed(:too_long) }
+  Engine.run(protocol.parse(line) else return :failed(:bad_request))
+}
+
+fn send_replies(edit connection: listener.Connection, replies: [Reply]) {
+  var output = ""
+  for reply in replies {
+    output.add(reply.text())
+    if reply is :snapshot(query) { add_rows(edit connection, edit output, query) }
+  }
+
   connection.send(output)
+  connection.flush()
 }
 
 // Adds a snapshot's rows to `output`, which is sent whenever it's full. Other clients' changes go
@@ -57,7 +79,6 @@ fn add_rows(edit connection: listener.Connection, edit output: Text, query: Quer
 pub fn send_goodbye(socket: net.Conn, reason: listener.EndReason) {
   match reason {
     :full => _ = Net.write(socket, failure_text(:busy).bytes)
-    :too_long => _ = Net.write(socket, failure_text(:too_long).bytes)
-    :draining | :idle | :stopped(_) | :closed | :aborted => {}
+    :draining | :idle | :too_long | :stopped(_) | :closed | :aborted => {}
   }
 }
