@@ -1,9 +1,11 @@
 // These tests run the real main on a simulated network and clock.
+import concurrency_check { Call, Timing }
 import tasks
 import server/scenarios {
   checkpoint, close, kill, power_loss, send_sigterm, set_disk_fault, start, wait, write_bytes,
   write_bytes_until,
 }
+import ./model { Model, Step }
 
 fn with_server(scenario: fn()) {
   scenarios.run(main, settings: ["--listen", "127.0.0.1:8090", "--data", "data"], scenario)
@@ -196,6 +198,93 @@ test "a change that can't be synced isn't confirmed" with scenarios {
     expect ask("WATERMARK") == "OK 10"
     restart(:power_failure)
     expect ask("WATERMARK") == "OK 10"
+  })
+}
+
+// ## Against the model
+
+test "one client gets the model's replies, before and after a restart" (
+  before: List<Step>,
+  ending: Ending,
+  after: List<Step>,
+) with scenarios {
+  with_server(() => {
+    var model = Model {}
+    expect_models_replies(edit model, [Step.register(0)] + before)
+    restart(ending)
+    expect_models_replies(edit model, after + closing_steps)
+  })
+}
+
+fn expect_models_replies(edit model: Model, steps: [Step]) {
+  var expected = ""
+  for step in steps { expected.add(model.run(step)) }
+  expect send("client", steps.map(step => step.line()).join("")) == expected
+}
+
+// These seal and read every time, so that no accepted write goes unseen.
+const closing_steps: List<Step> = [Step.watermark, :register(0), :remove(1), :progress(0, 6)]
+  + List.filled_by(8, i => Step.read(i - 1))
+
+// Returns none if the client can't tell what became of its request.
+fn try_step(connection: Str, step: Step) -> Text? {
+  reply = write_bytes(connection, step.line(), 60s)
+  text = reply.bytes().utf8_lossy()
+  if not reply.is_closed() and text != "" { return text }
+  close(connection)
+  if text is "" | "ERR unconfirmed\n" { none } else { text }
+}
+
+fn run_client(name: Str, steps: [Step]) -> List<Call<Step, Text>> {
+  timing = Timing { gaps: [0s, 0s, 1ms, 150ms] }
+  steps.map(step => concurrency_check.call_or_unknown(step, timing, it => try_step(name, it)))
+}
+
+fn run_clients(scripts: [List<Step>]) -> List<List<Call<Step, Text>>> {
+  tasks.map_index(scripts.size, i => run_client("racer {i}", scripts[i]))
+}
+
+// These two replies promise that nothing was done.
+fn is_disk_failure(reply: Str) -> Bool { reply is "ERR full\n" | "ERR unavailable\n" }
+
+fn fits(edit model: Model, call: Call<Step, Text>) -> Bool {
+  if call.result is some(reply) and is_disk_failure(reply) { return true }
+  model.run(call.request) == call.result
+}
+
+fn expect_some_order(take calls: List<List<Call<Step, Text>>>) {
+  expect concurrency_check.find_violation(Model {}, concurrency_check.merge(calls), fits) is none
+}
+
+test "overlapping requests fit some one-at-a-time order" (scripts: [[Step; 4]; 3]) with scenarios {
+  with_server(() => {
+    opening = run_client("opener", [:register(0)])
+    set_disk_fault(:slow(20ms))
+    racing = run_clients(scripts.map(script => copy script[..]))
+    calls = [opening] + racing + [run_client("closer", closing_steps)]
+    expect calls.all(
+      made => made.all(call => call.result is some(reply) and not is_disk_failure(reply))
+    )
+    expect_some_order(calls)
+  })
+}
+
+test "they still do if the server crashes, the power fails or the disk does" with scenarios {
+  with_server(() => {
+    opening =
+      run_client("opener", [:register(0), :register(1), :write(0, 0, 1, 10), :progress(1, 4)])
+    racing = simulate(() => run_clients([
+      [:write(0, 0, 2, 20), :progress(0, 2), :remove(0)],
+      [:write(0, 0, 2, 21), :write(0, 1, 4, 40)],
+      [:read(2), :read(2), :read(4)],
+    ]))
+
+    // What a client has been told has to outlast one more power failure.
+    middle = run_client("client", [:watermark, :read(2)])
+    restart(:power_failure)
+    closing = run_client("closer", closing_steps)
+    expect closing.all(call => call.result is not none)
+    expect_some_order([opening] + racing + [middle, closing])
   })
 }
 

@@ -1,0 +1,94 @@
+// A slow, plain server, written from the words of SPEC.md and README.md. It calls nothing of the
+// real one's, and should stay that way.
+
+// There are few names and times, so that steps often collide.
+pub type Id = Int where 0 <= it <= 1
+pub type Tick = Int where -1 <= it <= 6
+
+pub type Step =
+  | register(pipeline: Id)
+  | progress(pipeline: Id, time: Tick)
+  | remove(pipeline: Id)
+  | write(entity: Id, feature: Id, time: Tick, value: u8)
+  | read(time: Tick)
+  | watermark
+
+pub fn Step.line(self) -> Text {
+  match self {
+    :register(pipeline) => "REGISTER p{pipeline}\n"
+    :progress(pipeline, time) => "PROGRESS p{pipeline} {time}\n"
+    :remove(pipeline) => "REMOVE p{pipeline}\n"
+    :write(entity, feature, time, value) => "WRITE e{entity} f{feature} {time} {value}\n"
+    :read(time) => "READ {time} e0,e1 f0,f1\n"
+    :watermark => "WATERMARK\n"
+  }
+}
+
+data Write { entity: Id, feature: Id, time: Tick, value: u8 }
+
+pub data Model {
+  writes: List<Write> = [],              // in the order that they were accepted
+  reports: Map<Id, List<Tick>> = Map(),  // all that each registered pipeline has reported
+  watermark: Tick? = none,
+}
+
+// Takes a step, and returns the reply.
+pub fn Model.run(edit self, step: Step) -> Text {
+  match step {
+    :register(pipeline) => if not @reports.has(pipeline) { @reports[pipeline] = [] }
+    :progress(pipeline, time) => {
+      edit reported = @reports.get(pipeline) else return "ERR unknown_pipeline\n"
+      reported.push(time)
+    }
+    :remove(pipeline) => if @reports.swap_remove(pipeline) is none {
+      return "ERR unknown_pipeline\n"
+    }
+    :write(entity, feature, time, value) => {
+      if @is_sealed(time) { return "ERR late {@watermark_text()}\n" }
+      @writes.push(Write { entity, feature, time, value })
+    }
+    :read(time) => return if @is_sealed(time) {
+      @snapshot(time)
+    } else {
+      "ERR early {@watermark_text()}\n"
+    }
+    :watermark => {}
+  }
+
+  for time in -1..=6 {
+    if not @is_sealed(time) and @have_all_passed(time) { @watermark = time }
+  }
+
+  "OK {@watermark_text()}\n"
+}
+
+fn Model.have_all_passed(self, time: Tick) -> Bool {
+  not @reports.is_empty() and @reports.values().all(times => times.any(passed => passed >= time))
+}
+
+fn Model.is_sealed(self, time: Tick) -> Bool { @watermark is some(mark) and time <= mark }
+
+fn Model.watermark_text(self) -> Text {
+  if @watermark is some(mark) { "{mark}" } else { "none" }
+}
+
+fn Model.snapshot(self, time: Tick) -> Text {
+  var text = "OK 4\n"
+  for entity in 0..=1 {
+    for feature in 0..=1 {
+      known =
+        @writes.filter(it => it.entity == entity and it.feature == feature and it.time <= time)
+
+      // The sort is stable, so the last of a tie is the one that was accepted last.
+      row = if known.sorted_by(it => it.time).last() is some(it) {
+        "{it.time} {it.value}"
+      } else {
+        "none"
+      }
+
+      text.add("e{entity} f{feature} {row}\n")
+    }
+  }
+
+  text
+}
