@@ -5,11 +5,14 @@ must only panic explicitly
 import bytes
 import server/config
 import server/wal
+import ./compaction { Compaction }
 import ./protocol { Reply, Request }
 import ./state { Change, State }
 import ./terms { Cell, Time, Version }
 
-pub shared port Engine = Core { run, read }
+const writes_per_part = 128
+
+pub shared port Engine = Core { run, read, begin_compaction, next_part }
 
 pub type Core { state: State }
 
@@ -56,4 +59,24 @@ pub fn replay(edit state: State, record: [u8]) -> Bool {
   change = bytes.try_decode<Change>(record) else return false
   state.apply(change) catch _ { return false }
   true
+}
+
+pub fn is_record(record: [u8]) -> Bool { bytes.try_decode<Change>(record) is not none }
+
+// Writes a checkpoint for the log, a part at a time so that clients are served meanwhile. Returns
+// false if it was interrupted.
+pub fn write_checkpoint(checkpoint: wal.Checkpoint) -> Bool {
+  var compaction = Engine.begin_compaction()
+  loop {
+    part = Engine.next_part(edit compaction)
+    if part.is_empty() { return true }
+    for change in part { checkpoint.put(bytes.encode(change)) }
+    if not checkpoint.yield_now() { return false }
+  }
+}
+
+fn Core.begin_compaction(self) -> Compaction { Compaction.begin(@state) }
+
+fn Core.next_part(self, edit compaction: Compaction) -> List<Change> {
+  compaction.next_part(@state, writes_per_part)
 }

@@ -2,7 +2,7 @@
 must only panic explicitly
 
 import sorted { SortedMap }
-import ./terms { Time, Value, Version }
+import ./terms { Mark, Time, Value, Version }
 
 // Writes come in any order, so a sorted list would make a backfill take quadratic time.
 pub type History { values: SortedMap<Time, Value> }
@@ -41,4 +41,11 @@ pub fn History.as_of(self, time: Time) -> Version? {
   var earlier = @values.iter().at_most(time).descending()
   latest = try earlier.next()
   Version { time: latest.key, value: latest.value }
+}
+
+pub fn History.first_after(self, mark: Mark) -> Version? {
+  var later = @values.iter()
+  if Time.of(mark) is some(time) { later = later.greater_than(time) }
+  first = try later.next()
+  Version { time: first.key, value: first.value }
 }

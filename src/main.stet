@@ -23,15 +23,20 @@ fn main() {
   options = cli.read<Options>("snapshots")
   var state = State.new()
   var log = wal.open(options.data.path(), "changes", record => engine.replay(edit state, record))
-  log.disable_checkpoints()
   with wal.Wal = edit log {
     with Engine = Core.new(state) {
-      tasks.cancel_when(() => serve(options.listen), () => wal.run_writer(_ => false, _ => false))
+      tasks.cancel_when(
+        () => serve(options.listen),
+        () => wal.run_writer(engine.write_checkpoint, engine.is_record),
+      )
     }
   }
 }
 
 fn serve(address: net.Address) {
+  // Finish a compaction that's due first, or repeated crashes would make the log keep growing.
+  while wal.is_checkpoint_due() and tasks.sleep(10ms) is :woke {}
+
   has_listened = listener.serve(
     address.host,
     address.port,

@@ -2,8 +2,8 @@
 import concurrency_check { Call, Timing }
 import tasks
 import server/scenarios {
-  checkpoint, close, kill, power_loss, send_sigterm, set_disk_fault, start, wait, write_bytes,
-  write_bytes_until,
+  checkpoint, close, count_files_containing, kill, power_loss, send_sigterm, set_disk_fault, start,
+  wait, write_bytes, write_bytes_until,
 }
 import ./model { Model, Step }
 
@@ -185,6 +185,25 @@ test "on a full disk reads go on, and a failed write stops the progress behind i
   })
 }
 
+test "after a crash on a full disk, the server starts, and recovers once there's room"
+    with scenarios {
+  with_server(() => {
+    _ = ask("REGISTER p\nWRITE ann plan 5 free\nPROGRESS p 10")
+    set_disk_fault(:slow(5s))
+    expect ask("PROGRESS p 20") == ""
+    kill()
+    close("client")
+    set_disk_fault(:full)
+    start([])
+
+    // The crash came during a sync, so the log vouches for nothing until it has made a copy.
+    expect send("reader", "READ 10 ann plan\n") == "ERR unconfirmed\n"
+    set_disk_fault(:ok)
+    wait(1m)
+    expect ask("READ 10 ann plan") == "OK 1\nann plan 5 free"
+  })
+}
+
 test "a change that can't be synced isn't confirmed" with scenarios {
   with_server(() => {
     _ = ask("REGISTER p")
@@ -198,6 +217,43 @@ test "a change that can't be synced isn't confirmed" with scenarios {
     expect ask("WATERMARK") == "OK 10"
     restart(:power_failure)
     expect ask("WATERMARK") == "OK 10"
+  })
+}
+
+test "compacting the log drops what's obsolete, and changes no answer" with scenarios {
+  (has_pipelines, ending) = (each(true, false), each(Ending.all))
+  with_server(() => {
+    _ = ask("REGISTER p\nWRITE ann plan 5 overwritten\nWRITE ann plan 5 gold\nPROGRESS p 10")
+    _ = ask(List.filled_by(300, i => "WRITE bob n {11 + i} {i}").join("\n"))
+    if not has_pipelines { _ = ask("REMOVE p") }
+    pipelines = ask("PIPELINES")
+    expect count_files_containing("overwritten") == 1
+
+    wait(6m)
+    expect count_files_containing("overwritten") == 0
+    restart(ending)
+    expect ask("PIPELINES") == pipelines
+    expect ask("READ 10 ann plan") == "OK 1\nann plan 5 gold"
+    expect ask("WRITE ann plan 10 late") == "ERR late 10"
+
+    _ = ask("REGISTER p\nPROGRESS p 999")
+    reads = List.filled_by(300, i => "READ {11 + i} bob n").join("\n")
+    expect ask(reads) == List.filled_by(300, i => "OK 1\nbob n {11 + i} {i}").join("\n")
+  })
+}
+
+test "a failure during a compaction loses nothing" with scenarios {
+  with_server(() => {
+    _ = ask("REGISTER p\nWRITE ann plan 5 gold\nPROGRESS p 10")
+    _ = ask(List.filled_by(100, i => "PROGRESS p {i % 10}").join("\n"))
+    close("client")
+    wait(295s, jumps: 5)
+    simulate(() => wait(10s))
+
+    expect ask("WRITE ann plan 15 silver") == "OK 10"
+    restart(:power_failure)
+    expect ask("PROGRESS p 20\nREAD 10 ann plan\nREAD 20 ann plan")
+      == "OK 20\nOK 1\nann plan 5 gold\nOK 1\nann plan 15 silver"
   })
 }
 

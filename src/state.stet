@@ -22,7 +22,7 @@ pub type Refusal =
 
 pub type State {
   pub readonly pipelines: Pipelines = Pipelines.new(),
-  histories: Map<Cell, History> = Map(),
+  pub readonly histories: Map<Cell, History> = Map(),
 }
   // The watermark never moves backward, and nothing at or below it ever changes.
   claim every method { @watermark() >= old @watermark() }

@@ -1,0 +1,61 @@
+// Lists changes that rebuild a State, to take the place of a log that has grown. That drops old
+// progress reports and overwritten ties, which would otherwise pile up for ever.
+//
+// The list is made in parts, and the State goes on changing between them. Those changes are
+// replayed after the list, which works for two reasons:
+// - The values come first, while there's no watermark to refuse them. Some may be newer than the
+//   start of the compaction, but then their own writes are replayed as well, in order.
+// - The pipelines come last, as they were at the start. So each later change meets the same
+//   watermark and pipelines that it met the first time.
+must only panic explicitly
+
+import ./pipelines { Pipelines }
+import ./state { Change, State }
+import ./terms { Mark, not_started, Time }
+
+pub type Compaction {
+  pipeline_changes: List<Change>,
+  cell_count: Size,
+  cell_index: Size = 0,
+  listed_up_to: Mark = not_started,  // within the cell at cell_index
+}
+
+pub fn Compaction.begin(state: State) -> Compaction {
+  Compaction { pipeline_changes: rebuild(state.pipelines), cell_count: state.histories.size }
+}
+
+// Returns the next changes, with at most `max_writes` writes, or an empty list at the end.
+pub fn Compaction.next_part(edit self, state: State, max_writes: Size) -> List<Change> {
+  require max_writes > 0
+
+  if state.histories.size < @cell_count { panic("a cell was removed") }
+  var part = List<Change>()
+  while @cell_index < @cell_count and part.size < max_writes {
+    // Cells are never removed, so each keeps its position.
+    if state.histories.value_at(@cell_index).first_after(@listed_up_to) is some(version) {
+      @listed_up_to = version.time
+      part.push(:write(state.histories.key_at(@cell_index), version))
+    } else {
+      @cell_index += 1
+      @listed_up_to = not_started
+    }
+  }
+
+  if part.is_empty() { replace(edit @pipeline_changes, []) } else { part }
+}
+
+fn rebuild(pipelines: Pipelines) -> List<Change> {
+  var changes = List<Change>()
+
+  // A stand-in raises the watermark, which may have outlasted every real pipeline.
+  if Time.of(pipelines.watermark) is some(time) {
+    changes.append([:register("stand-in"), :progress("stand-in", time), :remove("stand-in")])
+  }
+
+  for name, _ in pipelines.progress { changes.push(:register(name)) }
+  for name, passed in pipelines.progress {
+    if Time.of(passed) is some(time) { changes.push(:progress(name, time)) }
+  }
+
+  changes
+}
