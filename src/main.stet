@@ -1,12 +1,14 @@
 // snapshots --listen HOST:PORT --data FOLDER
 //
-// Keeps timestamped feature values, and answers as-of reads up to the watermark.
+// Keeps timestamped feature values, and answers as-of reads up to the watermark. If TOKENS
+// is set, each client has to sign in with one of them.
 import cli
 import net
 import system
 import tasks
 import server/listener
 import server/wal
+import ./access { Access }
 import ./engine { Core, Engine }
 import ./state { State }
 import ./talk
@@ -21,19 +23,20 @@ data Options is cli.Cli {
 fn main() {
   system.private_file_modes()  // so that this machine's other users can't read what it saves
   options = cli.read<Options>("snapshots")
+  who_may_connect = access.from_settings(options.listen)
   var state = State.new()
   var log = wal.open(options.data.path(), "changes", record => engine.replay(edit state, record))
   with wal.Wal = edit log {
     with Engine = Core.new(state) {
       tasks.cancel_when(
-        () => serve(options.listen),
+        () => serve(options.listen, who_may_connect),
         () => wal.run_writer(engine.write_checkpoint, engine.is_record),
       )
     }
   }
 }
 
-fn serve(address: net.Address) {
+fn serve(address: net.Address, who_may_connect: Access) {
   // Finish a compaction that's due first, or repeated crashes would make the log keep growing.
   while wal.is_checkpoint_due() and tasks.sleep(10ms) is :woke {}
 
@@ -42,7 +45,7 @@ fn serve(address: net.Address) {
     address.port,
     talk.options,
     port => Console.line("listening on {address.line_with_port(port)}"),
-    connection => talk.handle_connection(edit connection),
+    connection => talk.handle_connection(edit connection, who_may_connect),
     talk.send_goodbye,
   )
   if not has_listened { tasks.quit(1) }

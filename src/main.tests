@@ -404,3 +404,28 @@ test "a shutdown doesn't wait for an idle client" with scenarios {
     expect checkpoint().at - since.at < 1000
   })
 }
+
+// ## Signing in
+
+const token = "0123456789abcdef0123456789abcdef"
+
+test "with TOKENS set, nothing is run before a client signs in" with scenarios {
+  first_line = each("WATERMARK", "AUTH", "AUTH ", "AUTH ann", "AUTH {token}0", "x".repeat(2_000))
+  with_server(() => {
+    start(["TOKENS=ann:{token}"])
+    reply = write_bytes("stranger", "{first_line}\nREGISTER p\n", 5s)
+    expect reply.bytes() == "ERR denied\n"
+    expect reply.is_closed()
+    expect ask("AUTH {token}\nPIPELINES") == "OK\nOK 0"
+  })
+}
+
+test "without TOKENS, it won't listen where other machines can connect" with scenarios {
+  address = each("0.0.0.0:8090", ":8090", "[::]:8090", "10.1.2.3:8090")
+  scenarios.run(main, autostart: false, () => {
+    since = checkpoint()
+    start(["--listen", address, "--data", "data"])
+    expect since.exit_codes() == [2]
+    expect since.was_logged("TOKENS")
+  })
+}

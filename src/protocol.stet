@@ -23,6 +23,7 @@ pub type Reply =
 // A failure ends the connection, and the lines after it aren't run. Otherwise a progress report
 // could overtake a write that was lost, and seal a snapshot without it.
 pub type Failure =
+  | denied
   | bad_request
   | too_long
   | busy         // There's no room for the connection.

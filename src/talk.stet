@@ -2,6 +2,7 @@
 import net
 import tasks
 import server/listener
+import ./access { Access }
 import ./engine { Engine }
 import ./protocol { failure_text, max_line_size, Query, Reply }
 import ./terms { Cell }
@@ -17,7 +18,8 @@ pub const options: listener.Options = listener.Options {
   limits: tasks.Limits { cpu: :per_slice(10s), memory: 64 * max_line_size },
 }
 
-pub fn handle_connection(edit connection: listener.Connection) {
+pub fn handle_connection(edit connection: listener.Connection, access: Access) {
+  if not access.admit(edit connection) { return connection.send(failure_text(:denied)) }
   loop {
     connection.mark_idle()  // A shutdown doesn't wait for a connection that is between requests.
     replies = run_batch(edit connection)
