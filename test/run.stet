@@ -1,24 +1,138 @@
-// A check of the built server, on real sockets.
+// Tries the built server on real sockets: many pipelines at once, the largest requests, and the
+// same answers after it's killed and after it's shut down.
+import conns { Conns }
 import exec
 import net
 import settings
-import unix
+
+const pipeline_count = 200
+const writes_each = 2_000
 
 fn main() {
-  program = Env.get("PROGRAM") else panic("PROGRAM isn't set")
   port = settings.port("PORT") else panic("PORT isn't set")
+  first = start_server(port)
+  run_pipelines(port)
+  write_largest_value(port)
+  check_answers(port)
+  _ = exec.stop(first, :kill, 10s)
+
+  for _ in 0..2 {
+    server = start_server(port)
+    check_answers(port)
+    if exec.stop(server, :term, 10s) is not :exited(0) { panic("the server didn't stop cleanly") }
+  }
+}
+
+fn start_server(port: net.Port) -> exec.Child {
+  program = Env.get("PROGRAM") else panic("PROGRAM isn't set")
   command = exec.any_program(program, ["--listen", "127.0.0.1:{port}", "--data", "data"])
   :started(server) = exec.start(command, exec.Start { output: :pipe, error: :inherit })
     else panic("the server didn't start")
   if Exec.stream(server, :output)?.next() is none { panic("the server didn't start") }
+  server
+}
 
-  client = net.connect("127.0.0.1", port)
-  client.add("REGISTER clicks\n".bytes)
-  if (client.next() else []) != "OK none\n" { panic("the pipeline wasn't registered") }
+// Sends each script on a connection of its own, all at once, and returns what each got back.
+fn exchange(port: net.Port, scripts: [Text]) -> List<Text> {
+  var clients = Conns<Int>.new(conns.Limits {
+    max_unsent_bytes: 1 << 20,
+    max_connections: scripts.size,
+    idle_timeout: 2m,
+    write_timeout: 2m,
+  })
 
-  // On Windows, :term is a kill.
-  stopped = exec.stop(server, :term, 10s)
-  if stopped is not :exited(0) and Process.system() is not :windows {
-    panic("the server didn't stop cleanly")
+  for i, script in scripts {
+    if not clients.add(i, net.connect("127.0.0.1", port)) { panic("no room for a client") }
+    if clients.send(i, script) is not :queued { panic("a script wasn't sent") }
+    clients.shutdown(i)
   }
+
+  var received = List.filled(scripts.size, List<u8>())
+  while not clients.is_empty() {
+    clients.wait()
+    while clients.next() is some(event) {
+      if event is :data(i, bytes) { received[i].extend(bytes) }
+    }
+  }
+
+  received.map(bytes => bytes.utf8_lossy())
+}
+
+fn expect_reply(port: net.Port, what: Str, request: Str, reply: Str) {
+  if exchange(port, [request])[0] != reply { panic("wrong reply to {what}") }
+}
+
+// Each pipeline backfills one entity, newest first, and then reports that it's done. That's enough
+// data for the log to be compacted while they write.
+fn run_pipelines(port: net.Port) {
+  registrations = List.filled_by(pipeline_count, i => "REGISTER p{i}\n").join("")
+  expect_reply(port, "REGISTER", registrations, "OK none\n".repeat(pipeline_count))
+
+  scripts = List.filled_by(pipeline_count, i => {
+    var script = ""
+    for time in reverse 0..writes_each { script.add("WRITE e{i} f0 {time} value {i}/{time}\n") }
+    script + "PROGRESS p{i} {writes_each}\n"
+  })
+
+  // Only the last pipeline to finish moves the watermark.
+  replies = exchange(port, scripts)
+  held_back = "OK none\n".repeat(writes_each + 1)
+  finished = "OK none\n".repeat(writes_each) + "OK {writes_each}\n"
+  if replies.count(it => it == finished) != 1
+      or replies.count(it => it == held_back) != pipeline_count - 1 {
+    panic("wrong replies to the pipelines")
+  }
+}
+
+const longest_name = "n".repeat(256)
+const largest_value = "v".repeat(65_536)
+const later = writes_each + 1
+
+fn write_largest_value(port: net.Port) {
+  request = "WRITE {longest_name} {longest_name} {later} {largest_value}\n"
+  expect_reply(port, "the largest write", request, "OK {writes_each}\n")
+  _ = exchange(port, List.filled_by(pipeline_count, i => "PROGRESS p{i} {later}\n"))
+}
+
+fn check_answers(port: net.Port) {
+  expect_reply(port, "a late write", "WRITE e0 f0 {later} x\n", "ERR late {later}\n")
+  check_every_value(port)
+  check_most_cells(port)
+  check_longest_line(port)
+}
+
+fn check_every_value(port: net.Port) {
+  entities = List.filled_by(pipeline_count, i => "e{i}").join(",")
+  var requests = "", replies = ""
+  for time in 0..writes_each {
+    requests.add("READ {time} {entities} f0\n")
+    replies.add("OK {pipeline_count}\n")
+    for i in 0..pipeline_count { replies.add("e{i} f0 {time} value {i}/{time}\n") }
+  }
+
+  expect_reply(port, "a read of each time", requests, replies)
+}
+
+fn check_most_cells(port: net.Port) {
+  var reply = "OK 1000000\n"
+  for i in 0..1_000 {
+    for j in 0..1_000 {
+      reply.add(
+        if i < pipeline_count and j == 0 { "e{i} f0 7 value {i}/7\n" } else { "e{i} f{j} none\n" }
+      )
+    }
+  }
+
+  entities = List.filled_by(1_000, i => "e{i}").join(",")
+  features = List.filled_by(1_000, j => "f{j}").join(",")
+  expect_reply(port, "the largest read", "READ 7 {entities} {features}\n", reply)
+}
+
+// The request is nearly 1 MiB of the shortest names, and the reply is larger than a connection's
+// memory limit.
+fn check_longest_line(port: net.Port) {
+  entities = "x,".repeat(390_000) + List.filled(1_024, longest_name).join(",")
+  row = "{longest_name} {longest_name} {later} {largest_value}\n"
+  reply = "OK 391024\n" + "x {longest_name} none\n".repeat(390_000) + row.repeat(1_024)
+  expect_reply(port, "the longest line", "READ {later} {entities} {longest_name}\n", reply)
 }
