@@ -6,11 +6,14 @@ import bytes
 import server/config
 import server/wal
 import ./compaction { Compaction }
-import ./protocol { Reply, Request }
+import ./protocol { max_line_size, Reply, Request }
 import ./state { Change, State }
 import ./terms { Cell, Time, Version }
 
 const writes_per_part = 128
+
+// Writes stop this far short of the memory limit, so that the largest reads still fit.
+const room_for_reads = 16 * max_line_size
 
 pub shared port Engine = Core { run, read, begin_compaction, next_part }
 
@@ -36,7 +39,10 @@ fn Core.make(edit self, change: Change) -> Reply {
   if @state.refusal(change) is some(reason) { return :refused(reason) }
 
   // A full server still takes progress, so that what it holds can be read.
-  if change is :write(_, _) and not config.has_memory_for_growth() { return :failed(:full) }
+  if change is :write(_, _) and not config.has_memory_for_growth(room_for_reads) {
+    return :failed(:full)
+  }
+
   _ = wal.write(bytes.encode(change)) catch e {
     return :failed(if e is :full { :full } else { :unavailable })
   }

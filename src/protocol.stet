@@ -2,14 +2,15 @@
 must only panic explicitly
 
 import ./state { Change, Refusal }
-import ./terms { Cell, Mark, Name, not_started, Time, Value, Version }
+import ./terms { Cell, Mark, Name, NameList, not_started, Time, Value, Version }
 
 pub const max_line_size = 1 << 20
 pub const max_cells_per_read = 1_000_000
 
 // Asks for each of the features of each of the entities.
-pub data Query { time: Time, entities: List<Name>, features: List<Name> }
-  where i128(entities.size) * features.size <= max_cells_per_read
+pub data Query { time: Time, entities: NameList, features: NameList }
+
+fn Query.cell_count(self) -> i128 { i128(@entities.count(",") + 1) * (@features.count(",") + 1) }
 
 pub type Request = change(Change) | read(Query) | watermark | pipelines
 
@@ -61,17 +62,14 @@ fn parse_write(text: Str) -> Change? {
 
 fn parse_query(text: Str) -> Query? {
   (time, after_time) = try next_word(text)
-  (entity_list, feature_list) = try next_word(after_time)
-  entities = try parse_names(entity_list)
-  features = try parse_names(feature_list)
-  if i128(entities.size) * features.size > max_cells_per_read { return none }
-  Query { time: try parse_time(time), entities, features }
-}
+  (entities, features) = try next_word(after_time)
+  query = Query {
+    time: try parse_time(time),
+    entities: try NameList.of(entities),
+    features: try NameList.of(features),
+  }
 
-fn parse_names(text: Str) -> List<Name>? {
-  var names = List<Name>()
-  for word in text.split(',') { names.push(try parse_name(word)) }
-  names
+  if query.cell_count() <= max_cells_per_read { query } else { none }
 }
 
 // Returns what's before the first space, and what's after it.
@@ -88,7 +86,7 @@ fn parse_time(word: Str) -> Time? { Time.of(try word.to_int()) }
 pub fn Reply.text(self) -> Text {
   match self {
     :ok(watermark) => "OK {mark_text(watermark)}\n"
-    :snapshot(query) => "OK {query.entities.size * query.features.size}\n"
+    :snapshot(query) => "OK {query.cell_count()}\n"
     :pipelines(progress) => {
       var text = "OK {progress.size}\n"
       for (name, passed) in progress.sorted() { text.add("{name} {mark_text(passed)}\n") }

@@ -15,7 +15,7 @@ pub const options: listener.Options = listener.Options {
   request_read_timeout: 60s,
   shutdown_timeout: 4s,
   files_per_connection: 0,
-  limits: tasks.Limits { cpu: :per_slice(10s), memory: 64 * max_line_size },
+  limits: tasks.Limits { cpu: :per_slice(10s), memory: 16 * max_line_size },
 }
 
 pub fn handle_connection(edit connection: listener.Connection, access: Access) {
@@ -65,8 +65,8 @@ fn send_replies(edit connection: listener.Connection, replies: [Reply]) {
 // Adds a snapshot's rows to `output`, which is sent whenever it's full. Other clients' changes go
 // on in between, which is safe because none of them can alter a snapshot that may be read.
 fn add_rows(edit connection: listener.Connection, edit output: Text, query: Query) {
-  for entity in query.entities {
-    for feature in query.features {
+  for entity in query.entities.split(',') {
+    for feature in query.features.split(',') {
       cell = Cell { entity, feature }
       output.add(protocol.row_text(cell, Engine.read(cell, query.time)))
       if output.size >= chunk_size {

@@ -10,6 +10,10 @@ fn is_name(text: Str) -> Bool {
   1 <= text.size <= max_name_size and text.bytes.all(b => b > ' ' and b != ',' and b != 0x7f)
 }
 
+// Names with commas between them. It stays as text, since a list of short names would take over
+// twenty times the memory.
+pub type NameList = Text where it.split(',').all(name => is_name(name))
+
 // How far a pipeline or the watermark has got. It's either a Time or `not_started`.
 pub type Mark = Int
 

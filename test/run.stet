@@ -1,5 +1,5 @@
 // Tries the built server on real sockets: many pipelines at once, the largest requests, and the
-// same answers after it's killed and after it's shut down.
+// same answers after it's killed, after it's shut down and when its memory is full.
 import conns { Conns }
 import exec
 import net
@@ -16,20 +16,33 @@ fn main() {
   check_answers(port)
   _ = exec.stop(first, :kill, 10s)
 
-  for _ in 0..2 {
-    server = start_server(port)
-    check_answers(port)
-    if exec.stop(server, :term, 10s) is not :exited(0) { panic("the server didn't stop cleanly") }
-  }
+  second = start_server(port)
+  check_answers(port)
+  fill_memory(port)
+  check_answers(port)
+  shut_down(second)
+
+  third = start_server(port)
+  check_answers(port)
+  shut_down(third)
 }
 
 fn start_server(port: net.Port) -> exec.Child {
   program = Env.get("PROGRAM") else panic("PROGRAM isn't set")
   command = exec.any_program(program, ["--listen", "127.0.0.1:{port}", "--data", "data"])
-  :started(server) = exec.start(command, exec.Start { output: :pipe, error: :inherit })
-    else panic("the server didn't start")
+  memory = exec.EnvVar { name: "STET_MEMORY", value: "200M" }
+  :started(server) = exec.start(command, exec.Start {
+    output: :pipe,
+    error: :inherit,
+    settings: [memory],
+  }) else panic("the server didn't start")
+
   if Exec.stream(server, :output)?.next() is none { panic("the server didn't start") }
   server
+}
+
+fn shut_down(server: exec.Child) {
+  if exec.stop(server, :term, 10s) is not :exited(0) { panic("the server didn't stop cleanly") }
 }
 
 // Sends each script on a connection of its own, all at once, and returns what each got back.
@@ -92,6 +105,18 @@ fn write_largest_value(port: net.Port) {
   request = "WRITE {longest_name} {longest_name} {later} {largest_value}\n"
   expect_reply(port, "the largest write", request, "OK {writes_each}\n")
   _ = exchange(port, List.filled_by(pipeline_count, i => "PROGRESS p{i} {later}\n"))
+}
+
+fn fill_memory(port: net.Port) {
+  accepted = "OK {later}\n"
+  for round in 0..300 {
+    writes = List.filled_by(16, i => "WRITE filler-{round} f{i} {later + 1} {largest_value}\n")
+    reply = exchange(port, [writes.join("")])[0]
+    if reply.replace(accepted, "") == "ERR full\n" { return }
+    if reply != accepted.repeat(16) { panic("wrong reply while filling memory") }
+  }
+
+  panic("the server took more than its memory limit")
 }
 
 fn check_answers(port: net.Port) {
