@@ -76,6 +76,22 @@ pub fn State.apply(edit self, change: Change) fails Refusal {
     }
   }
 
+  // A pipeline's progress comes only from its own reports, and only its removal unregisters it.
+  claim every name: Name {
+    was = (old @pipelines.progress).get(name)
+    now = @pipelines.progress.get(name)
+    match change {
+      :register(it) if it == name => fails or now == (was else old @watermark())
+      :progress(it, time) if it == name => if was is some(passed) {
+        now == max(passed, time)
+      } else {
+        fails
+      }
+      :remove(it) if it == name => now is none
+      else => now == was
+    }
+  }
+
   if @refusal(change) is some(reason) { fail reason }
   match change {
     :register(name) => @pipelines.register(name)
