@@ -19,3 +19,8 @@
 - Removing the slowest pipeline moves the watermark up to the slowest of the rest. With no pipelines it stays where it is.
 - A removed pipeline's values are kept, and its progress is forgotten.
 - Until the watermark first moves, every read is refused and no write is late.
+- `PIPELINES` lists them by name, in byte order. Names are compared byte for byte.
+- A read may name an entity or a feature twice, and then gets its rows twice.
+- A request has a minute to arrive, and a last line that has no newline isn't run.
+- While the disk can't be synced, reads get `ERR unconfirmed` too, rather than an answer that a power failure could undo.
+- A data folder that doesn't exist is created, with an empty log.
