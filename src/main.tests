@@ -242,6 +242,34 @@ test "compacting the log drops what's obsolete, and changes no answer" with scen
   })
 }
 
+// If a change were replayed twice, or against the wrong watermark, it would be refused, and the
+// server wouldn't start.
+test "changes that race with a compaction are replayed exactly once" with scenarios {
+  ending = each(Ending.all)
+  with_server(() => {
+    value = "v".repeat(60_000)
+    _ = ask("REGISTER p0\nREGISTER p1\nWRITE e0 f 0 overwritten")
+    set_disk_fault(:slow(30ms))
+    _ = tasks.map_index(2, i => {
+      for time in 0..45 {
+        _ = send(
+          "racer {i}",
+          "REGISTER t{i}\nWRITE e{i} f {time} {value}\nREMOVE t{i}\nPROGRESS p{i} {time}\n",
+        )
+      }
+    })
+
+    set_disk_fault(:ok)
+    wait(1s)
+    expect count_files_containing("overwritten") == 0
+    restart(ending)
+    expect ask("PIPELINES") == "OK 2\np0 44\np1 44"
+    for time in 0..45 {
+      expect ask("READ {time} e0,e1 f") == "OK 2\ne0 f {time} {value}\ne1 f {time} {value}"
+    }
+  })
+}
+
 test "a failure during a compaction loses nothing" with scenarios {
   with_server(() => {
     _ = ask("REGISTER p\nWRITE ann plan 5 gold\nPROGRESS p 10")
