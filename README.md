@@ -29,7 +29,7 @@ Then send it lines over TCP, as with `nc 127.0.0.1 7400`:
 - **To serve other machines,** set `TOKENS=name:token,name:token`, with a long random token for each client. Without it, the server only starts on a loopback address. Any token may do anything, and there's no TLS, so keep it on a private network.
 - **All values are kept in memory,** at about 270 bytes for each feature of each entity, and 45 for each further short value. `STET_MEMORY=8G` sets the limit. Near 70% of it, writes get `ERR full`, while reads and progress go on.
 - **The data folder** holds the log, which needs room for a second copy while it's compacted. Ten million short values take 540 MB there, and about 4 s to load.
-- SIGTERM shuts it down cleanly. It exits with 2 for a bad setting, 3 if the data is in use, and 4 if it's damaged.
+- SIGTERM shuts it down within about 4 s. It exits with 2 for a bad setting, 3 if the data is in use, and 4 if it's damaged.
 
 ## The protocol
 A request is a line of UTF-8, of up to 1 MiB, with one space between its parts. `W` below is the watermark after the request, or `none` until it first moves.
@@ -60,7 +60,7 @@ These errors close the connection, and no later line on it is run. So a progress
 | `bad_request`, `too_long` | The line isn't a request, or is over a limit |
 | `busy` | There's no room for the connection |
 | `full`, `unavailable` | There's no room for the change, or the disk failed. It wasn't made |
-| `unconfirmed` | The disk failed. Any request that has had no other reply may or may not have taken effect |
+| `unconfirmed` | The disk failed, or a shutdown ran out of time. Any request that has had no other reply may or may not have taken effect |
 
 After `unconfirmed` or a lost connection, send the unanswered requests again, in order. A repeated write counts as a new one, so it wins a tie, and it gets `ERR late` if the watermark has passed it since.
 

@@ -30,7 +30,7 @@ pub type Failure =
   | busy         // There's no room for the connection.
   | full         // There's no room for the change, in memory or on disk.
   | unavailable  // The disk failed, and the change wasn't made.
-  | unconfirmed  // The disk failed, and changes that haven't had a reply may or may not last.
+  | unconfirmed  // A sync failed or was cut short, so unanswered changes may or may not last.
 
 // Returns none if the line isn't a request.
 pub fn parse(line: [u8]) -> Request? {
