@@ -5,7 +5,7 @@ must only panic explicitly
 import bytes { Bytes }
 import ./history { History }
 import ./pipelines { Pipelines }
-import ./terms { Cell, Mark, Name, Time, Value, Version }
+import ./terms { Cell, Mark, Name, not_started, Time, Value, Version }
 
 pub const max_pipelines = 10_000
 
@@ -24,6 +24,8 @@ pub type State {
   pub readonly pipelines: Pipelines = Pipelines.new(),
   pub readonly histories: Map<Cell, History> = Map(),
 }
+  claim @pipelines.progress.size <= max_pipelines
+
   // The watermark never moves backward, and nothing at or below it ever changes.
   claim every method { @watermark() >= old @watermark() }
   claim every method {
@@ -39,6 +41,7 @@ spec fn State.written_at(self, cell: Cell, time: Time) -> Value? {
 
 pub fn State.new() -> State {
   claim every cell: Cell, time: Time { result.written_at(cell, time) is none }
+  claim result.pipelines.progress.is_empty() and result.watermark() == not_started
 
   State {}
 }
@@ -47,6 +50,19 @@ pub fn State.watermark(self) -> Mark { @pipelines.watermark }
 
 // Returns why a change can't be made, or none if it can.
 pub fn State.refusal(self, change: Change) -> Refusal? {
+  // A change is refused for the reasons that README.md gives, and no others. The limit is written
+  // out, so that a slip in the constant doesn't change the claim too.
+  claim (result is some(:late(_)))
+    == (change is :write(_, version) and version.time <= @pipelines.watermark)
+  claim (result is some(:unknown_pipeline))
+    == (change is :progress(name, _) | :remove(name) and not @pipelines.progress.has(name))
+  claim (result is some(:too_many_pipelines))
+    == (change is :register(name)
+      and not @pipelines.progress.has(name)
+      and @pipelines.progress.size == 10_000)
+  claim result is not some(:early(_))
+  claim if result is some(:late(given)) { given == @pipelines.watermark }
+
   match change {
     :write(_, version) => if version.time > @watermark() { none } else { :late(@watermark()) }
     :register(name) => {
@@ -63,7 +79,14 @@ pub fn State.refusal(self, change: Change) -> Refusal? {
 
 pub fn State.apply(edit self, change: Change) fails Refusal {
   claim succeeds == ((old self).refusal(change) is none)
+  claim if (old self).refusal(change) is some(reason) { fails reason }
   claim if fails { identical(self, old self) }
+
+  // No pipeline is locked out: once registered, it can always register again, report any time and
+  // leave.
+  claim if change is :register(name) | :progress(name, _) | :remove(name) {
+    if (old @pipelines.progress).has(name) { succeeds }
+  }
 
   // A write is accepted exactly when it's above the watermark. It then wins over any earlier one
   // with the same time, and no other value is added or lost.
@@ -91,6 +114,9 @@ pub fn State.apply(edit self, change: Change) fails Refusal {
       else => now == was
     }
   }
+
+  // With no pipeline to follow, the watermark stays where it is.
+  claim if @pipelines.progress.is_empty() { @watermark() == old @watermark() }
 
   if @refusal(change) is some(reason) { fail reason }
   match change {
