@@ -8,7 +8,7 @@ import server/wal
 import ./compaction { Compaction }
 import ./protocol { max_line_size, Reply, Request }
 import ./state { Change, State }
-import ./terms { Cell, Time, Version }
+import ./terms { Cell, Mark, Name, Time, Version }
 
 const writes_per_part = 128
 
@@ -18,12 +18,42 @@ const room_for_reads = 16 * max_line_size
 pub shared port Engine = Core { run, read, begin_compaction, next_part }
 
 pub type Core { state: State }
+  // The state changes only by the change that has just been logged, and by every such change. It
+  // has to be in the same method, or a compaction could begin in between and leave it out.
+  claim every method { wal.write.calls.size <= 1 }
+  claim every method { wal.write returned _ or identical(@state, old @state) }
+  claim every method {
+    every wal.write(record) returned _ {
+      any change: Change {
+        bytes.spells(record, change)
+          and (old @state).refusal(change) is none
+          and @state.is_after(old @state, change)
+      }
+    }
+  }
 
-pub fn Core.new(take state: State) -> Core { Core { state } }
+pub fn Core.new(take state: State) -> Core {
+  claim identical(result.state, state)
+
+  Core { state }
+}
 
 // The reply may show changes that aren't on disk yet, so it can't be sent before
 // `wait_until_saved`.
 fn Core.run(edit self, request: Request) -> Reply {
+  claim match request {
+    :change(change) => @is_outcome(old @state, change, result)
+    :read(query) => if query.time <= @state.watermark() {
+      result == :snapshot(query)
+    } else {
+      result == :refused(:early(@state.watermark()))
+    }
+    :watermark => result == :ok(@state.watermark())
+    :pipelines => result is :pipelines(listed) and lists(listed, @state.pipelines.progress)
+  }
+
+  claim request is :change(_) or wal.write never called
+
   match request {
     :change(change) => @make(change)
     :read(query) => {
@@ -35,7 +65,32 @@ fn Core.run(edit self, request: Request) -> Reply {
   }
 }
 
+// Whether each pipeline is listed once, with its progress.
+spec fn lists(listed: [(Name, Mark)], progress: Map<Name, Mark>) -> Bool {
+  listed.size == progress.size and every name, passed in progress { listed.has((name, passed)) }
+}
+
+// Whether the reply tells the truth about what became of a change.
+spec fn Core.is_outcome(self, before: State, change: Change, reply: Reply) -> Bool {
+  is_untouched = identical(@state, before) and not wal.write returned _
+  match reply {
+    :ok(watermark) => before.refusal(change) is none
+      and (any wal.write(record) returned _ { bytes.spells(record, change) })
+      and @state.is_after(before, change)
+      and watermark == @state.watermark()
+    :refused(reason) => is_untouched and before.refusal(change) == reason
+    :failed(:full) => is_untouched
+      and before.refusal(change) is none
+      and (wal.write failed :full
+        or (change is :write(_, _) and config.has_memory_for_growth returned false))
+    :failed(:unavailable) => is_untouched and before.refusal(change) is none and wal.write failed _
+    else => false
+  }
+}
+
 fn Core.make(edit self, change: Change) -> Reply {
+  claim @is_outcome(old @state, change, result)
+
   if @state.refusal(change) is some(reason) { return :refused(reason) }
 
   // A full server still takes progress, so that what it holds can be read.
@@ -53,6 +108,8 @@ fn Core.make(edit self, change: Change) -> Reply {
 
 // Looks up one row of a read that `run` has allowed.
 fn Core.read(self, cell: Cell, time: Time) -> Version? {
+  claim time <= @state.watermark() and @state.is_answer(cell, time, result)
+
   @state.read(cell, time) catch _ { panic("the watermark moved backward") }
 }
 
@@ -62,12 +119,27 @@ pub fn wait_until_saved() -> Bool { wal.wait_synced(wal.last_seq()) }
 // Applies a record of the log, and returns false if it's not one that the server could have
 // written.
 pub fn replay(edit state: State, record: [u8]) -> Bool {
+  claim every change: Change {
+    if bytes.spells(record, change) {
+      result == ((old state).refusal(change) is none)
+        and (not result or state.is_after(old state, change))
+    }
+  }
+
+  claim if bytes.try_decode<Change>(record) is none { not result }
+
   change = bytes.try_decode<Change>(record) else return false
   state.apply(change) catch _ { return false }
   true
 }
 
-pub fn is_record(record: [u8]) -> Bool { bytes.try_decode<Change>(record) is not none }
+pub fn is_record(record: [u8]) -> Bool {
+  claim every change: Change {
+    if bytes.spells(record, change) { result }
+  }
+
+  bytes.try_decode<Change>(record) is not none
+}
 
 // Writes a checkpoint for the log, a part at a time so that clients are served meanwhile. Returns
 // false if it was interrupted.

@@ -13,6 +13,9 @@ import ./engine { Core, Engine }
 import ./state { State }
 import ./talk
 
+// Nothing reaches the log except a change that's being made.
+claim never uses wal.write except [engine.Core.make]
+
 data Options is cli.Cli {
   listen: net.Address,  // where clients connect
   data: cli.File,       // the folder that holds the log

@@ -35,8 +35,56 @@ pub type State {
   }
 
 // The value of the last accepted write to a cell with exactly this time.
-spec fn State.written_at(self, cell: Cell, time: Time) -> Value? {
+pub spec fn State.written_at(self, cell: Cell, time: Time) -> Value? {
   if @histories.get(cell) is some(history) { history.written_at(time) } else { none }
+}
+
+// Whether this is `before` with the change made, and nothing else. The claims on Pipelines say
+// where that leaves the watermark, unless there's no pipeline to follow.
+pub spec fn State.is_after(self, before: State, change: Change) -> Bool {
+  @has_values_after(before, change)
+    and @has_progress_after(before, change)
+    and (not @pipelines.progress.is_empty() or @watermark() == before.watermark())
+}
+
+// A write wins over any earlier one with the same time, and no other value is added or lost.
+spec fn State.has_values_after(self, before: State, change: Change) -> Bool {
+  every cell: Cell, time: Time {
+    if change is :write(target, version) and target == cell and version.time == time {
+      @written_at(cell, time) == version.value
+    } else {
+      @written_at(cell, time) == before.written_at(cell, time)
+    }
+  }
+}
+
+// A pipeline's progress comes only from its own reports, and only its removal unregisters it.
+spec fn State.has_progress_after(self, before: State, change: Change) -> Bool {
+  every name: Name {
+    was = before.pipelines.progress.get(name)
+    now = @pipelines.progress.get(name)
+    match change {
+      :register(it) if it == name => now == (was else before.watermark())
+      :progress(it, time) if it == name => was is some(passed) and now == max(passed, time)
+      :remove(it) if it == name => now is none
+      else => now == was
+    }
+  }
+}
+
+// Whether `answer` is the cell's latest value that isn't after `time`, or none if it has no such.
+pub spec fn State.is_answer(self, cell: Cell, time: Time, answer: Version?) -> Bool {
+  was_written = if answer is some(found) {
+    found.time <= time and @written_at(cell, found.time) == found.value
+  } else {
+    true
+  }
+
+  was_written and every other: Time {
+    if other <= time and @written_at(cell, other) is not none {
+      answer is some(found) and other <= found.time
+    }
+  }
 }
 
 pub fn State.new() -> State {
@@ -88,35 +136,8 @@ pub fn State.apply(edit self, change: Change) fails Refusal {
     if (old @pipelines.progress).has(name) { succeeds }
   }
 
-  // A write is accepted exactly when it's above the watermark. It then wins over any earlier one
-  // with the same time, and no other value is added or lost.
   claim if change is :write(_, version) { succeeds == (version.time > old @watermark()) }
-  claim every cell: Cell, time: Time {
-    if succeeds and change is :write(target, version) and target == cell and version.time == time {
-      @written_at(cell, time) == version.value
-    } else {
-      @written_at(cell, time) == (old self).written_at(cell, time)
-    }
-  }
-
-  // A pipeline's progress comes only from its own reports, and only its removal unregisters it.
-  claim every name: Name {
-    was = (old @pipelines.progress).get(name)
-    now = @pipelines.progress.get(name)
-    match change {
-      :register(it) if it == name => fails or now == (was else old @watermark())
-      :progress(it, time) if it == name => if was is some(passed) {
-        now == max(passed, time)
-      } else {
-        fails
-      }
-      :remove(it) if it == name => now is none
-      else => now == was
-    }
-  }
-
-  // With no pipeline to follow, the watermark stays where it is.
-  claim if @pipelines.progress.is_empty() { @watermark() == old @watermark() }
+  claim if succeeds { @is_after(old self, change) }
 
   if @refusal(change) is some(reason) { fail reason }
   match change {
@@ -134,17 +155,7 @@ pub fn State.check_readable(self, time: Time) fails Refusal {
 // Returns what a cell held at a time, or none if it had no value yet.
 pub fn State.read(self, cell: Cell, time: Time) -> Version? fails Refusal {
   claim if time <= @watermark() { succeeds } else { fails :early(given) and given == @watermark() }
-
-  // What it returns was written, isn't from the future, and is the latest such value.
-  claim if succeeds and result is some(found) {
-    found.time <= time and @written_at(cell, found.time) == found.value
-  }
-
-  claim every other: Time {
-    if succeeds and other <= time and @written_at(cell, other) is not none {
-      result is some(found) and other <= found.time
-    }
-  }
+  claim if succeeds { @is_answer(cell, time, result) }
 
   @check_readable(time)
   (try @histories.get(cell)).as_of(time)
