@@ -114,7 +114,12 @@ fn Core.read(self, cell: Cell, time: Time) -> Version? {
 }
 
 // Waits until every change so far is on disk, and returns false if that can't be confirmed.
-pub fn wait_until_saved() -> Bool { wal.wait_synced(wal.last_seq()) }
+pub fn wait_until_saved() -> Bool {
+  claim before wal.wait_synced(seq) { last wal.last_seq returned latest and seq == latest }
+  claim result == (wal.wait_synced returned true)
+
+  wal.wait_synced(wal.last_seq())
+}
 
 // Applies a record of the log, and returns false if it's not one that the server could have
 // written.

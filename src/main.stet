@@ -16,6 +16,9 @@ import ./talk
 // Nothing reaches the log except a change that's being made.
 claim never uses wal.write except [engine.Core.make]
 
+// There's no way to the state that avoids the claims of handle_connection.
+claim never uses Engine except [talk.handle_connection, engine.write_checkpoint]
+
 data Options is cli.Cli {
   listen: net.Address,  // where clients connect
   data: cli.File,       // the folder that holds the log

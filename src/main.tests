@@ -156,6 +156,10 @@ test "nobody hears of a watermark before it's on disk" with scenarios {
     ("READ 11 ann plan\n", "ERR early 10\n"),
     ("WRITE ann plan 10 gold\n", "ERR late 10\n"),
     ("WATERMARK\n", "OK 10\n"),
+    ("PIPELINES\n", "OK 1\np 10\n"),
+    ("REGISTER p\n", "OK 10\n"),
+    ("PROGRESS p 5\n", "OK 10\n"),
+    ("WATERMARK\nHELLO\n", "OK 10\nERR bad_request\n"),
   )
   with_server(() => {
     _ = ask("REGISTER p")
@@ -166,6 +170,27 @@ test "nobody hears of a watermark before it's on disk" with scenarios {
     set_disk_fault(:ok)
     wait(10s)
     expect send("pipeline", "") == "OK 10\n"
+    expect send("client", "") == reply
+  })
+}
+
+test "nobody hears that a pipeline has joined or left before that's on disk" with scenarios {
+  (change, request, reply) = each(
+    ("REGISTER q\n", "PIPELINES\n", "OK 2\np none\nq none\n"),
+    ("REGISTER q\n", "REGISTER q\n", "OK none\n"),
+    ("REMOVE p\n", "PIPELINES\n", "OK 0\n"),
+    ("REMOVE p\n", "PROGRESS p 10\n", "ERR unknown_pipeline\n"),
+    ("REMOVE p\n", "REMOVE p\n", "ERR unknown_pipeline\n"),
+  )
+  with_server(() => {
+    _ = ask("REGISTER p")
+    set_disk_fault(:slow(5s))
+    expect send("pipeline", change) == ""
+    expect send("client", request) == ""
+
+    set_disk_fault(:ok)
+    wait(10s)
+    expect send("pipeline", "") == "OK none\n"
     expect send("client", "") == reply
   })
 }
@@ -307,8 +332,13 @@ fn expect_models_replies(edit model: Model, steps: [Step]) {
 }
 
 // These seal and read every time, so that no accepted write goes unseen.
-const closing_steps: List<Step> = [Step.watermark, :register(0), :remove(1), :progress(0, 6)]
-  + List.filled_by(8, i => Step.read(i - 1))
+const closing_steps: List<Step> = [
+  Step.watermark,
+  :pipelines,
+  :register(0),
+  :remove(1),
+  :progress(0, 6),
+] + List.filled_by(8, i => Step.read(i - 1))
 
 // Returns none if the client can't tell what became of its request.
 fn try_step(connection: Str, step: Step) -> Text? {
@@ -361,10 +391,11 @@ test "they still do if the server crashes, the power fails or the disk does" wit
       [:write(0, 0, 2, 20), :progress(0, 2), :remove(0)],
       [:write(0, 0, 2, 21), :write(0, 1, 4, 40)],
       [:read(2), :read(2), :read(4)],
+      [:pipelines, :progress(0, 1), :pipelines],
     ]))
 
     // What a client has been told has to outlast one more power failure.
-    middle = run_client("client", [:watermark, :read(2)])
+    middle = run_client("client", [:watermark, :pipelines, :read(2)])
     restart(:power_failure)
     closing = run_client("closer", closing_steps)
     expect closing.all(call => call.result is not none)

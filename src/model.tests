@@ -12,6 +12,7 @@ pub type Step =
   | write(entity: Id, feature: Id, time: Tick, value: u8)
   | read(time: Tick)
   | watermark
+  | pipelines
 
 pub fn Step.line(self) -> Text {
   match self {
@@ -21,6 +22,7 @@ pub fn Step.line(self) -> Text {
     :write(entity, feature, time, value) => "WRITE e{entity} f{feature} {time} {value}\n"
     :read(time) => "READ {time} e0,e1 f0,f1\n"
     :watermark => "WATERMARK\n"
+    :pipelines => "PIPELINES\n"
   }
 }
 
@@ -28,14 +30,16 @@ data Write { entity: Id, feature: Id, time: Tick, value: u8 }
 
 pub data Model {
   writes: List<Write> = [],              // in the order that they were accepted
-  reports: Map<Id, List<Tick>> = Map(),  // all that each registered pipeline has reported
+  reports: Map<Id, List<Tick>> = Map(),  // the times that each registered pipeline has passed
   watermark: Tick? = none,
 }
 
 // Takes a step, and returns the reply.
 pub fn Model.run(edit self, step: Step) -> Text {
   match step {
-    :register(pipeline) => if not @reports.has(pipeline) { @reports[pipeline] = [] }
+    :register(pipeline) => if not @reports.has(pipeline) {
+      @reports[pipeline] = if @watermark is some(mark) { [mark] } else { [] }
+    }
     :progress(pipeline, time) => {
       edit reported = @reports.get(pipeline) else return "ERR unknown_pipeline\n"
       reported.push(time)
@@ -53,6 +57,7 @@ pub fn Model.run(edit self, step: Step) -> Text {
       "ERR early {@watermark_text()}\n"
     }
     :watermark => {}
+    :pipelines => return @listing()
   }
 
   for time in -1..=6 {
@@ -68,8 +73,19 @@ fn Model.have_all_passed(self, time: Tick) -> Bool {
 
 fn Model.is_sealed(self, time: Tick) -> Bool { @watermark is some(mark) and time <= mark }
 
-fn Model.watermark_text(self) -> Text {
-  if @watermark is some(mark) { "{mark}" } else { "none" }
+fn Model.watermark_text(self) -> Text { mark_text(@watermark) }
+
+fn mark_text(mark: Tick?) -> Text {
+  if mark is some(time) { "{time}" } else { "none" }
+}
+
+fn Model.listing(self) -> Text {
+  var text = "OK {@reports.size}\n"
+  for pipeline in 0..=1 {
+    if @reports.get(pipeline) is some(times) { text.add("p{pipeline} {mark_text(times.max())}\n") }
+  }
+
+  text
 }
 
 fn Model.snapshot(self, time: Tick) -> Text {

@@ -19,6 +19,27 @@ pub const options: listener.Options = listener.Options {
 }
 
 pub fn handle_connection(edit connection: listener.Connection, access: Access) {
+  // After a request has been run, the client hears nothing but `unconfirmed` until a later sync.
+  claim before listener.Connection.send(_, bytes) {
+    bytes == "ERR unconfirmed\n"
+      or after Engine.run(_) returned _ { engine.wait_until_saved returned true }
+  }
+
+  // Rows are looked up after that sync, so they have to be at a time that was sealed before it.
+  claim before Engine.read(_, time) {
+    any Engine.run(_) returned :snapshot(query) { query.time == time }
+  }
+
+  // No line is run after a failure, so a progress report can't overtake a write that was lost.
+  claim before run_next(_) { not run_next returned :failed(_) }
+
+  // Flushing and reading only pass on what was given to `send`.
+  claim never uses Net.write except [
+    listener.Connection.send,
+    listener.Connection.flush,
+    listener.Connection.read_line,
+  ]
+
   if not access.admit(edit connection) { return connection.send(failure_text(:denied)) }
   loop {
     connection.mark_idle()  // A shutdown doesn't wait for a connection that is between requests.
@@ -47,6 +68,11 @@ fn run_batch(edit connection: listener.Connection) -> List<Reply> {
 }
 
 fn run_next(edit connection: listener.Connection) -> Reply {
+  claim Engine.run.calls.size <= 1
+  claim if succeeds {
+    result is :failed(:too_long | :bad_request) or Engine.run returned result
+  }
+
   line = connection.read_line(max_line_size) catch :too_long { return :failed(:too_long) }
   Engine.run(protocol.parse(line) else return :failed(:bad_request))
 }
