@@ -12,6 +12,7 @@
 4. A read never sees the future. It gets the value with the latest time that isn't after the one it asked for, and a tie goes to the write that was accepted later.
 5. Nothing that a client was told is undone by a restart, a crash or a power failure.
 6. Every answer and refusal fits some one-at-a-time order of the requests that overlapped it.
+7. With `TOKENS` set, a client that hasn't signed in can't change anything, or learn anything of what's stored.
 
 ## Other rules
 - A new pipeline counts as having passed the current watermark, and holds it there until it reports more.
@@ -24,3 +25,4 @@
 - A request has a minute to arrive, and a last line that has no newline isn't run.
 - While the disk can't be synced, reads get `ERR unconfirmed` too, rather than an answer that a power failure could undo.
 - A data folder that doesn't exist is created, with an empty log.
+- An empty `TOKENS` counts as unset, so the server then starts only on a loopback address, and lets anyone there in.

@@ -12,6 +12,10 @@ const max_sign_in_size = 1_024
 pub type Access = open | by_token(config.Tokens)
 
 pub fn from_settings(address: net.Address) -> Access {
+  claim if succeeds and result is :open {
+    settings.has("TOKENS") returned false and is_loopback(address.host)
+  }
+
   if settings.has("TOKENS") { return :by_token(config.tokens_from_env("TOKENS")) }
   if is_loopback(address.host) { return :open }
   fail config.invalid("TOKENS", "has to be set if other machines can connect")
@@ -23,6 +27,12 @@ fn is_loopback(host: Str) -> Bool {
 
 // Reads the line `AUTH token` if one is needed, and returns whether the client may go on.
 pub fn Access.admit(self, edit connection: listener.Connection) -> Bool {
+  claim if succeeds and result and self is :by_token(tokens) {
+    any auth_throttle.verify_token_text(_, _, checked) returned :valid(_) {
+      identical(checked, tokens)
+    }
+  }
+
   :by_token(tokens) = self else return true
   connection.mark_idle()
   line = connection.read_line(max_sign_in_size) catch :too_long { return false }

@@ -479,6 +479,62 @@ test "with TOKENS set, nothing is run before a client signs in" with scenarios {
   })
 }
 
+test "a stranger learns nothing of what's stored, or of how close a guess was" with scenarios {
+  first_line = each(
+    "READ 10 ann plan",
+    "READ 11 ann plan",
+    "WRITE ann plan 10 gold",
+    "PROGRESS p 20",
+    "PROGRESS q 20",
+    "PIPELINES",
+    "AUTH {token[..31]}",
+    "AUTH {token.upper_ascii()}",
+    "AUTH ann:{token}",
+  )
+  with_server(() => {
+    start(["TOKENS=ann:{token}"])
+    _ = ask("AUTH {token}\nREGISTER p\nWRITE ann plan 5 free\nPROGRESS p 10")
+
+    // Neither another client's sign-in nor a second try lets it in.
+    reply = write_bytes("stranger", "{first_line}\nAUTH {token}\nREAD 10 ann plan\n", 5s)
+    expect reply.bytes() == "ERR denied\n"
+    expect reply.is_closed()
+    expect ask("PIPELINES") == "OK 1\np 10"
+  })
+}
+
+test "each token works until it's taken out, and none is logged or saved" with scenarios {
+  other_token = "fedcba9876543210fedcba9876543210"
+  scenarios.run(main, autostart: false, () => {
+    since = checkpoint()
+    start(["TOKENS=ann:{token},bob:{other_token}", "--listen", "0.0.0.0:8090", "--data", "data"])
+    expect send("ann", "AUTH {token}\nREGISTER p\n") == "OK\nOK none\n"
+    expect send("bob", "AUTH {other_token}\nPROGRESS p 10\n") == "OK\nOK 10\n"
+    expect send("bob", "AUTH {other_token}\n") == "ERR bad_request\n"
+
+    start(["TOKENS=ann:{token}"])
+    expect send("bob again", "AUTH {other_token}\nWATERMARK\n") == "ERR denied\n"
+    expect send("ann again", "AUTH {token}\nWATERMARK\n") == "OK\nOK 10\n"
+    for secret in [token, other_token] {
+      expect not since.was_logged(secret) and not since.output().contains(secret)
+      expect count_files_containing(secret) == 0
+    }
+  })
+}
+
+test "a bad TOKENS doesn't leave the server open" with scenarios {
+  (setting, address) = each(
+    ("TOKENS=ann", "127.0.0.1:8090"),
+    ("TOKENS=ann:", "127.0.0.1:8090"),
+    ("TOKENS=", "0.0.0.0:8090"),  // An empty setting counts as unset.
+  )
+  scenarios.run(main, autostart: false, () => {
+    since = checkpoint()
+    start([setting, "--listen", address, "--data", "data"])
+    expect since.exit_codes() == [2]
+  })
+}
+
 test "without TOKENS, it won't listen where other machines can connect" with scenarios {
   address = each("0.0.0.0:8090", ":8090", "[::]:8090", "10.1.2.3:8090")
   scenarios.run(main, autostart: false, () => {

@@ -1,6 +1,7 @@
 // Handles one connection: it reads lines, has the engine run them, and sends the replies.
 import net
 import tasks
+import server/auth_throttle
 import server/listener
 import ./access { Access }
 import ./engine { Engine }
@@ -19,6 +20,14 @@ pub const options: listener.Options = listener.Options {
 }
 
 pub fn handle_connection(edit connection: listener.Connection, access: Access) {
+  // A client that hasn't been let in can't run anything, and all that it hears is fixed text.
+  claim before Engine.run(_) { Access.admit returned true }
+  claim before listener.Connection.send(_, bytes) {
+    Access.admit returned true
+      or bytes == "ERR denied\n"
+      or (bytes == "OK\n" and auth_throttle.verify_token_text returned :valid(_))
+  }
+
   // After a request has been run, the client hears nothing but `unconfirmed` until a later sync.
   claim before listener.Connection.send(_, bytes) {
     bytes == "ERR unconfirmed\n"
