@@ -1,11 +1,15 @@
 // These tests run the real main on a simulated network and clock.
+import bytes
 import concurrency_check { Call, Timing }
 import tasks
 import server/scenarios {
-  checkpoint, close, count_files_containing, kill, power_loss, send_sigterm, set_disk_fault, start,
-  wait, write_bytes, write_bytes_until,
+  checkpoint, close, count_files_containing, kill, power_loss, read_file_bytes, run_command,
+  send_sigterm, set_disk_fault, start, wait, write_bytes, write_bytes_until, write_file,
 }
+import server/wal
 import ./model { Model, Step }
+import ./state { Change }
+import ./terms { Cell, Time, Value, Version }
 
 fn with_server(scenario: fn()) {
   scenarios.run(main, settings: ["--listen", "127.0.0.1:8090", "--data", "data"], scenario)
@@ -307,6 +311,87 @@ test "a failure during a compaction loses nothing" with scenarios {
     restart(:power_failure)
     expect ask("PROGRESS p 20\nREAD 10 ann plan\nREAD 20 ann plan")
       == "OK 20\nOK 1\nann plan 5 gold\nOK 1\nann plan 15 silver"
+  })
+}
+
+// ## Refusing to start
+
+// Adds records to the log of a server that isn't running, as a faulty version might have.
+fn append_to_log(records: [List<u8>]) {
+  scenarios.main_host().run_function(() => {
+    var log = wal.open_blocking("data", "changes", _ => true)
+    for record in records { log.append(record) }
+    wal.ended(log)
+  })
+}
+
+fn write_record(time: Time, value: Value) -> List<u8> {
+  bytes.encode(Change.write(Cell { entity: "ann", feature: "plan" }, Version { time, value }))
+}
+
+test "it won't start if a logged change breaks the rules, or can't be read" with scenarios {
+  bad_record = each(
+    write_record(10, "late"),
+    bytes.encode(Change.progress("unknown", 20)),
+    bytes.encode(Change.remove("unknown")),
+    concat([write_record(15, "gold"), "trailing"]),
+    concat(["not a change"]),
+  )
+  with_server(() => {
+    _ = ask("REGISTER p\nWRITE ann plan 5 free\nPROGRESS p 10")
+    send_sigterm()
+
+    // A record that keeps the rules is replayed, so it isn't the appending that does the harm.
+    append_to_log([write_record(11, "silver")])
+    close("client")
+    start([])
+    expect ask("PROGRESS p 11\nREAD 11 ann plan") == "OK 11\nOK 1\nann plan 11 silver"
+    send_sigterm()
+
+    append_to_log([bad_record, write_record(30, "gold")])
+    since = checkpoint()
+    start([])
+    start([])  // The first try mustn't have repaired the log by dropping part of it.
+    expect since.exit_codes() == [4, 4]
+    expect not since.output().contains("listening")
+  })
+}
+
+type Damage = changed_byte | cut_short
+
+test "it won't start on a damaged log, and does once that's restored" with scenarios {
+  damage = each(Damage.all)
+  with_server(() => {
+    _ = ask("REGISTER p\nWRITE ann plan 5 free")
+    _ = ask("PROGRESS p 10")
+    send_sigterm()
+    saved = read_file_bytes("data/changes.0") else panic("there's no log")
+    at = saved.find_bytes("free") else panic("the value isn't in the log")
+    write_file("data/changes.0", match damage {
+      :changed_byte => saved.replace("free", "tree")
+      :cut_short => copy saved[..at]
+    })
+
+    since = checkpoint()
+    start([])
+    expect since.exit_codes() == [4]
+
+    write_file("data/changes.0", saved)
+    close("client")
+    start([])
+    expect ask("READ 10 ann plan") == "OK 1\nann plan 5 free"
+  })
+}
+
+test "a second server can't take the data or the port of the first" with scenarios {
+  (arguments, exit_code) =
+    each(("--listen 127.0.0.1:8091 --data data", 3), ("--listen 127.0.0.1:8090 --data other", 1))
+  with_server(() => {
+    _ = ask("REGISTER p\nPROGRESS p 10")
+    expect run_command(arguments).exit_code == exit_code
+    expect ask("PROGRESS p 20") == "OK 20"
+    restart(:power_failure)
+    expect ask("WATERMARK") == "OK 20"
   })
 }
 
