@@ -69,6 +69,19 @@ test "removing a pipeline never lowers the watermark" with scenarios {
   })
 }
 
+test "a registration past 10,000 is refused, and isn't logged" with scenarios {
+  with_server(() => {
+    registrations = List.filled_by(10_000, i => "REGISTER p{i}\n").join("")
+    expect send("client", registrations) == "OK none\n".repeat(10_000)
+    expect ask("REGISTER extra\nPROGRESS extra 1\nREGISTER p0")
+      == "ERR too_many_pipelines\nERR unknown_pipeline\nOK none"
+
+    restart(:power_failure)
+    expect ask("REGISTER extra") == "ERR too_many_pipelines"
+    expect ask("REMOVE p0\nREGISTER extra") == "OK none\nOK none"
+  })
+}
+
 // ## Writes and reads
 
 test "a read gets the latest value that isn't after its time" with scenarios {

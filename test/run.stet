@@ -1,5 +1,6 @@
 // Tries the built server on real sockets: many pipelines at once, the largest requests, and the
-// same answers after it's killed, after it's shut down and when its memory is full.
+// same answers after it's killed, after it's shut down and when its memory is full. Last, it tries
+// the most pipelines and too many connections.
 import conns { Conns }
 import exec
 import net
@@ -7,6 +8,7 @@ import settings
 
 const pipeline_count = 200
 const writes_each = 2_000
+const few_files = 128
 
 fn main() {
   port = settings.port("PORT") else panic("PORT isn't set")
@@ -24,10 +26,18 @@ fn main() {
 
   third = start_server(port)
   check_answers(port)
+  register_most_pipelines(port)
   shut_down(third)
+
+  fourth = start_server(port, limits: [
+    exec.ResourceLimit { resource: :files, soft: few_files, hard: few_files },
+  ])
+  check_longest_listing(port)
+  fill_connections(port)
+  shut_down(fourth)
 }
 
-fn start_server(port: net.Port) -> exec.Child {
+fn start_server(port: net.Port, limits: List<exec.ResourceLimit> = []) -> exec.Child {
   program = Env.get("PROGRAM") else panic("PROGRAM isn't set")
   command = exec.any_program(program, ["--listen", "127.0.0.1:{port}", "--data", "data"])
   memory = exec.EnvVar { name: "STET_MEMORY", value: "200M" }
@@ -35,6 +45,7 @@ fn start_server(port: net.Port) -> exec.Child {
     output: :pipe,
     error: :inherit,
     settings: [memory],
+    limits,
   }) else panic("the server didn't start")
 
   if Exec.stream(server, :output)?.next() is none { panic("the server didn't start") }
@@ -160,4 +171,55 @@ fn check_longest_line(port: net.Port) {
   row = "{longest_name} {longest_name} {later} {largest_value}\n"
   reply = "OK 391024\n" + "x {longest_name} none\n".repeat(390_000) + row.repeat(1_024)
   expect_reply(port, "the longest line", "READ {later} {entities} {longest_name}\n", reply)
+}
+
+fn long_pipeline_name(i: Int) -> Text { i.zero_pad(256) }
+
+// The memory is still full, which mustn't stop a pipeline from joining or leaving.
+fn register_most_pipelines(port: net.Port) {
+  removals = List.filled_by(pipeline_count, i => "REMOVE p{i}\n").join("")
+  expect_reply(port, "REMOVE", removals, "OK {later}\n".repeat(pipeline_count))
+
+  for thousand in 0..10 {
+    requests = List.filled_by(1_000, i => "REGISTER {long_pipeline_name(thousand * 1_000 + i)}\n")
+    expect_reply(port, "the most pipelines", requests.join(""), "OK {later}\n".repeat(1_000))
+  }
+
+  expect_reply(port, "a pipeline too many", "REGISTER extra\n", "ERR too_many_pipelines\n")
+  check_longest_listing(port)
+}
+
+fn check_longest_listing(port: net.Port) {
+  listing = "OK 10000\n" + List.filled_by(10_000, i => "{long_pipeline_name(i)} {later}\n").join("")
+  expect_reply(port, "the longest listing", "PIPELINES\n".repeat(8), listing.repeat(8))
+}
+
+// Sends a request on a connection that stays open, and returns the one line of its reply.
+fn ask(client: net.Conn, request: Str) -> Text {
+  _ = Net.write(client, request)
+  var reply = List<u8>()
+  while not reply.ends_with("\n") and Net.read(client, edit reply, 100) is :ok(_) {}
+  reply.utf8_lossy()
+}
+
+fn fill_connections(port: net.Port) {
+  var clients = List<net.Conn>()
+  loop {
+    client = net.connect("127.0.0.1", port)
+    reply = ask(client, "WATERMARK\n")
+    if reply == "ERR busy\n" { break }
+    if reply != "OK {later}\n" { panic("wrong reply while filling the connections") }
+    if clients.size >= few_files { panic("the server took more connections than it has files") }
+    clients.push(client)
+  }
+
+  if clients.size < few_files / 4 { panic("the server was busy too soon") }
+  removal = "REMOVE {long_pipeline_name(0)}\n"
+  if ask(net.connect("127.0.0.1", port), removal) != "ERR busy\n" { panic("a client got in") }
+
+  // Those that got in are still served, and the request that was turned away wasn't run.
+  if ask(clients[0], removal) != "OK {later}\n" { panic("a busy server ran a request") }
+  if not clients.all(client => ask(client, "WATERMARK\n") == "OK {later}\n") {
+    panic("a client lost its place")
+  }
 }
