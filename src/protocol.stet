@@ -84,6 +84,12 @@ fn parse_time(word: Str) -> Time? { Time.of(try word.to_int()) }
 
 // Returns the whole reply, apart from the rows of a snapshot.
 pub fn Reply.text(self) -> Text {
+  // A client can always tell a refusal from a success, and read back the watermark that was meant.
+  claim result.starts_with(if self is :refused(_) | :failed(_) { "ERR " } else { "OK " })
+  claim if self is :ok(watermark) { shows_mark(result, "OK ", watermark) }
+  claim if self is :refused(:late(watermark)) { shows_mark(result, "ERR late ", watermark) }
+  claim if self is :refused(:early(watermark)) { shows_mark(result, "ERR early ", watermark) }
+
   match self {
     :ok(watermark) => "OK {mark_text(watermark)}\n"
     :snapshot(query) => "OK {query.cell_count()}\n"
@@ -98,6 +104,16 @@ pub fn Reply.text(self) -> Text {
     :refused(:unknown_pipeline) => "ERR unknown_pipeline\n"
     :refused(:too_many_pipelines) => "ERR too_many_pipelines\n"
   }
+}
+
+// Whether a line is `opening` and then a word that a client would read as `mark`.
+spec fn shows_mark(line: [u8], opening: [u8], mark: Mark) -> Bool {
+  if line.size <= opening.size or not line.starts_with(opening) or not line.ends_with("\n") {
+    return false
+  }
+
+  word = line[opening.size..line.size - 1]
+  if mark == not_started { word == "none" } else { parsed_int(word) == mark }
 }
 
 pub fn failure_text(failure: Failure) -> Text { "ERR {failure.name}\n" }

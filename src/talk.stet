@@ -114,6 +114,8 @@ fn add_rows(edit connection: listener.Connection, edit output: Text, query: Quer
 
 // The listener calls this whenever a connection ends, unless handle_connection returned normally.
 pub fn send_goodbye(socket: net.Conn, reason: listener.EndReason) {
+  claim before Net.write(_, bytes) { reason is :full and bytes == "ERR busy\n" }
+
   match reason {
     :full => _ = Net.write(socket, failure_text(:busy).bytes)
     :draining | :idle | :too_long | :stopped(_) | :closed | :aborted => {}
