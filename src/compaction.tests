@@ -1,13 +1,13 @@
-import ./model { Step }
+import ./model { Id, Step }
 import ./protocol
-import ./terms { Cell, Version }
+import ./terms { Cell, Value, Version }
 
 // Applies the steps that are changes, and returns the ones that were accepted, as the log has them.
 fn run_steps(edit state: State, steps: [Step]) -> List<Change> {
   var accepted = List<Change>()
   for step in steps {
     :change(change) =
-      (protocol.parse(step.line().trim_end()) else panic("a bad step")) else continue
+      (protocol.parse(step.line().trim_suffix("\n")) else panic("a bad step")) else continue
     state.apply(change) catch _ { continue }
     accepted.push(change)
   }
@@ -38,10 +38,37 @@ test "a compaction and the changes made during it rebuild the state" (
   expect every_answer(rebuilt) == every_answer(state)
 }
 
+type PartSize = Size where 1 <= it <= 4
+
+test "a compaction lists the last write at each time once, whatever its time and value" (
+  writes: List<(Id, Version)>,
+  max_writes: PartSize,
+) {
+  var state = State.new(), expected = Map<(Cell, Time), Value>()
+  for (entity, version) in writes {
+    cell = Cell { entity: "e{entity}", feature: "f" }
+    state.apply(:write(cell, version))
+    expected[(cell, version.time)] = version.value
+  }
+
+  var compaction = Compaction.begin(state), listed = Map<(Cell, Time), Value>()
+  loop {
+    part = compaction.next_part(state, max_writes)
+    if part.is_empty() { break }
+    expect part.size <= max_writes
+    for change in part {
+      :write(cell, version) = change else panic("there are no pipelines to list")
+      expect listed.put((cell, version.time), version.value) is none
+    }
+  }
+
+  expect listed == expected
+}
+
 fn every_answer(state: State) -> Map<(Cell, Int), Version?> {
   var answers = Map<(Cell, Int), Version?>()
   for cell, history in state.histories {
-    for time in -1..=6 { answers[(cell, time)] = history.as_of(time) }
+    for tick in -4..=7 { answers[(cell, tick)] = history.as_of(model.time_of(tick)) }
   }
 
   answers

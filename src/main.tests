@@ -284,6 +284,51 @@ test "compacting the log drops what's obsolete, and changes no answer" with scen
   })
 }
 
+// The log compacts itself within about an hour of any change.
+fn compact() { wait(61m, jumps: 10) }
+
+test "a compaction keeps the oddest values at the oddest times, in every cell" with scenarios {
+  times = [-Int.max_value(), -(1 << 32), -3, -2, -1, 0, 1, 1 << 32, Int.max_value()]
+  value = each("", " ", "none", "caf\u{e9}\t\u{0}", "v".repeat(65_536))
+  entities = ["first", "n".repeat(256), "last"]
+  with_server(() => {
+    _ = ask("WRITE first f 0 overwritten")
+    for entity in entities {
+      for time in times { expect ask("WRITE {entity} f {time} {value}") == "OK none" }
+    }
+
+    _ = ask("REGISTER p\nPROGRESS p {Int.max_value()}")
+    compact()
+    expect count_files_containing("overwritten") == 0
+    restart(:power_failure)
+    for entity in entities {
+      for time in times {
+        expect ask("READ {time} {entity} f") == "OK 1\n{entity} f {time} {value}"
+      }
+    }
+  })
+}
+
+test "a compaction keeps each pipeline's progress, and lets none hide another" with scenarios {
+  (setup, listing, watermark) = each(
+    ("REGISTER p\nREGISTER q\nPROGRESS q -5", "OK 2\np none\nq -5", "none"),
+    ("REGISTER p\nREGISTER q\nPROGRESS p 9\nPROGRESS q -5", "OK 2\np 9\nq -5", "-5"),
+    (
+      "REGISTER stand-in\nPROGRESS stand-in 0\nREGISTER p\nPROGRESS stand-in 9",
+      "OK 2\np 0\nstand-in 9",
+      "0",
+    ),
+    ("REGISTER p\nPROGRESS p -9223372036854775807\nREMOVE p", "OK 0", "-9223372036854775807"),
+  )
+  with_server(() => {
+    _ = ask("REGISTER departed\nREMOVE departed\n{setup}")
+    compact()
+    expect count_files_containing("departed") == 0
+    restart(:power_failure)
+    expect ask("PIPELINES\nWATERMARK") == "{listing}\nOK {watermark}"
+  })
+}
+
 // If a change were replayed twice, or against the wrong watermark, it would be refused, and the
 // server wouldn't start.
 test "changes that race with a compaction are replayed exactly once" with scenarios {
@@ -423,6 +468,20 @@ test "one client gets the model's replies, before and after a restart" (
   })
 }
 
+test "it gets them after a compaction too" (before: List<Step>, after: List<Step>) with scenarios {
+  with_server(() => {
+    var model = Model {}
+    _ = ask("REGISTER departed\nREMOVE departed")
+    expect_models_replies(edit model, [Step.register(0)] + before)
+    compact()
+    expect count_files_containing("departed") == 0
+    close("client")  // It has been idle for too long.
+    expect_models_replies(edit model, after + [Step.pipelines])
+    restart(:power_failure)
+    expect_models_replies(edit model, closing_steps)
+  })
+}
+
 fn expect_models_replies(edit model: Model, steps: [Step]) {
   var expected = ""
   for step in steps { expected.add(model.run(step)) }
@@ -435,8 +494,8 @@ const closing_steps: List<Step> = [
   :pipelines,
   :register(0),
   :remove(1),
-  :progress(0, 6),
-] + List.filled_by(8, i => Step.read(i - 1))
+  :progress(0, 7),
+] + List.filled_by(12, i => Step.read(i - 4))
 
 // Returns none if the client can't tell what became of its request.
 fn try_step(connection: Str, step: Step) -> Text? {

@@ -3,7 +3,23 @@
 
 // There are few names and times, so that steps often collide.
 pub type Id = Int where 0 <= it <= 1
-pub type Tick = Int where -1 <= it <= 6
+pub type Tick = Int where -4 <= it <= 7
+
+// The first and last ticks stand for the earliest and the latest time that there is.
+pub table time_of(tick: Tick) -> Int {
+  -4   => -9_223_372_036_854_775_807
+  7    => 9_223_372_036_854_775_807
+  else => tick
+}
+
+// The first few values are those that a slip would be likeliest to lose or change.
+table value_of(number: u8) -> Text {
+  0    => ""
+  1    => "none"
+  2    => " two, words "
+  3    => "caf\u{e9}\t\u{0}"
+  else => "{number}"
+}
 
 pub type Step =
   | register(pipeline: Id)
@@ -17,10 +33,11 @@ pub type Step =
 pub fn Step.line(self) -> Text {
   match self {
     :register(pipeline) => "REGISTER p{pipeline}\n"
-    :progress(pipeline, time) => "PROGRESS p{pipeline} {time}\n"
+    :progress(pipeline, time) => "PROGRESS p{pipeline} {time_of(time)}\n"
     :remove(pipeline) => "REMOVE p{pipeline}\n"
-    :write(entity, feature, time, value) => "WRITE e{entity} f{feature} {time} {value}\n"
-    :read(time) => "READ {time} e0,e1 f0,f1\n"
+    :write(entity, feature, time, value) =>
+      "WRITE e{entity} f{feature} {time_of(time)} {value_of(value)}\n"
+    :read(time) => "READ {time_of(time)} e0,e1 f0,f1\n"
     :watermark => "WATERMARK\n"
     :pipelines => "PIPELINES\n"
   }
@@ -60,7 +77,7 @@ pub fn Model.run(edit self, step: Step) -> Text {
     :pipelines => return @listing()
   }
 
-  for time in -1..=6 {
+  for time in -4..=7 {
     if not @is_sealed(time) and @have_all_passed(time) { @watermark = time }
   }
 
@@ -76,7 +93,7 @@ fn Model.is_sealed(self, time: Tick) -> Bool { @watermark is some(mark) and time
 fn Model.watermark_text(self) -> Text { mark_text(@watermark) }
 
 fn mark_text(mark: Tick?) -> Text {
-  if mark is some(time) { "{time}" } else { "none" }
+  if mark is some(time) { "{time_of(time)}" } else { "none" }
 }
 
 fn Model.listing(self) -> Text {
@@ -97,7 +114,7 @@ fn Model.snapshot(self, time: Tick) -> Text {
 
       // The sort is stable, so the last of a tie is the one that was accepted last.
       row = if known.sorted_by(it => it.time).last() is some(it) {
-        "{it.time} {it.value}"
+        "{time_of(it.time)} {value_of(it.value)}"
       } else {
         "none"
       }
