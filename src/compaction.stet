@@ -11,7 +11,7 @@ must only panic explicitly
 
 import ./pipelines { Pipelines }
 import ./state { Change, State }
-import ./terms { Mark, not_started, Time }
+import ./terms { Cell, Mark, not_started, Time }
 
 pub type Compaction {
   pipeline_changes: List<Change>,
@@ -19,8 +19,28 @@ pub type Compaction {
   cell_index: Size = 0,
   listed_up_to: Mark = not_started,  // within the cell at cell_index
 }
+  claim @cell_index <= @cell_count
+  claim every change in @pipeline_changes { change is not :write(_, _) }
+
+// Whether the compaction has yet to reach this time in the cell at `index`.
+spec fn Compaction.is_ahead(self, index: Int, time: Time) -> Bool {
+  index < @cell_count and (index > @cell_index or (index == @cell_index and time > @listed_up_to))
+}
+
+// Whether the change is a write of a value that the state has.
+spec fn is_held(change: Change, state: State) -> Bool {
+  change is :write(cell, version) and state.written_at(cell, version.time) == version.value
+}
+
+spec fn writes_to(change: Change, cell: Cell, time: Time) -> Bool {
+  change is :write(target, version) and target == cell and version.time == time
+}
 
 pub fn Compaction.begin(state: State) -> Compaction {
+  claim every index in 0..state.histories.size {
+    every time: Time { result.is_ahead(index, time) }
+  }
+
   Compaction { pipeline_changes: rebuild(state.pipelines), cell_count: state.histories.size }
 }
 
@@ -28,9 +48,37 @@ pub fn Compaction.begin(state: State) -> Compaction {
 pub fn Compaction.next_part(edit self, state: State, max_writes: Size) -> List<Change> {
   require max_writes > 0
 
+  // It passes no value without listing it.
+  claim every index in 0..@cell_count {
+    every time: Time {
+      cell = state.histories.key_at(index)
+      if (old self).is_ahead(index, time) and state.written_at(cell, time) is not none {
+        @is_ahead(index, time) or any change in result { writes_to(change, cell, time) }
+      }
+    }
+  }
+
+  // It makes up no value, and the pipelines come once, after all the cells.
+  claim if result.first() is some(:write(_, _)) {
+    (every change in result { is_held(change, state) })
+      and @pipeline_changes == old @pipeline_changes
+  } else {
+    @cell_index == @cell_count and result == old @pipeline_changes and @pipeline_changes.is_empty()
+  }
+
   if state.histories.size < @cell_count { panic("a cell was removed") }
   var part = List<Change>()
   while @cell_index < @cell_count and part.size < max_writes {
+    invariant every change in part { is_held(change, state) }
+    invariant every index in 0..@cell_count {
+      every time: Time {
+        cell = state.histories.key_at(index)
+        if (old self).is_ahead(index, time) and state.written_at(cell, time) is not none {
+          @is_ahead(index, time) or any change in part { writes_to(change, cell, time) }
+        }
+      }
+    }
+
     // Cells are never removed, so each keeps its position.
     if state.histories.value_at(@cell_index).first_after(@listed_up_to) is some(version) {
       @listed_up_to = version.time

@@ -149,17 +149,40 @@ pub fn is_record(record: [u8]) -> Bool {
 // Writes a checkpoint for the log, a part at a time so that clients are served meanwhile. Returns
 // false if it was interrupted.
 pub fn write_checkpoint(checkpoint: wal.Checkpoint) -> Bool {
+  // The log replays what's written from this moment on, so no other task may run before it begins.
+  claim before Engine.begin_compaction { not wal.Checkpoint.yield_now called }
+
+  // Each part is put before the next is asked for, and it reports success only after the last.
+  claim before Engine.next_part(_) {
+    after Engine.next_part(_) returned part { put_part(part: part) returned _ }
+  }
+
+  claim before put_part(_, part) { last Engine.next_part returned latest and latest == part }
+  claim if result { last Engine.next_part returned part and part.is_empty() }
+
   var compaction = Engine.begin_compaction()
   loop {
     part = Engine.next_part(edit compaction)
     if part.is_empty() { return true }
-    for change in part { checkpoint.put(bytes.encode(change)) }
+    put_part(checkpoint, part)
     if not checkpoint.yield_now() { return false }
   }
+}
+
+fn put_part(checkpoint: wal.Checkpoint, part: [Change]) {
+  claim wal.Checkpoint.put.calls.size == part.size
+  claim before wal.Checkpoint.put(_, record) {
+    part.get(wal.Checkpoint.put.calls.size) is some(change) and bytes.spells(record, change)
+  }
+
+  for change in part { checkpoint.put(bytes.encode(change)) }
 }
 
 fn Core.begin_compaction(self) -> Compaction { Compaction.begin(@state) }
 
 fn Core.next_part(self, edit compaction: Compaction) -> List<Change> {
+  claim Compaction.next_part.calls.size == 1
+  claim last Compaction.next_part returned part and part == result
+
   compaction.next_part(@state, writes_per_part)
 }

@@ -44,6 +44,13 @@ pub fn History.as_of(self, time: Time) -> Version? {
 }
 
 pub fn History.first_after(self, mark: Mark) -> Version? {
+  claim if result is some(found) { found.time > mark and @written_at(found.time) == found.value }
+  claim every other: Time {
+    if other > mark and @written_at(other) is not none {
+      result is some(found) and found.time <= other
+    }
+  }
+
   var later = @values.iter()
   if Time.of(mark) is some(time) { later = later.greater_than(time) }
   first = try later.next()

@@ -34,6 +34,15 @@ pub type State {
     }
   }
 
+  // A cell keeps its position, which is how a compaction knows where it has got to.
+  claim every method { @has_cells_of(old self) }
+
+// Whether it begins with the same cells as an earlier state, in the same order.
+pub spec fn State.has_cells_of(self, earlier: State) -> Bool {
+  earlier.histories.size <= @histories.size
+    and every i in 0..earlier.histories.size { @histories.key_at(i) == earlier.histories.key_at(i) }
+}
+
 // The value of the last accepted write to a cell with exactly this time.
 pub spec fn State.written_at(self, cell: Cell, time: Time) -> Value? {
   if @histories.get(cell) is some(history) { history.written_at(time) } else { none }
