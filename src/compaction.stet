@@ -7,11 +7,15 @@
 //   start of the compaction, but then their own writes are replayed as well, in order.
 // - The pipelines come last, as they were at the start. So each later change meets the same
 //   watermark and pipelines that it met the first time.
+//
+// `is_restart_lossless`, in proofs/compaction.stet, proves that.
 must only panic explicitly
+
+part proofs/compaction
 
 import ./pipelines { Pipelines }
 import ./state { Change, State }
-import ./terms { Cell, Mark, not_started, Time }
+import ./terms { Cell, Mark, Name, not_started, Time }
 
 pub type Compaction {
   pipeline_changes: List<Change>,
@@ -59,6 +63,7 @@ pub fn Compaction.next_part(edit self, state: State, max_writes: Size) -> List<C
   }
 
   // It makes up no value, and the pipelines come once, after all the cells.
+  claim if old @cell_index == @cell_count { result == old @pipeline_changes }
   claim if result.first() is some(:write(_, _)) {
     (every change in result { is_held(change, state) })
       and @pipeline_changes == old @pipeline_changes
@@ -93,6 +98,8 @@ pub fn Compaction.next_part(edit self, state: State, max_writes: Size) -> List<C
 }
 
 fn rebuild(pipelines: Pipelines) -> List<Change> {
+  claim rebuilds(result, pipelines)
+
   var changes = List<Change>()
 
   // A stand-in raises the watermark, which may have outlasted every real pipeline.
@@ -100,10 +107,17 @@ fn rebuild(pipelines: Pipelines) -> List<Change> {
     changes.append([:register("stand-in"), :progress("stand-in", time), :remove("stand-in")])
   }
 
-  for name, _ in pipelines.progress { changes.push(:register(name)) }
-  for name, passed in pipelines.progress {
-    if Time.of(passed) is some(time) { changes.push(:progress(name, time)) }
+  changes + pipelines.progress.map((name, _) => Change.register(name)) + reports(pipelines)
+}
+
+fn reports(pipelines: Pipelines) -> List<Change> {
+  claim every change in result {
+    change is :progress(name, time) and pipelines.progress.get(name) == time
   }
 
-  changes
+  claim every name, passed in pipelines.progress {
+    passed == not_started or result.has(:progress(name, passed))
+  }
+
+  pipelines.progress.filter_map((name, passed) => Change.progress(name, try Time.of(passed)))
 }

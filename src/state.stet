@@ -39,8 +39,9 @@ pub type State {
 
 // Whether it begins with the same cells as an earlier state, in the same order.
 pub spec fn State.has_cells_of(self, earlier: State) -> Bool {
-  earlier.histories.size <= @histories.size
-    and every i in 0..earlier.histories.size { @histories.key_at(i) == earlier.histories.key_at(i) }
+  earlier.histories.size <= @histories.size and every i, entry in earlier.histories.entry_list() {
+    @histories.entry_list()[i].key == entry.key
+  }
 }
 
 // The value of the last accepted write to a cell with exactly this time.
