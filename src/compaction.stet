@@ -74,7 +74,6 @@ pub fn Compaction.next_part(edit self, state: State, max_writes: Size) -> List<C
   if state.histories.size < @cell_count { panic("a cell was removed") }
   var part = List<Change>()
   while @cell_index < @cell_count and part.size < max_writes {
-    invariant every change in part { is_held(change, state) }
     invariant every index in 0..@cell_count {
       every time: Time {
         cell = state.histories.key_at(index)

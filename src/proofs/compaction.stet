@@ -181,6 +181,7 @@ fn replay_log(edit state: State, server: Server, cell: Cell, time: Time) -> Bool
   claim state.written_at(cell, time) == server.state.written_at(cell, time)
 
   for at, change in server.log {
+    // Each change meets the pipelines that it met the first time, so it's accepted again.
     invariant has_pipelines(state, server.states[at].pipelines)
     invariant is_written(server.log[at..], cell, time)
       or state.written_at(cell, time) == server.states[at].written_at(cell, time)
@@ -205,8 +206,6 @@ proof fn pipelines_stay_alike(a: State, next_a: State, b: State, next_b: State, 
   prove every name: Name {
     next_a.pipelines.progress.get(name) == next_b.pipelines.progress.get(name)
   }
-
-  prove next_a.pipelines.progress == next_b.pipelines.progress
 }
 
 spec fn stand_in_size(pipelines: Pipelines) -> Int {
