@@ -359,16 +359,22 @@ test "changes that race with a compaction are replayed exactly once" with scenar
 
 test "a failure during a compaction loses nothing" with scenarios {
   with_server(() => {
+    // These are enough for the compaction to have three parts.
+    _ = ask(List.filled_by(300, i => "WRITE e{i % 3} f {-i} {i}").join("\n"))
+    _ = ask("WRITE ann plan 5 overwritten")
     _ = ask("REGISTER p\nWRITE ann plan 5 gold\nPROGRESS p 10")
     _ = ask(List.filled_by(100, i => "PROGRESS p {i % 10}").join("\n"))
     close("client")
     wait(295s, jumps: 5)
+    expect count_files_containing("overwritten") == 1
     simulate(() => wait(10s))
 
     expect ask("WRITE ann plan 15 silver") == "OK 10"
     restart(:power_failure)
     expect ask("PROGRESS p 20\nREAD 10 ann plan\nREAD 20 ann plan")
       == "OK 20\nOK 1\nann plan 5 gold\nOK 1\nann plan 15 silver"
+    expect ask(List.filled_by(300, i => "READ {-i} e{i % 3} f").join("\n"))
+      == List.filled_by(300, i => "OK 1\ne{i % 3} f {-i} {i}").join("\n")
   })
 }
 
