@@ -22,11 +22,11 @@ fn main() {
   check_answers(port)
   fill_memory(port)
   check_answers(port)
+  register_most_pipelines(port)
   shut_down(second)
 
   third = start_server(port)
   check_answers(port)
-  register_most_pipelines(port)
   shut_down(third)
 
   fourth = start_server(port, limits: [
@@ -175,7 +175,7 @@ fn check_longest_line(port: net.Port) {
 
 fn long_pipeline_name(i: Int) -> Text { i.zero_pad(256) }
 
-// The memory is still full, which mustn't stop a pipeline from joining or leaving.
+// The memory is full by now, which mustn't stop a pipeline from joining or leaving.
 fn register_most_pipelines(port: net.Port) {
   removals = List.filled_by(pipeline_count, i => "REMOVE p{i}\n").join("")
   expect_reply(port, "REMOVE", removals, "OK {later}\n".repeat(pipeline_count))
