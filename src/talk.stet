@@ -40,7 +40,12 @@ pub fn handle_connection(edit connection: listener.Connection, access: Access) {
   }
 
   // No line is run after a failure, so a progress report can't overtake a write that was lost.
-  claim before run_next(_) { not run_next returned :failed(_) }
+  claim never uses Engine.run except [run_next]
+  claim before run_next(_) {
+    not run_next returned :failed(_)
+      and not engine.wait_until_saved returned false
+      and not Access.admit returned false
+  }
 
   // Flushing and reading only pass on what was given to `send`.
   claim never uses Net.write except [
@@ -77,7 +82,12 @@ fn run_batch(edit connection: listener.Connection) -> List<Reply> {
 }
 
 fn run_next(edit connection: listener.Connection) -> Reply {
-  claim Engine.run.calls.size <= 1
+  // It runs one line, just as it was parsed, and returns the engine's reply or else a failure.
+  claim listener.Connection.read_line.calls.size <= 1 and Engine.run.calls.size <= 1
+  claim before Engine.run(request) {
+    last protocol.parse returned some(parsed) and parsed == request
+  }
+
   claim if succeeds {
     result is :failed(:too_long | :bad_request) or Engine.run returned result
   }
