@@ -65,19 +65,38 @@ These errors close the connection, and no later line on it is run. So a progress
 After `unconfirmed` or a lost connection, send the unanswered requests again, in order. A repeated write counts as a new one, so it wins a tie, and it gets `ERR late` if the watermark has passed it since.
 
 ## What's proved
-These are about the state in memory, for every input.
-- A write is accepted exactly when it's above the watermark, and a read is answered exactly when it isn't above it. A refused change alters nothing.
-- A read of a feature returns the value with the latest time that isn't after the one asked for. Of two writes with the same time, the later one wins.
-- Once such a read has been answered, it gets the same answer after any series of changes.
-- The watermark never moves backward. While any pipeline is registered, it equals the slowest one's progress. A pipeline's progress starts at the watermark, and is raised only by its own reports.
+These hold for every input. They assume that Stet's log and listener do what they say, and that one request runs at a time. They don't rule out a panic, or a request that never finishes.
+
+**The rules,** for a request that has been parsed:
+- A write is refused as late exactly when it's at or below the watermark, and a read as early exactly when it's above it. A pipeline is turned away only if it's new and 10,000 are registered, and is unknown only if it isn't registered.
+- Any other change is made, unless the log refuses it, or it's a write and memory is full. One that's refused, or that gets `full` or `unavailable`, alters nothing and isn't logged.
+- Looking up a row finds the value with the latest time that isn't after the one asked for. Of two writes with the same time, the later one wins. Once a row has been answered, it gets the same answer after any series of changes.
+- The watermark never moves backward. While any pipeline is registered, it equals the slowest one's progress, and with none it stays put. A pipeline's progress starts at the watermark, and is raised only by its own reports.
+- `OK W`, `ERR late W` and `ERR early W` show the watermark as that request left it, and no refusal or failure begins with `OK`. Sending each reply once and in order is only tested.
+
+**The log:**
+- Each change that's made is logged once, and nothing else is. Replaying its record makes the same change, and a record that can't be read or that breaks a rule is rejected.
+- After a request has been run, its client is sent nothing but `ERR unconfirmed` until the log has confirmed that every change so far is on disk.
+- After an error that closes a connection, no later line on it is run.
+- A compaction loses nothing, whatever clients change meanwhile. Replaying what it lists, and then all the changes since it began, is accepted and gives the same values, pipelines and watermark. It writes all that it lists, in order, and reports success only at the end.
+
+That proof of compaction runs the real listing and the real rules, with a plain list in place of the log's files. Swapping the files, picking out the changes to replay, and recovering from a crash partway are only tested.
+
+**Signing in:**
+- With `TOKENS` set, a client has no request run until the library has accepted its token, and until then it's sent only `ERR denied` or `ERR busy`. So no reply can tell it anything of what's stored. How long a reply takes isn't covered.
+- The server does without tokens only if `TOKENS` is unset and it takes its address for a loopback one. Recognizing those addresses, and main's passing this choice on to each connection, are only tested.
 
 ## What's only tested
-- Parsing, the text of replies, signing in, and putting a read's rows together.
-- That overlapping requests fit a one-at-a-time order. Simulated clients race, and their replies are checked against a plain model, also under crashes, power failures and disk faults.
-- That no reply is sent before the log is on disk, and that restarts and compaction change no answer.
-- The largest requests, 200 pipelines at once and full memory, which test/run.stet tries on the built server.
+- Parsing, putting a read's rows together, and the rest of the replies' text, including the rows and the lines of `PIPELINES`.
+- That overlapping requests fit a one-at-a-time order. Simulated clients race with every kind of request, and their replies are checked against a plain model, also under crashes, power failures and disk faults.
+- That the whole server gives the same answers after a shutdown, a crash, a power failure or a compaction, including for empty values and the earliest and latest times.
+- The exit codes, and that it won't start on a log that's in use, is damaged or holds a rejected record.
+- That a valid token is accepted, and that no token is logged or saved.
+- The largest requests, 200 pipelines at once, 10,000 registered, full memory and too many connections, which test/run.stet tries on the built server.
 
-On every start, each change in the log is checked against the rules again, and the server won't start if one breaks them.
+## What's checked as it runs
+- On every start, each change in the log is checked against the rules again, and the server won't start if one breaks them.
+- Each row's time is checked against the watermark again as it's looked up, and each part of a compaction checks that no cell has gone. If either fails, which would take a bug, it panics.
 
 ## The code
-In src/, `state` has the rules, with `pipelines` for the watermark and `history` for one feature's values. `engine` shares the state and logs its changes, and `compaction` shortens the log. `talk` serves a connection, using `access` and `protocol`. `terms` has the ranges of names, times and values.
+In src/, `state` has the rules, with `pipelines` for the watermark and `history` for one feature's values. `engine` shares the state and logs its changes, and `compaction` shortens the log, with its proof in src/proofs/. `talk` serves a connection, using `access` and `protocol`. `terms` has the ranges of names, times and values.
