@@ -505,7 +505,8 @@ const closing_steps: List<Step> = [
 
 // Returns none if the client can't tell what became of its request.
 fn try_step(connection: Str, step: Step) -> Text? {
-  reply = write_bytes(connection, step.line(), 60s)
+  // A simulation may cancel this client's own write, and write_bytes then abandons the whole test.
+  reply = tasks.uncanceled(forever, () => write_bytes(connection, step.line(), 60s))
   text = reply.bytes().utf8_lossy()
   if not reply.is_closed() and text != "" { return text }
   close(connection)
@@ -592,6 +593,25 @@ test "a line may arrive in pieces, but isn't run if it's cut off" with scenarios
     expect send("pipeline", "0\nWRITE ann plan 15 gol") == "OK 10\n"
     close("pipeline")
     expect ask("PROGRESS p 20\nREAD 20 ann plan") == "OK 20\nOK 1\nann plan none"
+  })
+}
+
+test "clients that hang up before their replies don't disturb the others" with scenarios {
+  with_server(() => {
+    value = "v".repeat(60_000)
+    _ = ask("REGISTER p\nWRITE ann bio 1 {value}\nPROGRESS p 1")
+    set_disk_fault(:slow(5s))
+    expect send("pipeline", "WRITE ann plan 5 gold\nPROGRESS p 10\n") == ""
+    expect send("reader", "READ 1 ann,ann,ann,ann bio\n") == ""
+    expect send("client", "READ 10 ann plan\n") == ""
+    close("pipeline")
+    close("reader")
+
+    set_disk_fault(:ok)
+    wait(10s)
+    expect send("client", "") == "OK 1\nann plan 5 gold\n"
+    restart(:power_failure)
+    expect ask("READ 10 ann plan") == "OK 1\nann plan 5 gold"
   })
 }
 
