@@ -705,6 +705,14 @@ test "each token works until it's taken out, and none is logged or saved" with s
   })
 }
 
+test "a long token signs in" with scenarios {
+  long_token = "t".repeat(each(1_020, 16_384))
+  with_server(() => {
+    start(["TOKENS=ann:{long_token}"])
+    expect ask("AUTH {long_token}\nWATERMARK") == "OK\nOK none"
+  })
+}
+
 test "a bad TOKENS doesn't leave the server open" with scenarios {
   (setting, address) = each(
     ("TOKENS=ann", "127.0.0.1:8090"),
