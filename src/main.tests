@@ -1,6 +1,7 @@
 // These tests run the real main on a simulated network and clock.
 import bytes
 import concurrency_check { Call, Timing }
+import json
 import tasks
 import server/scenarios {
   checkpoint, close, count_files_containing, kill, power_loss, read_file_bytes, run_command,
@@ -701,6 +702,24 @@ test "each token works until it's taken out, and none is logged or saved" with s
     for secret in [token, other_token] {
       expect not since.was_logged(secret) and not since.output().contains(secret)
       expect count_files_containing(secret) == 0
+    }
+  })
+}
+
+// This goes well past the longest token that the library takes.
+type TokenPadding = Size where it <= 20_000
+
+test "any token that the server starts with signs in" (word: Text, padding: TokenPadding)
+    with scenarios {
+  drawn = "t{word}{"t".repeat(padding)}t"
+  scenarios.run(main, autostart: false, () => {
+    since = checkpoint()
+    setting = "TOKENS=\{{json.encode(drawn)}:\"ann\"}"
+    start([setting, "--listen", "127.0.0.1:8090", "--data", "data"])
+    if since.exit_codes() == [2] {
+      expect since.was_logged("TOKENS")
+    } else {
+      expect ask("AUTH {drawn}\nWATERMARK") == "OK\nOK none"
     }
   })
 }
