@@ -47,6 +47,7 @@ A request is a line of UTF-8, of up to 1 MiB, with one space between its parts. 
 
 - A **time** is an integer from -(2^63 - 1) to 2^63 - 1. All clients have to use the same unit, such as milliseconds since 1970.
 - A **name** is 1 to 256 bytes, with no space, comma or ASCII control character.
+- A **token** is up to 16 KiB.
 - A **value** is the rest of the line: up to 64 KiB, possibly empty, with no CR or LF.
 - A **row** is `entity feature time value`, with the time at which the value became true, or `entity feature none`. Rows go entity by entity, in the order asked, and a read may have up to a million. If the connection ends before n whole rows, read again.
 
@@ -91,7 +92,7 @@ That proof of compaction runs the real listing and the real rules, with a plain 
 - That overlapping requests fit a one-at-a-time order. Simulated clients race with every kind of request, and their replies are checked against a plain model, also under crashes, power failures and disk faults.
 - That the whole server gives the same answers after a shutdown, a crash, a power failure or a compaction, including for empty values and the earliest and latest times.
 - The exit codes, and that it won't start on a log that's in use, is damaged or holds a rejected record.
-- That a valid token is accepted, and that no token is logged or saved.
+- That any token the server starts with is accepted, and that no token is logged or saved.
 - The largest requests, 200 pipelines at once, 10,000 registered, full memory and too many connections, which test/run.stet tries on the built server.
 
 ## What's checked as it runs

@@ -7,7 +7,9 @@ import server/auth_throttle
 import server/config
 import server/listener
 
-const max_sign_in_size = 1_024
+// This is the longest that config.tokens_from_env takes.
+const max_token_size = 16_384
+const max_sign_in_size = "AUTH ".size + max_token_size
 
 pub type Access = open | by_token(config.Tokens)
 

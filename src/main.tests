@@ -653,7 +653,15 @@ test "a shutdown doesn't wait for an idle client" with scenarios {
 const token = "0123456789abcdef0123456789abcdef"
 
 test "with TOKENS set, nothing is run before a client signs in" with scenarios {
-  first_line = each("WATERMARK", "AUTH", "AUTH ", "AUTH ann", "AUTH {token}0", "x".repeat(2_000))
+  first_line = each(
+    "WATERMARK",
+    "AUTH",
+    "AUTH ",
+    "AUTH ann",
+    "AUTH {token}0",
+    "x".repeat(2_000),
+    "x".repeat(20_000),
+  )
   with_server(() => {
     start(["TOKENS=ann:{token}"])
     reply = write_bytes("stranger", "{first_line}\nREGISTER p\n", 5s)
