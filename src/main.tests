@@ -744,7 +744,7 @@ test "a bad TOKENS doesn't leave the server open" with scenarios {
   (setting, address) = each(
     ("TOKENS=ann", "127.0.0.1:8090"),
     ("TOKENS=ann:", "127.0.0.1:8090"),
-    ("TOKENS=", "0.0.0.0:8090"),  // An empty setting counts as unset.
+    ("TOKENS=", "0.0.0.0:8090"),  // In a scene, this unsets it.
   )
   scenarios.run(main, autostart: false, () => {
     since = checkpoint()
