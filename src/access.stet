@@ -14,8 +14,11 @@ const max_sign_in_size = "AUTH ".size + max_token_size
 pub type Access = open | by_token(config.Tokens)
 
 pub fn from_settings(address: net.Address) -> Access {
+  // It's open only if the environment has no TOKENS at all, not even an empty one.
   claim if succeeds and result is :open {
-    settings.has("TOKENS") returned false and is_loopback(address.host)
+    settings.has("TOKENS") returned false
+      and (last Env.names returned names and not names.has("TOKENS"))
+      and is_loopback(address.host)
   }
 
   if settings.has("TOKENS") { return :by_token(config.tokens_from_env("TOKENS")) }
