@@ -25,4 +25,4 @@
 - A request has a minute to arrive, and a last line that has no newline isn't run.
 - While the disk can't be synced, reads get `ERR unconfirmed` too, rather than an answer that a power failure could undo.
 - A data folder that doesn't exist is created, with an empty log.
-- An empty `TOKENS` counts as unset, so the server then starts only on a loopback address, and lets anyone there in.
+- An empty `TOKENS` is a bad setting, so the server doesn't start, even on a loopback address.

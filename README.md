@@ -85,7 +85,7 @@ That proof of compaction runs the real listing and the real rules, with a plain 
 
 **Signing in:**
 - With `TOKENS` set, a client has no request run until the library has accepted its token, and until then it's sent only `ERR denied` or `ERR busy`. So no reply can tell it anything of what's stored. How long a reply takes isn't covered.
-- The server does without tokens only if `TOKENS` is unset and it takes its address for a loopback one. Recognizing those addresses, and main's passing this choice on to each connection, are only tested.
+- The server does without tokens only if `TOKENS` is unset, which an empty one isn't, and it takes its address for a loopback one. Recognizing those addresses, and main's passing this choice on to each connection, are only tested.
 
 ## What's only tested
 - Parsing, putting a read's rows together, and the rest of the replies' text, including the rows and the lines of `PIPELINES`.

@@ -22,6 +22,9 @@ pub fn from_settings(address: net.Address) -> Access {
   }
 
   if settings.has("TOKENS") { return :by_token(config.tokens_from_env("TOKENS")) }
+
+  // The library takes an empty setting for an unset one, but it's likelier to be a lost secret.
+  if Env.names().has("TOKENS") { fail config.invalid("TOKENS", "is set, but empty") }
   if is_loopback(address.host) { return :open }
   fail config.invalid("TOKENS", "has to be set if other machines can connect")
 }
