@@ -151,13 +151,19 @@ pub fn is_record(record: [u8]) -> Bool {
 pub fn write_checkpoint(checkpoint: wal.Checkpoint) -> Bool {
   // The log replays what's written from this moment on, so no other task may run before it begins.
   claim before Engine.begin_compaction { not wal.Checkpoint.yield_now called }
+  claim Engine.begin_compaction.calls.size == 1
 
-  // Each part is put before the next is asked for, and it reports success only after the last.
+  // It has no other way to wait, and it tells the log nothing but the parts.
+  claim never uses tasks except [wal.Checkpoint.yield_now]
+  claim never uses wal.Wal except [put_part, wal.Checkpoint.yield_now]
+
+  // Each part is put once, before the next is asked for, and it reports success after the last.
   claim before Engine.next_part(_) {
     after Engine.next_part(_) returned part { put_part(part: part) returned _ }
   }
 
   claim before put_part(_, part) { last Engine.next_part returned latest and latest == part }
+  claim before put_part(_, _) { put_part.calls.size == Engine.next_part.calls.size - 1 }
   claim if result { last Engine.next_part returned part and part.is_empty() }
 
   var compaction = Engine.begin_compaction()
@@ -178,11 +184,19 @@ fn put_part(checkpoint: wal.Checkpoint, part: [Change]) {
   for change in part { checkpoint.put(bytes.encode(change)) }
 }
 
-fn Core.begin_compaction(self) -> Compaction { Compaction.begin(@state) }
+fn Core.begin_compaction(self) -> Compaction {
+  claim last Compaction.begin(source) returned begun
+    and identical(source, @state)
+    and identical(begun, result)
+
+  Compaction.begin(@state)
+}
 
 fn Core.next_part(self, edit compaction: Compaction) -> List<Change> {
   claim Compaction.next_part.calls.size == 1
-  claim last Compaction.next_part returned part and part == result
+  claim last Compaction.next_part(_, source) returned part
+    and identical(source, @state)
+    and part == result
 
   compaction.next_part(@state, writes_per_part)
 }
