@@ -78,7 +78,7 @@ These hold for every input. They assume that Stet's log and listener do what the
 **The log:**
 - Each change that's made is logged once, and nothing else is. Replaying its record makes the same change, and a record that can't be read or that breaks a rule is rejected.
 - After a request has been run, its client is sent nothing but `ERR unconfirmed` until the log has confirmed that every change so far is on disk.
-- After an error that closes a connection, no later line on it is run.
+- After an error that closes a connection, no later line on it is run. Nor is a line skipped: each one that's read is run as it was parsed, or else gets such an error.
 - A compaction loses nothing, whatever clients change meanwhile. Replaying what it lists, and then all the changes since it began, is accepted and gives the same values, pipelines and watermark. It lists the server's own state, and begins before any client can change that. It writes just what it lists, once and in order, and reports success only at the end.
 
 That proof of compaction runs the real listing and the real rules, with a plain list in place of the log's files. Swapping the files, picking out the changes to replay, and recovering from a crash partway are only tested.

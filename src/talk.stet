@@ -47,6 +47,11 @@ pub fn handle_connection(edit connection: listener.Connection, access: Access) {
       and not Access.admit returned false
   }
 
+  // Nor is a line dropped unheard: after the sign-in, only run_next takes any input.
+  claim never uses Net.read except [listener.Connection.read_line]
+  claim never uses listener.Connection.skip except [listener.Connection.read_line]
+  claim never uses listener.Connection.read_line except [Access.admit, run_next]
+
   // Flushing and reading only pass on what was given to `send`.
   claim never uses Net.write except [
     listener.Connection.send,
@@ -84,6 +89,10 @@ fn run_batch(edit connection: listener.Connection) -> List<Reply> {
 fn run_next(edit connection: listener.Connection) -> Reply {
   // It runs one line, just as it was parsed, and returns the engine's reply or else a failure.
   claim listener.Connection.read_line.calls.size <= 1 and Engine.run.calls.size <= 1
+  claim before protocol.parse(text) {
+    last listener.Connection.read_line returned received and received == text
+  }
+
   claim before Engine.run(request) {
     last protocol.parse returned some(parsed) and parsed == request
   }
