@@ -4,8 +4,9 @@ import concurrency_check { Call, Timing }
 import json
 import tasks
 import server/scenarios {
-  checkpoint, close, count_files_containing, kill, power_loss, read_file_bytes, run_command,
-  send_sigterm, set_disk_fault, start, wait, write_bytes, write_bytes_until, write_file,
+  becomes_true, checkpoint, close, count_files_containing, kill, power_loss, read_file_bytes,
+  run_command, send_sigterm, set_disk_fault, start, wait, write_bytes, write_bytes_until,
+  write_file,
 }
 import server/wal
 import ./model { Model, Step }
@@ -354,6 +355,28 @@ test "changes that race with a compaction are replayed exactly once" with scenar
     expect ask("PIPELINES") == "OK 2\np0 44\np1 44"
     for time in 0..45 {
       expect ask("READ {time} e0,e1 f") == "OK 2\ne0 f {time} {value}\ne1 f {time} {value}"
+    }
+  })
+}
+
+test "a shutdown partway through a compaction loses nothing" with scenarios {
+  with_server(() => {
+    // A compaction waits for the disk every few megabytes, so the first part has to hold that much.
+    value = "v".repeat(60_000)
+    _ = ask(List.filled_by(130, i => "WRITE ann bio {i} {i}{value}").join("\n"))
+    _ = ask("WRITE ann plan 5 overwritten\nWRITE ann plan 5 gold\nREGISTER p\nPROGRESS p 200")
+    _ = ask(List.filled(100, "PROGRESS p 200").join("\n"))
+    set_disk_fault(:slow(2s))
+    expect becomes_true(6m, () => count_files_containing("0{value}") == 2)
+    send_sigterm()
+    expect count_files_containing("overwritten") == 1
+
+    set_disk_fault(:ok)
+    close("client")
+    start([])
+    expect ask("PIPELINES\nREAD 5 ann plan") == "OK 1\np 200\nOK 1\nann plan 5 gold"
+    for i in 0..130 {
+      expect ask("READ {i} ann bio") == "OK 1\nann bio {i} {i}{value}"
     }
   })
 }
