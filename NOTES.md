@@ -4,6 +4,9 @@
 - **Should progress far in the future be refused?** The watermark never moves back, so if every pipeline reports a time that's too late (microseconds for milliseconds, say), ordinary writes are refused for good. The spec gives times no unit and no clock, so any time is accepted.
 - **Should a write name its pipeline?** The spec only refuses a write by the watermark. So a write names none, and one that's behind its own pipeline's progress is accepted while it's above the watermark.
 - **May old values ever be dropped?** The spec gives no retention, so every value is kept, and all of them have to fit in memory.
+- **Should it refuse to start without a log?** A data folder that doesn't exist is created, with an empty log and a line on standard error. So after a mistyped `--data` or a missing mount, pipelines register again, and old reads get `none` in place of their values. Asking for a flag on the first start would stop that.
+- **Should each client have a share of memory?** The spec gives no number of clients, so any that has signed in may open many connections and leave large replies unread. If memory is nearly full too, other clients' reads are then reset or kept waiting until those are cut off.
+- **Should writes be slowed so that a compaction can finish?** Clients come first, and a compaction also lists the values that arrive ahead of it. So while many connections flood one feature of one entity, it doesn't end, and both the disk that's needed and the next start's time grow.
 
 ## Rules that must always hold
 1. A read that was answered gives the same answer forever. Writes at or below the watermark are refused, and so are reads above it.
@@ -24,5 +27,5 @@
 - A read may name an entity or a feature twice, and then gets its rows twice.
 - A request has a minute to arrive, and a last line that has no newline isn't run.
 - While the disk can't be synced, reads get `ERR unconfirmed` too, rather than an answer that a power failure could undo.
-- A data folder that doesn't exist is created, with an empty log.
+- A client that reads none of a reply for a minute is cut off, or sooner if memory is short.
 - An empty `TOKENS` is a bad setting, so the server doesn't start, even on a loopback address.

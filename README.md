@@ -28,8 +28,9 @@ Then send it lines over TCP, as with `nc 127.0.0.1 7400`:
 
 - **To serve other machines,** set `TOKENS=name:token,name:token`, with a long random token for each client. Without it, the server only starts on a loopback address. Any token may do anything, and there's no TLS, so keep it on a private network.
 - **All values are kept in memory,** at about 270 bytes for each feature of each entity, and 45 for each further short value. `STET_MEMORY=8G` sets the limit. Near 70% of it, writes get `ERR full`, while reads and progress go on.
-- **The data folder** holds the log, which needs room for a second copy while it's compacted. Ten million short values take 540 MB there, and about 4 s to load.
-- SIGTERM shuts it down within about 4 s. It exits with 2 for a bad setting, 3 if the data is in use, and 4 if it's damaged.
+- **The data folder** holds the log, which needs room for a second copy while it's compacted, and more if writes pour in meanwhile. Ten million short values take 540 MB there, and about 4 s to load.
+- **SIGTERM** shuts it down within about 4 s, or later if the disk is slow, since it waits for the last sync. It exits with 2 for a bad setting, 3 if the data is in use, and 4 if it's damaged.
+- **Stop it before you copy the data folder.** Unless it was shut down cleanly, a log that has lost its end looks like a write that a crash cut off. The server then starts without those changes, so answers may differ.
 
 ## The protocol
 A request is a line of UTF-8, of up to 1 MiB, with one space between its parts. `W` below is the watermark after the request, or `none` until it first moves.
@@ -66,7 +67,7 @@ These errors close the connection, and no later line on it is run. So a progress
 After `unconfirmed` or a lost connection, send the unanswered requests again, in order. A repeated write counts as a new one, so it wins a tie, and it gets `ERR late` if the watermark has passed it since.
 
 ## What's proved
-These hold for every input. They assume that Stet's log and listener do what they say, and that one request runs at a time. They don't rule out a panic, or a request that never finishes.
+These hold for every input. They assume that Stet's log and listener do what they say, and that one request runs at a time. They don't rule out a panic, or a request or a compaction that never finishes.
 
 **The rules,** for a request that has been parsed:
 - A write is refused as late exactly when it's at or below the watermark, and a read as early exactly when it's above it. A pipeline is turned away only if it's new and 10,000 are registered, and is unknown only if it isn't registered.
@@ -91,7 +92,7 @@ That proof of compaction runs the real listing and the real rules, with a plain 
 - Parsing, putting a read's rows together, and the rest of the replies' text, including the rows and the lines of `PIPELINES`.
 - That overlapping requests fit a one-at-a-time order. Simulated clients race with every kind of request, and their replies are checked against a plain model, also under crashes, power failures and disk faults.
 - That the whole server gives the same answers after a shutdown, a crash, a power failure or a compaction, including for empty values and the earliest and latest times.
-- The exit codes, and that it won't start on a log that's in use, is damaged or holds a rejected record.
+- The exit codes, and that it won't start on a log that's in use, holds a rejected record, or was damaged after a clean shutdown.
 - That any token the server starts with is accepted, and that no token is logged or saved.
 - The largest requests, 200 pipelines at once, 10,000 registered, full memory and too many connections, which test/run.stet tries on the built server.
 
