@@ -1,6 +1,7 @@
 // These tests run the real main on a simulated network and clock.
 import bytes
 import concurrency_check { Call, Timing }
+import io
 import json
 import tasks
 import server/scenarios {
@@ -403,6 +404,26 @@ test "a failure during a compaction loses nothing" with scenarios {
 }
 
 // ## Refusing to start
+
+test "it won't start on a mistyped folder, or on the empty one that a missing mount leaves"
+    with scenarios {
+  folder = each("dtaa", "mount")
+  with_server(() => {
+    _ = ask("REGISTER p\nWRITE ann plan 100 gold\nPROGRESS p 150")
+    expect ask("READ 150 ann plan") == "OK 1\nann plan 100 gold"
+    send_sigterm()
+    scenarios.main_host().run_function(() => io.make_folders("mount"))
+
+    since = checkpoint()
+    start(["--listen", "127.0.0.1:8090", "--data", folder])
+    expect since.exit_codes() == [2]
+    expect since.was_logged(folder) and since.was_logged("--new")
+
+    close("client")
+    start(["--listen", "127.0.0.1:8090", "--data", "data"])
+    expect ask("READ 150 ann plan") == "OK 1\nann plan 100 gold"
+  })
+}
 
 // Adds records to the log of a server that isn't running, as a faulty version might have.
 fn append_to_log(records: [List<u8>]) {
