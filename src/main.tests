@@ -6,8 +6,8 @@ import json
 import tasks
 import server/scenarios {
   becomes_true, checkpoint, close, count_files_containing, kill, power_loss, read_file_bytes,
-  run_command, send_sigterm, set_disk_fault, start, wait, write_bytes, write_bytes_until,
-  write_file,
+  remove_file, run_command, send_sigterm, set_disk_fault, start, wait, write_bytes,
+  write_bytes_until, write_file,
 }
 import server/wal
 import ./model { Model, Step }
@@ -143,7 +143,7 @@ test "a long reply arrives whole, while another client writes" with scenarios {
 
 type Ending = shutdown | crash | power_failure
 
-fn restart(ending: Ending) {
+fn stop(ending: Ending) {
   match ending {
     :shutdown => send_sigterm()
     :crash => kill()
@@ -151,6 +151,10 @@ fn restart(ending: Ending) {
   }
 
   close("client")
+}
+
+fn restart(ending: Ending) {
+  stop(ending)
   start([])
 }
 
@@ -422,6 +426,51 @@ test "it won't start on a mistyped folder, or on the empty one that a missing mo
     close("client")
     start(["--listen", "127.0.0.1:8090", "--data", "data"])
     expect ask("READ 150 ann plan") == "OK 1\nann plan 100 gold"
+  })
+}
+
+// What's left of one of the log's files. A cut after its first line of 15 bytes is left out, since
+// that can pass for a write that a crash cut off, as README.md says.
+type Remains = whole | gone | cut_to(InFirstLine) | zeros(ZeroCount)
+type InFirstLine = Size where it < 15
+type ZeroCount = Size where it <= 20
+
+fn reduce_file(path: Str, remains: Remains) {
+  saved = read_file_bytes(path) else return
+  match remains {
+    :whole => {}
+    :gone => remove_file(path)
+    :cut_to(size) => write_file(path, saved.first_items(size))
+    :zeros(count) => write_file(path, List.filled(count, u8(0)))
+  }
+}
+
+test "whatever is left of the log, it gives the same answer or doesn't start" (
+  earlier_ending: Ending?,
+  ending: Ending,
+  first: Remains,
+  second: Remains,
+) with scenarios {
+  with_server(() => {
+    _ = ask("REGISTER p\nWRITE ann plan 100 gold\nPROGRESS p 150")
+    if earlier_ending is some(it) { restart(it) }  // This may move the log to its other file.
+    stop(ending)
+    reduce_file("data/changes.0", first)
+    reduce_file("data/changes.1", second)
+
+    // A start that's refused mustn't leave anything that the next one takes for a log.
+    for _ in 0..2 {
+      since = checkpoint()
+      start([])
+      if since.output().contains("listening") {
+        expect ask("REGISTER p\nPROGRESS p 200\nREAD 150 ann plan")
+          == "OK 150\nOK 200\nOK 1\nann plan 100 gold"
+        return
+      }
+
+      expect first != :whole or second != :whole
+      expect since.exit_codes() == [if first == :gone and second == :gone { 2 } else { 4 }]
+    }
   })
 }
 
