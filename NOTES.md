@@ -4,7 +4,6 @@
 - **Should progress far in the future be refused?** The watermark never moves back, so if every pipeline reports a time that's too late (microseconds for milliseconds, say), ordinary writes are refused for good. The spec gives times no unit and no clock, so any time is accepted.
 - **Should a write name its pipeline?** The spec only refuses a write by the watermark. So a write names none, and one that's behind its own pipeline's progress is accepted while it's above the watermark.
 - **May old values ever be dropped?** The spec gives no retention, so every value is kept, and all of them have to fit in memory.
-- **Should it refuse to start without a log?** A data folder that doesn't exist is created, with an empty log and a line on standard error. So after a mistyped `--data` or a missing mount, pipelines register again, and old reads get `none` in place of their values. Asking for a flag on the first start would stop that.
 - **Should each client have a share of memory?** The spec gives no number of clients, so any that has signed in may open many connections and leave large replies unread. If memory is nearly full too, other clients' reads are then reset or kept waiting until those are cut off.
 - **Should writes be slowed so that a compaction can finish?** Clients come first, and a compaction also lists the values that arrive ahead of it. So while many connections flood one feature of one entity, it doesn't end, and both the disk that's needed and the next start's time grow.
 
@@ -16,8 +15,10 @@
 5. Nothing that a client was told is undone by a restart, a crash or a power failure.
 6. Every answer and refusal fits some one-at-a-time order of the requests that overlapped it.
 7. With `TOKENS` set, a client that hasn't signed in can't change anything, or learn anything of what's stored.
+8. The server never begins an empty log unless `--new` asks for one, and asking never harms a log that's there.
 
 ## Other rules
+- A folder holds a log if it has `changes.0` or `changes.1`, whatever is in them. A leftover `changes.end` or `changes.torn` isn't one.
 - A new pipeline counts as having passed the current watermark, and holds it there until it reports more.
 - Registering a pipeline again changes nothing, and nor does reporting older progress. Both succeed.
 - Removing the slowest pipeline moves the watermark up to the slowest of the rest. With no pipelines it stays where it is.

@@ -5,9 +5,9 @@ A TCP server that stores timestamped feature values, and answers reads of them a
 ## Running it
 
     stet build
-    tmp/main --listen 127.0.0.1:7400 --data data
+    tmp/main --listen 127.0.0.1:7400 --data data --new
 
-Then send it lines over TCP, as with `nc 127.0.0.1 7400`:
+That's the first start. Leave out `--new` on every later one. Then send it lines over TCP, as with `nc 127.0.0.1 7400`:
 
     > REGISTER billing
     OK none
@@ -26,6 +26,8 @@ Then send it lines over TCP, as with `nc 127.0.0.1 7400`:
     > WRITE ann plan 120 silver
     ERR late 150
 
+- **`--new` begins an empty log,** and creates the folder if need be. Without it, a folder that's missing or holds no log is refused, so a mistyped `--data` or a missing mount can't change old answers. With it, a folder that already holds a log is refused, even if that's empty or damaged. Both exit with 2, and change nothing.
+- **If the first start fails before it's listening,** it may have made its log already, so try without `--new`. If it's then said to be blank, with exit 4, remove `changes.0` and `changes.1` and use `--new` again.
 - **To serve other machines,** set `TOKENS=name:token,name:token`, with a long random token for each client. Without it, the server only starts on a loopback address. Any token may do anything, and there's no TLS, so keep it on a private network.
 - **All values are kept in memory,** at about 270 bytes for each feature of each entity, and 45 for each further short value. `STET_MEMORY=8G` sets the limit. Near 70% of it, writes get `ERR full`, while reads and progress go on.
 - **The data folder** holds the log, which needs room for a second copy while it's compacted, and more if writes pour in meanwhile. Ten million short values take 540 MB there, and about 4 s to load.
@@ -84,6 +86,9 @@ These hold for every input. They assume that Stet's log and listener do what the
 
 That proof of compaction runs the real listing and the real rules, with a plain list in place of the log's files. Swapping the files, picking out the changes to replay, and recovering from a crash partway are only tested.
 
+**Starting:**
+- The server asks for a new log only if it was given `--new`, and has looked for the log's files and found none. Without the flag, it writes nothing to the folder until it has found a log there. Recognizing a log's files is only tested, and another program could change the folder between that look and the opening.
+
 **Signing in:**
 - With `TOKENS` set, a client has no request run until the library has accepted its token, and until then it's sent only `ERR denied` or `ERR busy`. So no reply can tell it anything of what's stored. How long a reply takes isn't covered.
 - The server does without tokens only if `TOKENS` is unset, which an empty one isn't, and it takes its address for a loopback one. Recognizing those addresses, and main's passing this choice on to each connection, are only tested.
@@ -93,6 +98,7 @@ That proof of compaction runs the real listing and the real rules, with a plain 
 - That overlapping requests fit a one-at-a-time order. Simulated clients race with every kind of request, and their replies are checked against a plain model, also under crashes, power failures and disk faults.
 - That the whole server gives the same answers after a shutdown, a crash, a power failure or a compaction, including for empty values and the earliest and latest times.
 - The exit codes, and that it won't start on a log that's in use, holds a rejected record, or was damaged after a clean shutdown.
+- That it won't start on a log whose files are missing or blank, that `--new` leaves any log as it was, and that a first start's log outlasts a crash or a power failure once it's listening.
 - That any token the server starts with is accepted, and that no token is logged or saved.
 - The largest requests, 200 pipelines at once, 10,000 registered, full memory and too many connections, which test/run.stet tries on the built server.
 
@@ -101,4 +107,4 @@ That proof of compaction runs the real listing and the real rules, with a plain 
 - Each row's time is checked against the watermark again as it's looked up, and each part of a compaction checks that no cell has gone. If either fails, which would take a bug, it panics.
 
 ## The code
-In src/, `state` has the rules, with `pipelines` for the watermark and `history` for one feature's values. `engine` shares the state and logs its changes, and `compaction` shortens the log, with its proof in src/proofs/. `talk` serves a connection, using `access` and `protocol`. `terms` has the ranges of names, times and values.
+In src/, `state` has the rules, with `pipelines` for the watermark and `history` for one feature's values. `engine` shares the state and logs its changes, and `compaction` shortens the log, with its proof in src/proofs/. `data_folder` opens or creates the log. `talk` serves a connection, using `access` and `protocol`. `terms` has the ranges of names, times and values.

@@ -1,4 +1,4 @@
-// snapshots --listen HOST:PORT --data FOLDER
+// snapshots --listen HOST:PORT --data FOLDER [--new]
 //
 // Keeps timestamped feature values, and answers as-of reads up to the watermark. If TOKENS
 // is set, each client has to sign in with one of them.
@@ -9,9 +9,18 @@ import tasks
 import server/listener
 import server/wal
 import ./access { Access }
+import ./data_folder
 import ./engine { Core, Engine }
 import ./state { State }
 import ./talk
+
+// The log is opened only by way of data_folder's checks, and it's created only if --new was given.
+claim never uses wal.open except [data_folder.create_log]
+claim never uses wal.open_existing except [data_folder.create_log, data_folder.open_log]
+
+claim before data_folder.create_log(_) {
+  any cli.read<Options>(_, _, _, _, _) returned options { options.new }
+}
 
 // Nothing reaches the log except a change that's being made.
 claim never uses wal.write except [engine.Core.make]
@@ -22,16 +31,22 @@ claim never uses Engine except [talk.handle_connection, engine.write_checkpoint]
 data Options is cli.Cli {
   listen: net.Address,  // where clients connect
   data: cli.File,       // the folder that holds the log
+  new: Bool,            // begin an empty log, on the first start only
 }
 
-// The exit code is 2 for a bad setting, 3 if the data is in use, 4 if it's damaged, and 1 for any
-// other failure.
+// The exit code is 2 for a bad setting, or a folder that doesn't suit --new or its absence. It's 3
+// if the data is in use, 4 if it's damaged, and 1 for any other failure.
 fn main() {
   system.private_file_modes()  // so that this machine's other users can't read what it saves
   options = cli.read<Options>("snapshots")
   who_may_connect = access.from_settings(options.listen)
   var state = State.new()
-  var log = wal.open(options.data.path(), "changes", record => engine.replay(edit state, record))
+  var log = if options.new {
+    data_folder.create_log(options.data.path())
+  } else {
+    data_folder.open_log(options.data.path(), record => engine.replay(edit state, record))
+  }
+
   with wal.Wal = edit log {
     with Engine = Core.new(state) {
       tasks.cancel_when(

@@ -14,8 +14,17 @@ import ./model { Model, Step }
 import ./state { Change }
 import ./terms { Cell, Time, Value, Version }
 
+// A later `start([])`, or a simulated restart, uses the same arguments again.
+fn start_on(folder: Str, flags: List<Text> = []) {
+  start(["--listen", "127.0.0.1:8090", "--data", folder] + flags)
+}
+
 fn with_server(scenario: fn()) {
-  scenarios.run(main, settings: ["--listen", "127.0.0.1:8090", "--data", "data"], scenario)
+  scenarios.run(main, autostart: false, () => {
+    start_on("data", ["--new"])
+    start_on("data")
+    scenario()
+  })
 }
 
 // Sends text on the named connection, which stays open, and returns what arrives within a second.
@@ -149,12 +158,11 @@ fn stop(ending: Ending) {
     :crash => kill()
     :power_failure => power_loss()
   }
-
-  close("client")
 }
 
 fn restart(ending: Ending) {
   stop(ending)
+  close("client")
   start([])
 }
 
@@ -407,6 +415,108 @@ test "a failure during a compaction loses nothing" with scenarios {
   })
 }
 
+// ## The first start
+
+// Returns each file in a folder, or none if there's no such folder.
+fn files_in(folder: Str) -> Map<Text, List<u8>>? {
+  scenarios.main_host().edit_disk(disk => {
+    if not disk.is_folder(folder) { return none }
+    disk.files.filter((path, _) => path.starts_with("{folder}/"))
+  })
+}
+
+// Expects a start to exit with 2, naming the folder and --new, and to change nothing.
+fn expect_refused(folder: Str, flags: Str = "") {
+  before = files_in(folder)
+  refused = run_command("--listen 127.0.0.1:8091 --data {folder} {flags}")
+  expect refused.exit_code == 2
+  expect refused.stderr.contains(folder) and refused.stderr.contains("--new")
+  expect files_in(folder) == before
+}
+
+test "only the first start takes --new, and it has to" with scenarios {
+  scenarios.run(main, autostart: false, () => {
+    expect_refused("fresh")
+    expect files_in("fresh") is none
+    scenarios.main_host().run_function(() => io.make_folders("fresh"))
+    expect_refused("fresh")
+    expect files_in("fresh")?.size == 0
+
+    start_on("fresh", ["--new"])
+    kill()
+    expect_refused("fresh", "--new")
+    start_on("fresh")
+    expect ask("REGISTER p\nWRITE ann plan 100 gold\nPROGRESS p 150") == "OK none\nOK none\nOK 150"
+    expect_refused("fresh", "--new")
+    send_sigterm()
+    expect_refused("fresh", "--new")
+    expect files_in("fresh")?.size == 3
+
+    // The note of where a log ended isn't a log, and doesn't get in the way of a new one.
+    write_file(
+      "copy/changes.end",
+      read_file_bytes("fresh/changes.end") else panic("there's no note"),
+    )
+    expect_refused("copy")
+    close("client")
+    start_on("copy", ["--new"])
+    expect ask("REGISTER q") == "OK none"
+    power_loss()
+    close("client")
+    start_on("copy")
+    expect ask("PIPELINES") == "OK 1\nq none"
+  })
+}
+
+test "once a first start is listening, a start without --new works" with scenarios {
+  (folder, ending) = (each("data", "deep/in/fresh"), each(Ending.all))
+  scenarios.run(main, autostart: false, () => {
+    start_on(folder, ["--new"])
+    stop(ending)
+    start_on(folder)
+    expect ask("WATERMARK") == "OK none"
+  })
+}
+
+test "that holds whatever fails during the first start" with scenarios {
+  scenarios.run(main, autostart: false, () => {
+    since = checkpoint()
+    simulate(() => start_on("fresh", ["--new"]))
+
+    // A failed disk gives 1. After a crash, the simulation passes --new again, which gives 2.
+    expect since.exit_codes().all(code => code is 1 | 2)
+    if since.output().contains("listening") {
+      power_loss()
+      start_on("fresh")
+      expect ask("WATERMARK") == "OK none"
+    }
+  })
+}
+
+// That's what a first start leaves if the disk fills just after that line, and it then listens.
+test "a log that has only its first line opens" with scenarios {
+  with_server(() => {
+    kill()
+    reduce_file("data/changes.1", :cut_to(0))
+    start([])
+    expect ask("WATERMARK") == "OK none"
+  })
+}
+
+test "--new leaves any log as it is, even a damaged one" (
+  ending: Ending,
+  first: Remains,
+  second: Remains,
+) with scenarios {
+  with_server(() => {
+    _ = ask("REGISTER p\nWRITE ann plan 100 gold\nPROGRESS p 150")
+    stop(ending)
+    reduce_file("data/changes.0", first)
+    reduce_file("data/changes.1", second)
+    if first != :gone or second != :gone { expect_refused("data", "--new") }
+  })
+}
+
 // ## Refusing to start
 
 test "it won't start on a mistyped folder, or on the empty one that a missing mount leaves"
@@ -419,12 +529,12 @@ test "it won't start on a mistyped folder, or on the empty one that a missing mo
     scenarios.main_host().run_function(() => io.make_folders("mount"))
 
     since = checkpoint()
-    start(["--listen", "127.0.0.1:8090", "--data", folder])
+    start_on(folder)
     expect since.exit_codes() == [2]
     expect since.was_logged(folder) and since.was_logged("--new")
 
     close("client")
-    start(["--listen", "127.0.0.1:8090", "--data", "data"])
+    start_on("data")
     expect ask("READ 150 ann plan") == "OK 1\nann plan 100 gold"
   })
 }
@@ -453,7 +563,12 @@ test "whatever is left of the log, it gives the same answer or doesn't start" (
 ) with scenarios {
   with_server(() => {
     _ = ask("REGISTER p\nWRITE ann plan 100 gold\nPROGRESS p 150")
-    if earlier_ending is some(it) { restart(it) }  // This may move the log to its other file.
+    close("client")
+    if earlier_ending is some(earlier) {
+      stop(earlier)
+      start([])  // This may move the log to its other file.
+    }
+
     stop(ending)
     reduce_file("data/changes.0", first)
     reduce_file("data/changes.1", second)
@@ -542,8 +657,10 @@ test "it won't start on a damaged log, and does once that's restored" with scena
 }
 
 test "a second server can't take the data or the port of the first" with scenarios {
-  (arguments, exit_code) =
-    each(("--listen 127.0.0.1:8091 --data data", 3), ("--listen 127.0.0.1:8090 --data other", 1))
+  (arguments, exit_code) = each(
+    ("--listen 127.0.0.1:8091 --data data", 3),
+    ("--listen 127.0.0.1:8090 --data other --new", 1),
+  )
   with_server(() => {
     _ = ask("REGISTER p\nPROGRESS p 10")
     expect run_command(arguments).exit_code == exit_code
@@ -792,12 +909,19 @@ test "each token works until it's taken out, and none is logged or saved" with s
   other_token = "fedcba9876543210fedcba9876543210"
   scenarios.run(main, autostart: false, () => {
     since = checkpoint()
-    start(["TOKENS=ann:{token},bob:{other_token}", "--listen", "0.0.0.0:8090", "--data", "data"])
+    start([
+      "TOKENS=ann:{token},bob:{other_token}",
+      "--listen",
+      "0.0.0.0:8090",
+      "--data",
+      "data",
+      "--new",
+    ])
     expect send("ann", "AUTH {token}\nREGISTER p\n") == "OK\nOK none\n"
     expect send("bob", "AUTH {other_token}\nPROGRESS p 10\n") == "OK\nOK 10\n"
     expect send("bob", "AUTH {other_token}\n") == "ERR bad_request\n"
 
-    start(["TOKENS=ann:{token}"])
+    start(["TOKENS=ann:{token}", "--listen", "0.0.0.0:8090", "--data", "data"])
     expect send("bob again", "AUTH {other_token}\nWATERMARK\n") == "ERR denied\n"
     expect send("ann again", "AUTH {token}\nWATERMARK\n") == "OK\nOK 10\n"
     for secret in [token, other_token] {
@@ -816,7 +940,7 @@ test "any token that the server starts with signs in" (word: Text, padding: Toke
   scenarios.run(main, autostart: false, () => {
     since = checkpoint()
     setting = "TOKENS=\{{json.encode(drawn)}:\"ann\"}"
-    start([setting, "--listen", "127.0.0.1:8090", "--data", "data"])
+    start_on("data", [setting, "--new"])
     if since.exit_codes() == [2] {
       expect since.was_logged("TOKENS")
     } else {
@@ -841,7 +965,7 @@ test "a bad TOKENS doesn't leave the server open" with scenarios {
   )
   scenarios.run(main, autostart: false, () => {
     since = checkpoint()
-    start([setting, "--listen", address, "--data", "data"])
+    start([setting, "--listen", address, "--data", "data", "--new"])
     expect since.exit_codes() == [2]
   })
 }
@@ -850,7 +974,7 @@ test "without TOKENS, it won't listen where other machines can connect" with sce
   address = each("0.0.0.0:8090", ":8090", "[::]:8090", "10.1.2.3:8090")
   scenarios.run(main, autostart: false, () => {
     since = checkpoint()
-    start(["--listen", address, "--data", "data"])
+    start(["--listen", address, "--data", "data", "--new"])
     expect since.exit_codes() == [2]
     expect since.was_logged("TOKENS")
   })

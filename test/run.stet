@@ -12,7 +12,7 @@ const few_files = 128
 
 fn main() {
   port = settings.port("PORT") else panic("PORT isn't set")
-  first = start_server(port)
+  first = start_server(port, ["--new"])
   run_pipelines(port)
   write_largest_value(port)
   check_answers(port)
@@ -37,9 +37,13 @@ fn main() {
   shut_down(fourth)
 }
 
-fn start_server(port: net.Port, limits: List<exec.ResourceLimit> = []) -> exec.Child {
+fn start_server(
+  port: net.Port,
+  flags: List<Text> = [],
+  limits: List<exec.ResourceLimit> = [],
+) -> exec.Child {
   program = Env.get("PROGRAM") else panic("PROGRAM isn't set")
-  command = exec.any_program(program, ["--listen", "127.0.0.1:{port}", "--data", "data"])
+  command = exec.any_program(program, ["--listen", "127.0.0.1:{port}", "--data", "data"] + flags)
   memory = exec.EnvVar { name: "STET_MEMORY", value: "200M" }
   :started(server) = exec.start(command, exec.Start {
     output: :pipe,
