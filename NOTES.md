@@ -1,26 +1,29 @@
 # Notes
 
 ## Open questions about the spec
-- **Should progress far in the future be refused?** The watermark never moves back, so if every pipeline reports a time that's too late (microseconds for milliseconds, say), ordinary writes are refused for good. The spec gives times no unit and no clock, so any time is accepted.
-- **Should a write name its pipeline?** The spec only refuses a write by the watermark. So a write names none, and one that's behind its own pipeline's progress is accepted while it's above the watermark.
-- **May old values ever be dropped?** The spec gives no retention, so every value is kept, and all of them have to fit in memory.
-- **Should each client have a share of memory?** The spec gives no number of clients, so any that has signed in may open many connections and leave large replies unread. If memory is nearly full too, other clients' reads are then reset or kept waiting until those are cut off.
-- **Should writes be slowed so that a compaction can finish?** Clients come first, and a compaction also lists the values that arrive ahead of it. So while many connections flood one feature of one entity, it doesn't end, and both the disk that's needed and the next start's time grow.
+None.
 
 ## Rules that must always hold
-1. A read that was answered gives the same answer forever. Writes at or below the watermark are refused, and so are reads above it.
-2. The watermark never moves backward, whatever a pipeline reports, and whoever joins or leaves.
+1. A read that was answered gives the same answer forever, whatever the clock does. Writes at or below the watermark are refused, and so are reads above it.
+2. The watermark never moves backward, whatever a pipeline reports, whoever joins or leaves, and whatever the clock does.
 3. The watermark is the earliest time that every registered pipeline has passed, so it neither runs ahead of a pipeline nor lags behind them all.
 4. A read never sees the future. It gets the value with the latest time that isn't after the one it asked for, and a tie goes to the write that was accepted later.
 5. Nothing that a client was told is undone by a restart, a crash or a power failure.
 6. Every answer and refusal fits some one-at-a-time order of the requests that overlapped it.
 7. With `TOKENS` set, a client that hasn't signed in can't change anything, or learn anything of what's stored.
 8. The server never begins an empty log unless `--new` asks for one, and asking never harms a log that's there.
+9. With `--clock`, no report more than five minutes ahead of the clock is ever accepted.
 
 ## Other rules
 - A folder holds a log if it has `changes.0` or `changes.1`, whatever is in them. A leftover `changes.end` or `changes.torn` isn't one.
 - A new pipeline counts as having passed the current watermark, and holds it there until it reports more.
-- Registering a pipeline again changes nothing, and nor does reporting older progress. Both succeed.
+- Registering a pipeline again changes nothing, and nor does reporting older progress. Both succeed, unless `--clock` refuses the report.
+- `--clock` judges only a report as it arrives, and never what's saved. So if the clock is set back, a report that it once accepted may be refused when it's sent again.
+- The clock counts whole microseconds, so in `ns` its last three digits are 0.
+- A write doesn't name its pipeline. So one that's behind its own pipeline's progress is accepted while it's above the watermark.
+- Old values are never dropped, so all of them have to fit in memory.
+- Writes aren't slowed for a compaction, which also lists the values that arrive ahead of it. So while many connections flood one feature of one entity, it doesn't end, and both the disk that's needed and the next start's time grow.
+- Clients have no share of memory each. Any that has signed in may open many connections and leave large replies unread, and if memory is nearly full too, other clients' reads are then reset or kept waiting.
 - Removing the slowest pipeline moves the watermark up to the slowest of the rest. With no pipelines it stays where it is.
 - A removed pipeline's values are kept, and its progress is forgotten.
 - Until the watermark first moves, every read is refused and no write is late.
