@@ -28,6 +28,7 @@ That's the first start. Leave out `--new` on every later one. Then send it lines
 
 - **`--new` begins an empty log,** and creates the folder if need be. Without it, a folder that's missing or holds no log is refused, so a mistyped `--data` or a missing mount can't change old answers. With it, a folder that already holds a log is refused, even if that's empty or damaged. Both exit with 2, and change nothing.
 - **If the first start fails before it's listening,** it may have made its log already, so try without `--new`. If it's then said to be blank, with exit 4, remove `changes.0` and `changes.1` and use `--new` again.
+- **`--clock UNIT` refuses progress from the future.** It says that times count `s`, `ms`, `us` or `ns` from the start of 1970, UTC, and a report that's more than five minutes ahead of the server's clock then gets `ERR future W`. Without it, any time is accepted, so a report in the wrong unit can make ordinary writes late for good. The option isn't saved, so give it on every start. It doesn't undo a report that was already accepted, and a write may still have a future time.
 - **To serve other machines,** set `TOKENS=name:token,name:token`, with a long random token for each client. Without it, the server only starts on a loopback address. Any token may do anything, and there's no TLS, so keep it on a private network.
 - **All values are kept in memory,** at about 270 bytes for each feature of each entity, and 45 for each further short value. `STET_MEMORY=8G` sets the limit. Near 70% of it, writes get `ERR full`, while reads and progress go on.
 - **The data folder** holds the log, which needs room for a second copy while it's compacted, and more if writes pour in meanwhile. Ten million short values take 540 MB there, and about 4 s to load.
@@ -41,7 +42,7 @@ A request is a line of UTF-8, of up to 1 MiB, with one space between its parts. 
 |-|-|-|
 | `AUTH token` | Signs in. It has to be the first line if TOKENS is set, and isn't allowed otherwise | `OK` |
 | `REGISTER pipeline` | Makes the watermark wait for a pipeline. Do this before it writes | `OK W`, or `ERR too_many_pipelines` past 10,000 |
-| `PROGRESS pipeline time` | Reports that it has written everything up to and including `time` | `OK W` or `ERR unknown_pipeline` |
+| `PROGRESS pipeline time` | Reports that it has written everything up to and including `time` | `OK W`, `ERR unknown_pipeline`, or with `--clock`, `ERR future W` |
 | `REMOVE pipeline` | Stops waiting for it | `OK W` or `ERR unknown_pipeline` |
 | `WRITE entity feature time value` | Records that the value became true at `time` | `OK W` or `ERR late W` |
 | `READ time entity,… feature,…` | Reads each feature of each entity as of `time` | `OK n` and n rows, or `ERR early W` |
@@ -73,10 +74,11 @@ These hold for every input. They assume that Stet's log and listener do what the
 
 **The rules,** for a request that has been parsed:
 - A write is refused as late exactly when it's at or below the watermark, and a read as early exactly when it's above it. A pipeline is turned away only if it's new and 10,000 are registered, and is unknown only if it isn't registered.
+- With `--clock`, a registered pipeline's report is refused as future exactly when it's more than five minutes after the server's clock, in the unit that was given. Nothing else is, and replaying the log never reads the clock.
 - Any other change is made, unless the log refuses it, or it's a write and memory is full. One that's refused, or that gets `full` or `unavailable`, alters nothing and isn't logged.
 - Looking up a row finds the value with the latest time that isn't after the one asked for. Of two writes with the same time, the later one wins. Once a row has been answered, it gets the same answer after any series of changes.
 - The watermark never moves backward. While any pipeline is registered, it equals the slowest one's progress, and with none it stays put. A pipeline's progress starts at the watermark, and is raised only by its own reports.
-- `OK W`, `ERR late W` and `ERR early W` show the watermark as that request left it, and no refusal or failure begins with `OK`. Sending each reply once and in order is only tested.
+- `OK W`, `ERR late W`, `ERR early W` and `ERR future W` show the watermark as that request left it, and no refusal or failure begins with `OK`. Sending each reply once and in order is only tested.
 
 **The log:**
 - Each change that's made is logged once, and nothing else is. Replaying its record makes the same change, and a record that can't be read or that breaks a rule is rejected.
@@ -107,4 +109,4 @@ That proof of compaction runs the real listing and the real rules, with a plain 
 - Each row's time is checked against the watermark again as it's looked up, and each part of a compaction checks that no cell has gone. If either fails, which would take a bug, it panics.
 
 ## The code
-In src/, `state` has the rules, with `pipelines` for the watermark and `history` for one feature's values. `engine` shares the state and logs its changes, and `compaction` shortens the log, with its proof in src/proofs/. `data_folder` opens or creates the log. `talk` serves a connection, using `access` and `protocol`. `terms` has the ranges of names, times and values.
+In src/, `state` has the rules, with `pipelines` for the watermark and `history` for one feature's values. `clock` says which times are in the future. `engine` shares the state and logs its changes, and `compaction` shortens the log, with its proof in src/proofs/. `data_folder` opens or creates the log. `talk` serves a connection, using `access` and `protocol`. `terms` has the ranges of names, times and values.

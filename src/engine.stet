@@ -5,6 +5,7 @@ must only panic explicitly
 import bytes
 import server/config
 import server/wal
+import ./clock { Unit }
 import ./compaction { Compaction }
 import ./protocol { max_line_size, Reply, Request }
 import ./state { Change, State }
@@ -17,7 +18,10 @@ const room_for_reads = 16 * max_line_size
 
 pub shared port Engine = Core { run, read, begin_compaction, next_part }
 
-pub type Core { state: State }
+// With no `clock_unit`, a report may have any time.
+pub type Core { state: State, clock_unit: Unit? }
+  claim every method { @clock_unit == old @clock_unit }
+
   // The state changes only by the change that has just been logged, and by every such change. It
   // has to be in the same method, or a compaction could begin in between and leave it out.
   claim every method { wal.write.calls.size <= 1 }
@@ -32,10 +36,19 @@ pub type Core { state: State }
     }
   }
 
-pub fn Core.new(take state: State) -> Core {
-  claim identical(result.state, state)
+  // No report is logged, and so none is accepted, if it's too far ahead of the clock.
+  claim every method {
+    before wal.write(record) {
+      any change: Change {
+        bytes.spells(record, change) and (old self).is_timely(change)
+      }
+    }
+  }
 
-  Core { state }
+pub fn Core.new(take state: State, clock_unit: Unit?) -> Core {
+  claim identical(result.state, state) and result.clock_unit == clock_unit
+
+  Core { state, clock_unit }
 }
 
 // The reply may show changes that aren't on disk yet, so it can't be sent before
@@ -73,25 +86,53 @@ spec fn lists(listed: [(Name, Mark)], progress: Map<Name, Mark>) -> Bool {
 // Whether the reply tells the truth about what became of a change.
 spec fn Core.is_outcome(self, before: State, change: Change, reply: Reply) -> Bool {
   is_untouched = identical(@state, before) and not wal.write returned _
+  is_allowed = before.refusal(change) is none and @is_timely(change)
   match reply {
-    :ok(watermark) => before.refusal(change) is none
+    :ok(watermark) => is_allowed
       and (any wal.write(record) returned _ { bytes.spells(record, change) })
       and @state.is_after(before, change)
       and watermark == @state.watermark()
+    :refused(:future(watermark)) => is_untouched
+      and before.refusal(change) is none
+      and @is_too_far_ahead(change)
+      and watermark == @state.watermark()
     :refused(reason) => is_untouched and before.refusal(change) == reason
     :failed(:full) => is_untouched
-      and before.refusal(change) is none
+      and is_allowed
       and (wal.write failed :full
         or (change is :write(_, _) and config.has_memory_for_growth returned false))
-    :failed(:unavailable) => is_untouched and before.refusal(change) is none and wal.write failed _
+    :failed(:unavailable) => is_untouched and is_allowed and wal.write failed _
     else => false
   }
+}
+
+// Whether the clock has no say in a change, or was read and allows it.
+spec fn Core.is_timely(self, change: Change) -> Bool {
+  if change is :progress(_, time) and @clock_unit is some(unit) {
+    last Clock.now returned now and not unit.is_over_five_minutes_after(time, now)
+  } else {
+    true
+  }
+}
+
+spec fn Core.is_too_far_ahead(self, change: Change) -> Bool {
+  change is :progress(_, time)
+    and @clock_unit is some(unit)
+    and last Clock.now returned now
+    and unit.is_over_five_minutes_after(time, now)
 }
 
 fn Core.make(edit self, change: Change) -> Reply {
   claim @is_outcome(old @state, change, result)
 
   if @state.refusal(change) is some(reason) { return :refused(reason) }
+
+  // This isn't a rule of State, since a saved report has to replay whatever the clock says by then.
+  if change is :progress(_, time)
+      and @clock_unit is some(unit)
+      and unit.is_future(time, Clock.now()) {
+    return :refused(:future(@state.watermark()))
+  }
 
   // A full server still takes progress, so that what it holds can be read.
   if change is :write(_, _) and not config.has_memory_for_growth(room_for_reads) {
@@ -124,6 +165,7 @@ pub fn wait_until_saved() -> Bool {
 // Applies a record of the log, and returns false if it's not one that the server could have
 // written.
 pub fn replay(edit state: State, record: [u8]) -> Bool {
+  claim never uses Clock
   claim every change: Change {
     if bytes.spells(record, change) {
       result == ((old state).refusal(change) is none)

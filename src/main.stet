@@ -1,4 +1,4 @@
-// snapshots --listen HOST:PORT --data FOLDER [--new]
+// snapshots --listen HOST:PORT --data FOLDER [--new] [--clock UNIT]
 //
 // Keeps timestamped feature values, and answers as-of reads up to the watermark. If TOKENS
 // is set, each client has to sign in with one of them.
@@ -9,6 +9,7 @@ import tasks
 import server/listener
 import server/wal
 import ./access { Access }
+import ./clock { Unit }
 import ./data_folder
 import ./engine { Core, Engine }
 import ./state { State }
@@ -22,17 +23,25 @@ claim before data_folder.create_log(_) {
   any cli.read<Options>(_, _, _, _, _) returned options { options.new }
 }
 
+// Reports are judged in the unit that --clock gave.
+claim before Core.new(_, unit) {
+  any cli.read<Options>(_, _, _, _, _) returned options { options.clock == unit }
+}
+
 // Nothing reaches the log except a change that's being made.
 claim never uses wal.write except [engine.Core.make]
 
 // There's no way to the state that avoids the claims of handle_connection.
 claim never uses Engine except [talk.handle_connection, engine.write_checkpoint]
 
-data Options is cli.Cli {
+data Options {
   listen: net.Address,  // where clients connect
   data: cli.File,       // the folder that holds the log
   new: Bool,            // begin an empty log, on the first start only
+  clock: Unit?,         // times count this unit since 1970, so refuse progress from the future
 }
+
+Options is cli.Cli { clock as "--clock UNIT" }
 
 // The exit code is 2 for a bad setting, or a folder that doesn't suit --new or its absence. It's 3
 // if the data is in use, 4 if it's damaged, and 1 for any other failure.
@@ -48,7 +57,7 @@ fn main() {
   }
 
   with wal.Wal = edit log {
-    with Engine = Core.new(state) {
+    with Engine = Core.new(state, options.clock) {
       tasks.cancel_when(
         () => serve(options.listen, who_may_connect),
         () => wal.run_writer(engine.write_checkpoint, engine.is_record),

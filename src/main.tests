@@ -148,6 +148,69 @@ test "a long reply arrives whole, while another client writes" with scenarios {
   })
 }
 
+// ## Progress from the future
+
+const start_of_2027 = Moment.from_seconds(1_798_761_600)
+
+// A scene can stop its own clock, but not on an exact microsecond.
+type StoppedClock {}
+
+StoppedClock is Clock {
+  fn now(self) -> Moment { start_of_2027 }
+  fn monotonic(self) -> MonotonicTime { Clock.monotonic() }
+  fn monotonic_micros(self) -> Int { Clock.monotonic_micros() }
+}
+
+fn main_at_start_of_2027() -> u8 {
+  with Clock = StoppedClock {} { main() }
+}
+
+test "--clock refuses progress over five minutes ahead, and judges nothing else" with scenarios {
+  scenarios.run(main_at_start_of_2027, autostart: false, () => {
+    start_on("data", ["--new"])
+    _ = ask("REGISTER p\nWRITE ann plan 100 gold\nPROGRESS p 150")
+    restart(:shutdown, ["--clock", "ms"])
+    expect ask("PROGRESS p 1798761600000000") == "ERR future 150"
+    expect ask("PROGRESS p 1798761900001") == "ERR future 150"
+    expect ask("PROGRESS ghost 1798761600000000") == "ERR unknown_pipeline"
+    expect ask("PIPELINES") == "OK 1\np 150"
+    expect ask("READ 150 ann plan") == "OK 1\nann plan 100 gold"
+    expect ask("PROGRESS p 1798761900000") == "OK 1798761900000"
+    expect ask("WRITE ann plan 1900000000000 silver") == "OK 1798761900000"
+
+    // What's saved is now far ahead of the clock.
+    restart(:crash, ["--clock", "s"])
+    expect ask("WATERMARK") == "OK 1798761900000"
+    expect ask("PROGRESS p 1798761900") == "OK 1798761900000"
+    expect ask("PROGRESS p 1798761901") == "ERR future 1798761900000"
+
+    restart(:shutdown)
+    expect ask("PROGRESS p 9223372036854775807") == "OK 9223372036854775807"
+    expect ask("READ 1900000000000 ann plan") == "OK 1\nann plan 1900000000000 silver"
+  })
+}
+
+test "it refuses a first report too, and one that wouldn't move the watermark" with scenarios {
+  (unit, latest) = each(("us", 1_798_761_900_000_000), ("ns", 1_798_761_900_000_000_000))
+  scenarios.run(main_at_start_of_2027, autostart: false, () => {
+    start_on("other", ["--new", "--clock", unit])
+    expect ask("REGISTER a\nREGISTER b") == "OK none\nOK none"
+    expect ask("PROGRESS a {latest + 1}\nPROGRESS a {latest}") == "ERR future none\nOK none"
+    expect ask("REMOVE b") == "OK {latest}"
+  })
+}
+
+test "any other unit is a bad setting, and begins no log" with scenarios {
+  unit = each("days", "m", "MS", "''", "")
+  with_server(() => {
+    send_sigterm()
+    refused = run_command("--listen 127.0.0.1:8090 --data data --clock {unit}")
+    expect refused.exit_code == 2 and refused.stderr.contains("--clock")
+    expect run_command("--listen 127.0.0.1:8090 --data fresh --new --clock {unit}").exit_code == 2
+    expect files_in("fresh") is none
+  })
+}
+
 // ## Restarts and disk failures
 
 type Ending = shutdown | crash | power_failure
@@ -160,10 +223,10 @@ fn stop(ending: Ending) {
   }
 }
 
-fn restart(ending: Ending) {
+fn restart(ending: Ending, flags: List<Text> = []) {
   stop(ending)
   close("client")
-  start([])
+  start_on("data", flags)
 }
 
 test "values, ties, progress and the watermark survive a restart" with scenarios {

@@ -89,6 +89,7 @@ pub fn Reply.text(self) -> Text {
   claim if self is :ok(watermark) { shows_mark(result, "OK ", watermark) }
   claim if self is :refused(:late(watermark)) { shows_mark(result, "ERR late ", watermark) }
   claim if self is :refused(:early(watermark)) { shows_mark(result, "ERR early ", watermark) }
+  claim if self is :refused(:future(watermark)) { shows_mark(result, "ERR future ", watermark) }
 
   match self {
     :ok(watermark) => "OK {mark_text(watermark)}\n"
@@ -101,6 +102,7 @@ pub fn Reply.text(self) -> Text {
     :failed(failure) => failure_text(failure)
     :refused(:late(watermark)) => "ERR late {mark_text(watermark)}\n"
     :refused(:early(watermark)) => "ERR early {mark_text(watermark)}\n"
+    :refused(:future(watermark)) => "ERR future {mark_text(watermark)}\n"
     :refused(:unknown_pipeline) => "ERR unknown_pipeline\n"
     :refused(:too_many_pipelines) => "ERR too_many_pipelines\n"
   }

@@ -15,8 +15,9 @@ pub type Change = register(Name) | progress(Name, Time) | remove(Name) | write(C
 pub Change is Bytes { is_saved = true }
 
 pub type Refusal =
-  | late(watermark: Mark)   // The write is at or below the watermark.
-  | early(watermark: Mark)  // The read is above it.
+  | late(watermark: Mark)    // The write is at or below the watermark.
+  | early(watermark: Mark)   // The read is above it.
+  | future(watermark: Mark)  // The report is too far ahead of the clock. A State never says this.
   | unknown_pipeline
   | too_many_pipelines
 
@@ -118,7 +119,7 @@ pub fn State.refusal(self, change: Change) -> Refusal? {
     == (change is :register(name)
       and not @pipelines.progress.has(name)
       and @pipelines.progress.size == 10_000)
-  claim result is not some(:early(_))
+  claim result is not some(:early(_) | :future(_))
   claim if result is some(:late(given)) { given == @pipelines.watermark }
 
   match change {

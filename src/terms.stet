@@ -20,7 +20,7 @@ pub type Mark = Int
 // This is below every Time, so it needs no special case in a comparison.
 pub const not_started: Mark = Int.min_value()
 
-// The clients choose the unit, since the server only compares times.
+// The clients choose the unit, since the server only compares times, unless --clock names it.
 pub type Time = Int where it > not_started
 
 pub const max_value_size = 64 << 10
