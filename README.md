@@ -99,6 +99,7 @@ That proof of compaction runs the real listing and the real rules, with a plain 
 - Parsing, putting a read's rows together, and the rest of the replies' text, including the rows and the lines of `PIPELINES`.
 - That overlapping requests fit a one-at-a-time order. Simulated clients race with every kind of request, and their replies are checked against a plain model, also under crashes, power failures and disk faults.
 - That the whole server gives the same answers after a shutdown, a crash, a power failure or a compaction, including for empty values and the earliest and latest times.
+- That the server gives the model's replies while its clock jumps either way, and as `--clock` comes and goes between restarts.
 - The exit codes, and that it won't start on a log that's in use, holds a rejected record, or was damaged after a clean shutdown.
 - That it won't start on a log whose files are missing or blank, that `--new` leaves any log as it was, and that a first start's log outlasts a crash or a power failure once it's listening.
 - That any token the server starts with is accepted, and that no token is logged or saved.

@@ -762,6 +762,50 @@ test "it gets them after a compaction too" (before: List<Step>, after: List<Step
   })
 }
 
+type ClockTick = Int where -3 <= it <= 5  // This and the next tick stand for themselves.
+
+// Drawn steps seldom land on the limit, so these report just past it, and then at it.
+fn reports_around(limit: ClockTick) -> List<Step> {
+  [:register(0), :progress(0, limit + 1), :progress(0, limit)]
+}
+
+// Stops the server's clock halfway through the second that's five minutes before a tick, and
+// returns that second.
+fn stop_clock_before(tick: ClockTick) -> Int {
+  seconds = tick - 300
+  server = scenarios.main_host()
+  server.set_clock_speed(0)
+  server.move_clock(Duration.from_ms(seconds * 1_000 + 500 - checkpoint().at))
+  seconds
+}
+
+// The clock jumps either way, the server may restart, and then a client takes some steps.
+data Round { clock: ClockTick, ending: Ending?, gives_option: Bool, steps: [Step; 4] }
+
+test "it gets them whatever the clock does, and as --clock comes and goes" (rounds: [Round; 4])
+    with scenarios {
+  with_server(() => {
+    var model = Model {}, has_option = true
+    start_on("data", ["--clock", "s"])
+    expect_models_replies(edit model, [Step.register(0)])
+    for round in rounds {
+      now = stop_clock_before(round.clock)
+      if round.ending is some(ending) {
+        has_option = round.gives_option
+        restart(ending, if has_option { ["--clock", "s"] } else { [] })
+      }
+
+      model.clock = if has_option { now } else { none }
+      expect_models_replies(edit model, round.steps)
+      expect_models_replies(edit model, reports_around(round.clock))
+    }
+
+    restart(:power_failure)
+    model.clock = none
+    expect_models_replies(edit model, closing_steps)
+  })
+}
+
 fn expect_models_replies(edit model: Model, steps: [Step]) {
   var expected = ""
   for step in steps { expected.add(model.run(step)) }
@@ -804,20 +848,26 @@ fn fits(edit model: Model, call: Call<Step, Text>) -> Bool {
   model.run(call.request) == call.result
 }
 
-fn expect_some_order(take calls: List<List<Call<Step, Text>>>) {
-  expect concurrency_check.find_violation(Model {}, concurrency_check.merge(calls), fits) is none
+fn expect_some_order(take calls: List<List<Call<Step, Text>>>, clock: Int? = none) {
+  expect concurrency_check.find_violation(Model { clock }, concurrency_check.merge(calls), fits)
+    is none
 }
 
-test "overlapping requests fit some one-at-a-time order" (scripts: [[Step; 4]; 3]) with scenarios {
+test "overlapping requests fit some one-at-a-time order" (scripts: [[Step; 4]; 3], tick: ClockTick)
+    with scenarios {
+  has_option = each(false, true)
   with_server(() => {
+    clock: Int? = if has_option { stop_clock_before(tick) } else { none }
+    if has_option { start_on("data", ["--clock", "s"]) }
     opening = run_client("opener", [:register(0)])
     set_disk_fault(:slow(20ms))
-    racing = run_clients(scripts.map(script => copy script[..]))
+    reporters: List<List<Step>> = if has_option { [reports_around(tick)] } else { [] }
+    racing = run_clients(scripts.map(script => copy script[..]) + reporters)
     calls = [opening] + racing + [run_client("closer", closing_steps)]
     expect calls.all(
       made => made.all(call => call.result is some(reply) and not is_disk_failure(reply))
     )
-    expect_some_order(calls)
+    expect_some_order(calls, clock)
   })
 }
 

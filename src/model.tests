@@ -49,6 +49,7 @@ pub data Model {
   writes: List<Write> = [],              // in the order that they were accepted
   reports: Map<Id, List<Tick>> = Map(),  // the times that each registered pipeline has passed
   watermark: Tick? = none,
+  clock: Int? = none,  // the server's clock in whole seconds, if it was started with `--clock s`
 }
 
 // Takes a step, and returns the reply.
@@ -58,8 +59,12 @@ pub fn Model.run(edit self, step: Step) -> Text {
       @reports[pipeline] = if @watermark is some(mark) { [mark] } else { [] }
     }
     :progress(pipeline, time) => {
-      edit reported = @reports.get(pipeline) else return "ERR unknown_pipeline\n"
-      reported.push(time)
+      if not @reports.has(pipeline) { return "ERR unknown_pipeline\n" }
+      if @clock is some(now) and time_of(time) > now + 5 * 60 {
+        return "ERR future {@watermark_text()}\n"
+      }
+
+      @reports[pipeline].push(time)
     }
     :remove(pipeline) => if @reports.swap_remove(pipeline) is none {
       return "ERR unknown_pipeline\n"
