@@ -12,8 +12,9 @@ const few_files = 128
 
 fn main() {
   port = settings.port("PORT") else panic("PORT isn't set")
-  first = start_server(port, ["--new"])
+  first = start_server(port, ["--new", "--clock", "ms"])
   run_pipelines(port)
+  report_future(port)
   write_largest_value(port)
   check_answers(port)
   _ = exec.stop(first, :kill, 10s)
@@ -109,6 +110,12 @@ fn run_pipelines(port: net.Port) {
   if replies.count(it => it == finished) != 1
       or replies.count(it => it == held_back) != pipeline_count - 1 {
     panic("wrong replies to the pipelines")
+  }
+}
+
+fn report_future(port: net.Port) {
+  for time in [(Clock.now() + 10m).ms(), Clock.now().micros(), Int.max_value()] {
+    expect_reply(port, "future progress", "PROGRESS p0 {time}\n", "ERR future {writes_each}\n")
   }
 }
 
