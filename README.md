@@ -33,8 +33,8 @@ That's the first start. Leave out `--new` on every later one. Then send it lines
 - **All values are kept in memory,** at about 270 bytes for each feature of each entity, and 45 for each further short value. `STET_MEMORY=8G` sets the limit. Near 70% of it, writes get `ERR full`, while progress goes on, and so do reads that fit in what's left.
 - **Clients have no share of memory each.** When it's full, large reads that overlap may have their connections reset, and clients that leave large replies unread can keep others waiting. With `STET_MEMORY=150M` and full, 8 of 40 clients that each sent a 1 MB read at once were reset, and 22 if they were slow to take their replies. After a reset, wait a little, reconnect and send the read again, which gets the same answer. If it keeps happening, split the read up, send fewer at once or raise the limit.
 - **The data folder** holds the log, which needs room for a second copy while it's compacted, and more if writes pour in meanwhile. Ten million short values take 540 MB there, and about 4 s to load.
-- **SIGTERM** shuts it down within about 4 s, or later if the disk is slow, since it waits for the last sync. It exits with 2 for a bad setting, 3 if the data is in use, and 4 if it's damaged.
-- **Stop it before you copy the data folder.** Unless it was shut down cleanly, a log that has lost its end looks like a write that a crash cut off. The server then starts without those changes, so answers may differ.
+- **SIGTERM** shuts it down within about 4 s, or later if the disk is slow, since it waits for the last sync. It exits with 2 for a bad setting or a refused folder, 3 if the data is in use, and 4 if it's damaged.
+- **Stop it before you copy the data folder.** Unless it was shut down cleanly, a log that has lost its end looks like a write that a crash cut off. The server then starts without those changes, so answers may differ. Even after a clean shutdown, a log that's cut to exactly its first line, and whose other file is lost or damaged too, passes for an empty one.
 
 ## The protocol
 A request is a line of UTF-8, of up to 1 MiB, with one space between its parts. `W` below is the watermark after the request, or `none` until it first moves.
@@ -101,7 +101,7 @@ That proof of compaction runs the real listing and the real rules, with a plain 
 - That overlapping requests fit a one-at-a-time order. Simulated clients race with every kind of request, and their replies are checked against a plain model, also under crashes, power failures and disk faults.
 - That the whole server gives the same answers after a shutdown, a crash, a power failure or a compaction, including for empty values and the earliest and latest times.
 - That the server gives the model's replies while its clock jumps either way, and as `--clock` comes and goes between restarts.
-- The exit codes, and that it won't start on a log that's in use, holds a rejected record, or was damaged after a clean shutdown.
+- The exit codes, and that it won't start on a log that's in use, holds a rejected record, or had a record changed or cut off after a clean shutdown.
 - That it won't start on a log whose files are missing or blank, that `--new` leaves any log as it was, and that a first start's log outlasts a crash or a power failure once it's listening.
 - That any token the server starts with is accepted, and that no token is logged or saved.
 - The largest requests, 200 pipelines at once, 10,000 registered, full memory and too many connections, which test/run.stet tries on the built server.
