@@ -5,8 +5,8 @@ import io
 import json
 import tasks
 import server/scenarios {
-  becomes_true, checkpoint, close, count_files_containing, kill, power_loss, read_file_bytes,
-  remove_file, run_command, send_sigterm, set_disk_fault, start, wait, write_bytes,
+  becomes_true, checkpoint, close, count_files_containing, kill, power_loss, read_file,
+  read_file_bytes, remove_file, run_command, send_sigterm, set_disk_fault, start, wait, write_bytes,
   write_bytes_until, write_file,
 }
 import server/wal
@@ -649,6 +649,21 @@ test "whatever is left of the log, it gives the same answer or doesn't start" (
       expect first != :whole or second != :whole
       expect since.exit_codes() == [if first == :gone and second == :gone { 2 } else { 4 }]
     }
+  })
+}
+
+test "it won't start on the most that the library would begin a new log over" with scenarios {
+  (path, contents) = each(
+    ("data/changes.0", "\u{0}".repeat(16)),
+    ("data/changes.1", "\u{0}".repeat(16)),
+    ("data/changes.0", "\n21\u{0}\u{0}213496 1 \n"),  // a first line with a hole in it
+    ("data/changes.1", "\n2184213496 1 \n"),          // a whole one, in the wrong file
+  )
+  scenarios.run(main, autostart: false, files: [(path, contents)], () => {
+    since = checkpoint()
+    start_on("data")
+    expect since.exit_codes() == [4]
+    expect files_in("data")?.size == 1 and read_file(path) == contents
   })
 }
 
