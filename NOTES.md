@@ -16,7 +16,7 @@ None.
 
 ## Other rules
 - A folder holds a log if it has `changes.0` or `changes.1`, whatever is in them. A leftover `changes.end` or `changes.torn` isn't one.
-- If neither file has a whole first line, the log counts as damaged, so the server starts neither with `--new` nor without it until they're restored or removed.
+- If its files are blank, as when both are empty or cut off within the log's first line, it counts as damaged, so the server starts neither with `--new` nor without it until they're restored or removed.
 - A new pipeline counts as having passed the current watermark, and holds it there until it reports more.
 - Registering a pipeline again changes nothing, and nor does reporting older progress. Both succeed, unless `--clock` refuses the report.
 - `--clock` judges only a report as it arrives, and never what's saved. So if the clock is set back, a report that it once accepted may be refused when it's sent again.

@@ -6,8 +6,10 @@ import server/wal
 
 const log_name = "changes"
 
-// The log is in either of its two files, and begins with a line of this size.
-const first_line_size = 15
+// A new log has this line in its first file, and may have nothing else. Any other is longer than
+// `max_blank_size`, in one file or the other.
+const first_line = "\n2184213496 1 \n"
+const max_blank_size = 16
 
 // Begins an empty log, in a folder that has none.
 pub fn create_log(folder: Path) -> wal.Writer {
@@ -27,7 +29,9 @@ pub fn create_log(folder: Path) -> wal.Writer {
 pub fn open_log(folder: Path, replay: fn([u8]) -> Bool) -> wal.Writer {
   // It writes nothing, and creates nothing, unless it has found a log.
   claim never uses files except [files.read, wal.open_existing]
-  claim before wal.open_existing(opened, _, _) { opened == folder and is_begun returned true }
+  claim before wal.open_existing(opened, _, _) {
+    opened == folder and is_begun(folder) returned true
+  }
 
   if not has_log_files(folder) {
     fail config.exit_error(
@@ -36,7 +40,7 @@ pub fn open_log(folder: Path, replay: fn([u8]) -> Bool) -> wal.Writer {
     )
   }
 
-  if not log_files(folder).any(file => is_begun(file)) {
+  if not is_begun(folder) {
     fail config.exit_error(
       4,
       "the log in {folder} is blank. Restore it, or remove its files and pass --new to begin again",
@@ -50,14 +54,10 @@ fn log_files(folder: Path) -> List<Path> { ["{folder}/{log_name}.0", "{folder}/{
 
 fn has_log_files(folder: Path) -> Bool { log_files(folder).any(file => io.exists(file)) }
 
-// Whether a file has a whole first line, with its newline at each end, or more than that. The
-// library takes less for a log that was never begun, and wal.open_existing then begins one.
-fn is_begun(file: Path) -> Bool {
-  contents = io.read(file, first_line_size) catch e {
-    if e.reason is :missing { return false }
-    if e.reason is :too_large { return true }
-    fail e
-  }
-
-  contents.count(byte => byte == '\n') == 2
+// Whether the files hold more than a first start that was cut short could leave. If they don't,
+// even wal.open_existing may begin a new log over them.
+fn is_begun(folder: Path) -> Bool {
+  files = log_files(folder)
+  files.any(file => io.stat(file) is some(stat) and stat.size > max_blank_size)
+    or (io.exists(files[0]) and io.read(files[0]).starts_with(first_line))
 }
