@@ -546,8 +546,9 @@ test "that holds whatever fails during the first start" with scenarios {
     since = checkpoint()
     simulate(() => start_on("fresh", ["--new"]))
 
-    // A failed disk gives 1. After a crash, the simulation passes --new again, which gives 2.
-    expect since.exit_codes().all(code => code is 1 | 2)
+    // A simulated shutdown gives 0, and a failed disk 1. A simulated restart passes --new again,
+    // which gives 2.
+    expect since.exit_codes().all(code => code is 0 | 1 | 2)
     if since.output().contains("listening") {
       power_loss()
       start_on("fresh")
