@@ -111,4 +111,4 @@ That proof of compaction runs the real listing and the real rules, with a plain 
 - Each row's time is checked against the watermark again as it's looked up, and each part of a compaction checks that no cell has gone. If either fails, which would take a bug, it panics.
 
 ## The code
-In src/, `state` has the rules, with `pipelines` for the watermark and `history` for one feature's values. `clock` says which times are in the future. `engine` shares the state and logs its changes, and `compaction` shortens the log, with its proof in src/proofs/. `data_folder` opens or creates the log. `talk` serves a connection, using `access` and `protocol`. `terms` has the ranges of names, times and values.
+In src/, `group` has the rules, with `pipelines` for the watermark and `history` for one feature's values. `clock` says which times are in the future. `engine` shares the state and logs its changes, and `compaction` shortens the log, with its proof in src/proofs/. `data_folder` opens or creates the log. `talk` serves a connection, using `access` and `protocol`. `terms` has the ranges of names, times and values.

@@ -1,7 +1,7 @@
-// Lists changes that rebuild a State, to take the place of a log that has grown. That drops old
+// Lists changes that rebuild a Group, to take the place of a log that has grown. That drops old
 // progress reports and overwritten ties, which would otherwise pile up for ever.
 //
-// The list is made in parts, and the State goes on changing between them. Those changes are
+// The list is made in parts, and the Group goes on changing between them. Those changes are
 // replayed after the list, which works for two reasons:
 // - The values come first, while there's no watermark to refuse them. Some may be newer than the
 //   start of the compaction, but then their own writes are replayed as well, in order.
@@ -14,7 +14,7 @@ must only panic explicitly
 part proofs/compaction
 
 import ./pipelines { Pipelines }
-import ./state { Change, State }
+import ./group { Change, Group }
 import ./terms { Cell, Mark, Name, not_started, Time }
 
 pub type Compaction {
@@ -32,7 +32,7 @@ spec fn Compaction.is_ahead(self, index: Int, time: Time) -> Bool {
 }
 
 // Whether the change is a write of a value that the state has.
-spec fn is_held(change: Change, state: State) -> Bool {
+spec fn is_held(change: Change, state: Group) -> Bool {
   change is :write(cell, version) and state.written_at(cell, version.time) == version.value
 }
 
@@ -40,7 +40,7 @@ spec fn writes_to(change: Change, cell: Cell, time: Time) -> Bool {
   change is :write(target, version) and target == cell and version.time == time
 }
 
-pub fn Compaction.begin(state: State) -> Compaction {
+pub fn Compaction.begin(state: Group) -> Compaction {
   claim every index in 0..state.histories.size {
     every time: Time { result.is_ahead(index, time) }
   }
@@ -49,7 +49,7 @@ pub fn Compaction.begin(state: State) -> Compaction {
 }
 
 // Returns the next changes, with at most `max_writes` writes, or an empty list at the end.
-pub fn Compaction.next_part(edit self, state: State, max_writes: Size) -> List<Change> {
+pub fn Compaction.next_part(edit self, state: Group, max_writes: Size) -> List<Change> {
   require max_writes > 0
 
   // It passes no value without listing it.

@@ -3,7 +3,7 @@ import ./protocol
 import ./terms { Cell, Value, Version }
 
 // Applies the steps that are changes, and returns the ones that were accepted, as the log has them.
-fn run_steps(edit state: State, steps: [Step]) -> List<Change> {
+fn run_steps(edit state: Group, steps: [Step]) -> List<Change> {
   var accepted = List<Change>()
   for step in steps {
     :change(change) =
@@ -19,7 +19,7 @@ test "a compaction and the changes made during it rebuild the state" (
   before: List<Step>,
   during: List<List<Step>>,
 ) {
-  var state = State.new(), listed = List<Change>(), logged = List<Change>()
+  var state = Group.new(), listed = List<Change>(), logged = List<Change>()
   _ = run_steps(edit state, [Step.register(0)] + before)
 
   var compaction = Compaction.begin(state), round = 0
@@ -31,7 +31,7 @@ test "a compaction and the changes made during it rebuild the state" (
     round += 1
   }
 
-  var rebuilt = State.new()
+  var rebuilt = Group.new()
   for change in listed + logged { rebuilt.apply(change) }
   expect rebuilt.pipelines.watermark == state.pipelines.watermark
   expect rebuilt.pipelines.progress == state.pipelines.progress
@@ -44,7 +44,7 @@ test "a compaction lists the last write at each time once, whatever its time and
   writes: List<(Id, Version)>,
   max_writes: PartSize,
 ) {
-  var state = State.new(), expected = Map<(Cell, Time), Value>()
+  var state = Group.new(), expected = Map<(Cell, Time), Value>()
   for (entity, version) in writes {
     cell = Cell { entity: "e{entity}", feature: "f" }
     state.apply(:write(cell, version))
@@ -65,7 +65,7 @@ test "a compaction lists the last write at each time once, whatever its time and
   expect listed == expected
 }
 
-fn every_answer(state: State) -> Map<(Cell, Int), Version?> {
+fn every_answer(state: Group) -> Map<(Cell, Int), Version?> {
   var answers = Map<(Cell, Int), Version?>()
   for cell, history in state.histories {
     for tick in -4..=7 { answers[(cell, tick)] = history.as_of(model.time_of(tick)) }

@@ -1,4 +1,4 @@
-// The one State that all connections share, and its log. No other task runs during a call of the
+// The one Group that all connections share, and its log. No other task runs during a call of the
 // port, which is what puts overlapping requests in a one-at-a-time order.
 must only panic explicitly
 
@@ -8,7 +8,7 @@ import server/wal
 import ./clock { Unit }
 import ./compaction { Compaction }
 import ./protocol { max_line_size, Reply, Request }
-import ./state { Change, State }
+import ./group { Change, Group }
 import ./terms { Cell, Mark, Name, Time, Version }
 
 const writes_per_part = 128
@@ -19,7 +19,7 @@ const room_for_reads = 16 * max_line_size
 pub shared port Engine = Core { run, read, begin_compaction, next_part }
 
 // With no `clock_unit`, a report may have any time.
-pub type Core { state: State, clock_unit: Unit? }
+pub type Core { state: Group, clock_unit: Unit? }
   claim every method { @clock_unit == old @clock_unit }
 
   // The state changes only by the change that has just been logged, and by every such change. It
@@ -45,7 +45,7 @@ pub type Core { state: State, clock_unit: Unit? }
     }
   }
 
-pub fn Core.new(take state: State, clock_unit: Unit?) -> Core {
+pub fn Core.new(take state: Group, clock_unit: Unit?) -> Core {
   claim identical(result.state, state) and result.clock_unit == clock_unit
 
   Core { state, clock_unit }
@@ -84,7 +84,7 @@ spec fn lists(listed: [(Name, Mark)], progress: Map<Name, Mark>) -> Bool {
 }
 
 // Whether the reply tells the truth about what became of a change.
-spec fn Core.is_outcome(self, before: State, change: Change, reply: Reply) -> Bool {
+spec fn Core.is_outcome(self, before: Group, change: Change, reply: Reply) -> Bool {
   is_untouched = identical(@state, before) and not wal.write returned _
   is_allowed = before.refusal(change) is none and @is_timely(change)
   match reply {
@@ -127,7 +127,7 @@ fn Core.make(edit self, change: Change) -> Reply {
 
   if @state.refusal(change) is some(reason) { return :refused(reason) }
 
-  // This isn't a rule of State, since a saved report has to replay whatever the clock says by then.
+  // This isn't a rule of Group, since a saved report has to replay whatever the clock says by then.
   if change is :progress(_, time)
       and @clock_unit is some(unit)
       and unit.is_future(time, Clock.now()) {
@@ -164,7 +164,7 @@ pub fn wait_until_saved() -> Bool {
 
 // Applies a record of the log, and returns false if it's not one that the server could have
 // written.
-pub fn replay(edit state: State, record: [u8]) -> Bool {
+pub fn replay(edit state: Group, record: [u8]) -> Bool {
   claim never uses Clock
   claim every change: Change {
     if bytes.spells(record, change) {

@@ -11,7 +11,7 @@ import server/scenarios {
 }
 import server/wal
 import ./model { Model, Step }
-import ./state { Change }
+import ./group { Change }
 import ./terms { Cell, Time, Value, Version }
 
 // A later `start([])`, or a simulated restart, uses the same arguments again.

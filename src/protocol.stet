@@ -1,7 +1,7 @@
 // The text of requests and replies. README.md describes it for those who write clients.
 must only panic explicitly
 
-import ./state { Change, Refusal }
+import ./group { Change, Refusal }
 import ./terms { Cell, Mark, Name, NameList, not_started, Time, Value, Version }
 
 pub const max_line_size = 1 << 20

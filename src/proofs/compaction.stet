@@ -6,7 +6,7 @@ part of compaction
 // that were logged since the compaction began. It has to accept them all, and end with the same
 // pipelines, the same watermark, and the same value for any cell and time.
 pub fn is_restart_lossless(
-  start: State,
+  start: Group,
   max_writes: Size,
   meanwhile: [List<Change>],
   afterward: [Change],
@@ -16,7 +16,7 @@ pub fn is_restart_lossless(
   require max_writes > 0
   claim result
 
-  var server = Server.new(start), compaction = Compaction.begin(start), restarted = State.new()
+  var server = Server.new(start), compaction = Compaction.begin(start), restarted = Group.new()
   var round = 0
   loop {
     invariant identical(server.states[0], start)
@@ -52,12 +52,12 @@ pub fn is_restart_lossless(
   )
 }
 
-spec fn has_pipelines(state: State, pipelines: Pipelines) -> Bool {
+spec fn has_pipelines(state: Group, pipelines: Pipelines) -> Bool {
   state.pipelines.watermark == pipelines.watermark
     and state.pipelines.progress == pipelines.progress
 }
 
-spec fn is_unstarted(state: State) -> Bool {
+spec fn is_unstarted(state: Group) -> Bool {
   state.pipelines.watermark == not_started and state.pipelines.progress.is_empty()
 }
 
@@ -66,7 +66,7 @@ spec fn is_written(changes: [Change], cell: Cell, time: Time) -> Bool {
 }
 
 // A server that goes on during a compaction, with each state that it has been in since that began.
-type Server { state: State, log: List<Change>, states: ProofOnly<List<State>> }
+type Server { state: Group, log: List<Change>, states: ProofOnly<List<Group>> }
   claim @states.size == @log.size + 1 and identical(@states[@log.size], @state)
   claim every i in 0..@log.size {
     @states[i].refusal(@log[i]) is none and @states[i + 1].is_after(@states[i], @log[i])
@@ -78,7 +78,7 @@ type Server { state: State, log: List<Change>, states: ProofOnly<List<State>> }
       or @state.written_at(cell, time) == @states[0].written_at(cell, time)
   }
 
-fn Server.new(state: State) -> Server { Server { state, log: [], states: proof_only([state]) } }
+fn Server.new(state: Group) -> Server { Server { state, log: [], states: proof_only([state]) } }
 
 fn Server.make(edit self, change: Change) {
   claim identical(@states[0], (old @states)[0]) and (old @log).is_prefix_of(@log)
@@ -96,7 +96,7 @@ fn Server.serve(edit self, changes: [Change]) {
 
 // The three functions below do the same thing, and differ only in what's known of the changes.
 
-fn replay_values(edit state: State, changes: [Change], source: State) -> Bool {
+fn replay_values(edit state: Group, changes: [Change], source: Group) -> Bool {
   proved require is_unstarted(state) and every change in changes { is_held(change, source) }
   claim result and is_unstarted(state)
   claim every cell: Cell, time: Time {
@@ -125,7 +125,7 @@ fn replay_values(edit state: State, changes: [Change], source: State) -> Bool {
   true
 }
 
-fn replay_pipelines(edit state: State, changes: [Change], source: State) -> Bool {
+fn replay_pipelines(edit state: Group, changes: [Change], source: Group) -> Bool {
   proved require is_unstarted(state) and rebuilds(changes, source.pipelines)
   claim result and has_pipelines(state, source.pipelines)
   claim every cell: Cell, time: Time {
@@ -173,7 +173,7 @@ fn replay_pipelines(edit state: State, changes: [Change], source: State) -> Bool
   true
 }
 
-fn replay_log(edit state: State, server: Server, cell: Cell, time: Time) -> Bool {
+fn replay_log(edit state: Group, server: Server, cell: Cell, time: Time) -> Bool {
   proved require has_pipelines(state, server.states[0].pipelines)
   proved require is_written(server.log, cell, time)
     or state.written_at(cell, time) == server.states[0].written_at(cell, time)
@@ -195,7 +195,7 @@ fn replay_log(edit state: State, server: Server, cell: Cell, time: Time) -> Bool
 }
 
 // What a change does to the pipelines depends on nothing but the pipelines.
-proof fn pipelines_stay_alike(a: State, next_a: State, b: State, next_b: State, change: Change) {
+proof fn pipelines_stay_alike(a: Group, next_a: Group, b: Group, next_b: Group, change: Change) {
   require has_pipelines(a, b.pipelines), next_a.is_after(a, change), next_b.is_after(b, change)
   claim has_pipelines(next_a, next_b.pipelines)
 

@@ -1,5 +1,5 @@
-// Everything that the server knows, and the one path by which it changes. Nothing here waits or
-// uses a port.
+// Some pipelines, their watermark and the values that it seals, and the one path by which they
+// change. Nothing here waits or uses a port.
 must only panic explicitly
 
 import bytes { Bytes }
@@ -17,11 +17,11 @@ pub Change is Bytes { is_saved = true }
 pub type Refusal =
   | late(watermark: Mark)    // The write is at or below the watermark.
   | early(watermark: Mark)   // The read is above it.
-  | future(watermark: Mark)  // The report is too far ahead of the clock. A State never says this.
+  | future(watermark: Mark)  // The report is too far ahead of the clock. A Group never says this.
   | unknown_pipeline
   | too_many_pipelines
 
-pub type State {
+pub type Group {
   pub readonly pipelines: Pipelines = Pipelines.new(),
   pub readonly histories: Map<Cell, History> = Map(),
 }
@@ -38,28 +38,28 @@ pub type State {
   // A cell keeps its position, which is how a compaction knows where it has got to.
   claim every method { @has_cells_of(old self) }
 
-// Whether it begins with the same cells as an earlier state, in the same order.
-pub spec fn State.has_cells_of(self, earlier: State) -> Bool {
+// Whether it begins with the same cells as an earlier group, in the same order.
+pub spec fn Group.has_cells_of(self, earlier: Group) -> Bool {
   earlier.histories.size <= @histories.size and every i, entry in earlier.histories.entry_list() {
     @histories.entry_list()[i].key == entry.key
   }
 }
 
 // The value of the last accepted write to a cell with exactly this time.
-pub spec fn State.written_at(self, cell: Cell, time: Time) -> Value? {
+pub spec fn Group.written_at(self, cell: Cell, time: Time) -> Value? {
   if @histories.get(cell) is some(history) { history.written_at(time) } else { none }
 }
 
 // Whether this is `before` with the change made, and nothing else. The claims on Pipelines say
 // where that leaves the watermark, unless there's no pipeline to follow.
-pub spec fn State.is_after(self, before: State, change: Change) -> Bool {
+pub spec fn Group.is_after(self, before: Group, change: Change) -> Bool {
   @has_values_after(before, change)
     and @has_progress_after(before, change)
     and (not @pipelines.progress.is_empty() or @watermark() == before.watermark())
 }
 
 // A write wins over any earlier one with the same time, and no other value is added or lost.
-spec fn State.has_values_after(self, before: State, change: Change) -> Bool {
+spec fn Group.has_values_after(self, before: Group, change: Change) -> Bool {
   every cell: Cell, time: Time {
     if change is :write(target, version) and target == cell and version.time == time {
       @written_at(cell, time) == version.value
@@ -70,7 +70,7 @@ spec fn State.has_values_after(self, before: State, change: Change) -> Bool {
 }
 
 // A pipeline's progress comes only from its own reports, and only its removal unregisters it.
-spec fn State.has_progress_after(self, before: State, change: Change) -> Bool {
+spec fn Group.has_progress_after(self, before: Group, change: Change) -> Bool {
   every name: Name {
     was = before.pipelines.progress.get(name)
     now = @pipelines.progress.get(name)
@@ -84,7 +84,7 @@ spec fn State.has_progress_after(self, before: State, change: Change) -> Bool {
 }
 
 // Whether `answer` is the cell's latest value that isn't after `time`, or none if it has no such.
-pub spec fn State.is_answer(self, cell: Cell, time: Time, answer: Version?) -> Bool {
+pub spec fn Group.is_answer(self, cell: Cell, time: Time, answer: Version?) -> Bool {
   was_written = if answer is some(found) {
     found.time <= time and @written_at(cell, found.time) == found.value
   } else {
@@ -98,17 +98,17 @@ pub spec fn State.is_answer(self, cell: Cell, time: Time, answer: Version?) -> B
   }
 }
 
-pub fn State.new() -> State {
+pub fn Group.new() -> Group {
   claim every cell: Cell, time: Time { result.written_at(cell, time) is none }
   claim result.pipelines.progress.is_empty() and result.watermark() == not_started
 
-  State {}
+  Group {}
 }
 
-pub fn State.watermark(self) -> Mark { @pipelines.watermark }
+pub fn Group.watermark(self) -> Mark { @pipelines.watermark }
 
 // Returns why a change can't be made, or none if it can.
-pub fn State.refusal(self, change: Change) -> Refusal? {
+pub fn Group.refusal(self, change: Change) -> Refusal? {
   // A change is refused for the reasons that README.md gives, and no others. The limit is written
   // out, so that a slip in the constant doesn't change the claim too.
   claim (result is some(:late(_)))
@@ -136,7 +136,7 @@ pub fn State.refusal(self, change: Change) -> Refusal? {
   }
 }
 
-pub fn State.apply(edit self, change: Change) fails Refusal {
+pub fn Group.apply(edit self, change: Change) fails Refusal {
   claim succeeds == ((old self).refusal(change) is none)
   claim if (old self).refusal(change) is some(reason) { fails reason }
   claim if fails { identical(self, old self) }
@@ -159,12 +159,12 @@ pub fn State.apply(edit self, change: Change) fails Refusal {
   }
 }
 
-pub fn State.check_readable(self, time: Time) fails Refusal {
+pub fn Group.check_readable(self, time: Time) fails Refusal {
   if time > @watermark() { fail Refusal.early(@watermark()) }
 }
 
 // Returns what a cell held at a time, or none if it had no value yet.
-pub fn State.read(self, cell: Cell, time: Time) -> Version? fails Refusal {
+pub fn Group.read(self, cell: Cell, time: Time) -> Version? fails Refusal {
   claim if time <= @watermark() { succeeds } else { fails :early(given) and given == @watermark() }
   claim if succeeds { @is_answer(cell, time, result) }
 
@@ -174,22 +174,22 @@ pub fn State.read(self, cell: Cell, time: Time) -> Version? fails Refusal {
 
 // The harm that the server exists to prevent, in a reader's terms: a read that was answered gets
 // the same answer after any changes at all. Only the prover uses this.
-pub fn is_answer_final(take state: State, cell: Cell, time: Time, changes: [Change]) -> Bool {
+pub fn is_answer_final(take group: Group, cell: Cell, time: Time, changes: [Change]) -> Bool {
   claim result
 
-  answer = state.read(cell, time) catch _ { return true }
-  spec before = state
+  answer = group.read(cell, time) catch _ { return true }
+  spec before = group
   for change in changes {
-    invariant time <= state.watermark()
+    invariant time <= group.watermark()
     invariant every past: Time {
       if past <= time {
-        state.written_at(cell, past) == before.written_at(cell, past)
+        group.written_at(cell, past) == before.written_at(cell, past)
       }
     }
 
-    state.apply(change) catch _ {}
+    group.apply(change) catch _ {}
   }
 
-  again = state.read(cell, time) catch _ { return false }
+  again = group.read(cell, time) catch _ { return false }
   again == answer
 }
