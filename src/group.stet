@@ -20,6 +20,8 @@ pub type Refusal =
   | future(watermark: Mark)  // The report is too far ahead of the clock. A Group never says this.
   | unknown_pipeline
   | too_many_pipelines
+  | unknown_group
+  | too_many_groups
 
 pub type Group {
   pub readonly pipelines: Pipelines = Pipelines.new(),
@@ -98,14 +100,21 @@ pub spec fn Group.is_answer(self, cell: Cell, time: Time, answer: Version?) -> B
   }
 }
 
+pub spec fn Group.is_new(self) -> Bool {
+  @pipelines.progress.is_empty()
+    and @watermark() == not_started
+    and every cell: Cell, time: Time { @written_at(cell, time) is none }
+}
+
 pub fn Group.new() -> Group {
-  claim every cell: Cell, time: Time { result.written_at(cell, time) is none }
-  claim result.pipelines.progress.is_empty() and result.watermark() == not_started
+  claim result.is_new()
 
   Group {}
 }
 
 pub fn Group.watermark(self) -> Mark { @pipelines.watermark }
+
+pub fn Group.pipeline_count(self) -> Size { @pipelines.progress.size }
 
 // Returns why a change can't be made, or none if it can.
 pub fn Group.refusal(self, change: Change) -> Refusal? {
@@ -119,7 +128,7 @@ pub fn Group.refusal(self, change: Change) -> Refusal? {
     == (change is :register(name)
       and not @pipelines.progress.has(name)
       and @pipelines.progress.size == 10_000)
-  claim result is not some(:early(_) | :future(_))
+  claim result is not some(:early(_) | :future(_) | :unknown_group | :too_many_groups)
   claim if result is some(:late(given)) { given == @pipelines.watermark }
 
   match change {

@@ -105,6 +105,8 @@ pub fn Reply.text(self) -> Text {
     :refused(:future(watermark)) => "ERR future {mark_text(watermark)}\n"
     :refused(:unknown_pipeline) => "ERR unknown_pipeline\n"
     :refused(:too_many_pipelines) => "ERR too_many_pipelines\n"
+    :refused(:unknown_group) => "ERR unknown_group\n"
+    :refused(:too_many_groups) => "ERR too_many_groups\n"
   }
 }
 

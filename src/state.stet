@@ -1,0 +1,150 @@
+// Everything that the server knows: its groups, and the limits that they share. Nothing here waits
+// or uses a port.
+must only panic explicitly
+
+import ./group { Change, Group, Refusal }
+import ./terms { Cell, Name, Time, Value, Version }
+
+pub const main_group: Name = "main"
+
+const max_groups = 1_000
+const max_pipelines = 10_000
+
+pub type Update = create(group: Name) | change(group: Name, change: Change)
+
+pub fn Update.group(self) -> read Name {
+  match self {
+    :create(name) | :change(name, _) => name
+  }
+}
+
+pub type State {
+  pub readonly groups: Map<Name, Group>,
+  pub readonly pipeline_count: Size = 0,  // in all the groups together
+}
+  claim 1 <= @groups.size <= max_groups and @groups.key_at(0) == "main"
+  claim @pipeline_count == @groups.values().sum(group => group.pipeline_count())
+  claim @pipeline_count <= max_pipelines
+
+  // No group is ever lost.
+  claim every method { @has_cells_of(old self) }
+
+// Whether it has every group of an earlier state, and each begins with the cells that it had then.
+pub spec fn State.has_cells_of(self, earlier: State) -> Bool {
+  every name, was in earlier.groups { @groups.get(name) is some(now) and now.has_cells_of(was) }
+}
+
+pub spec fn State.written_at(self, name: Name, cell: Cell, time: Time) -> Value? {
+  if @groups.get(name) is some(group) { group.written_at(cell, time) } else { none }
+}
+
+// Whether this is `before` with the update made, and nothing else.
+pub spec fn State.is_after(self, before: State, update: Update) -> Bool {
+  name = update.group()
+  now = @groups.get(name) else return false
+  is_made = if before.groups.get(name) is some(was) {
+    @groups.size == before.groups.size
+      and @pipeline_count - before.pipeline_count == now.pipeline_count() - was.pipeline_count()
+      and if update is :change(_, change) { now.is_after(was, change) } else { identical(now, was) }
+  } else {
+    @groups.size == before.groups.size + 1
+      and @pipeline_count == before.pipeline_count
+      and update is :create(_)
+      and now.is_new()
+  }
+
+  is_made and every other: Name {
+    other == name or identical(@groups.get(other), before.groups.get(other))
+  }
+}
+
+pub fn State.new() -> State {
+  claim result.groups.size == 1 and result.groups["main"].is_new() and result.pipeline_count == 0
+
+  var groups = Map<Name, Group>()
+  groups[main_group] = Group.new()
+  State { groups }
+}
+
+pub fn State.group(self, name: Name) -> read Group fails Refusal {
+  @groups.get(name) else fail Refusal.unknown_group
+}
+
+// Returns why an update can't be made, or none if it can.
+pub fn State.refusal(self, update: Update) -> Refusal? {
+  // The limits are written out, so that a slip in a constant doesn't change the claims too.
+  claim if update is :create(name) {
+    if @groups.has(name) or @groups.size < 1_000 {
+      result is none
+    } else {
+      result == :too_many_groups
+    }
+  }
+
+  claim if update is :change(name, change) {
+    if @groups.get(name) is some(group) {
+      if change is :register(pipeline)
+          and not group.pipelines.progress.has(pipeline)
+          and @groups.values().sum(it => it.pipelines.progress.size) == 10_000 {
+        result == :too_many_pipelines
+      } else {
+        result == group.refusal(change)
+      }
+    } else {
+      result == :unknown_group
+    }
+  }
+
+  match update {
+    :create(name) => if @groups.size < max_groups or @groups.has(name) {
+      none
+    } else {
+      :too_many_groups
+    }
+    :change(name, change) => {
+      group = @groups.get(name) else return :unknown_group
+      is_new_pipeline = change is :register(pipeline) and not group.pipelines.progress.has(pipeline)
+      if is_new_pipeline and @pipeline_count >= max_pipelines { return :too_many_pipelines }
+      group.refusal(change)
+    }
+  }
+}
+
+pub fn State.apply(edit self, update: Update) fails Refusal {
+  claim succeeds == ((old self).refusal(update) is none)
+  claim if (old self).refusal(update) is some(reason) { fails reason }
+  claim if fails { identical(self, old self) }
+  claim if succeeds { @is_after(old self, update) }
+
+  // Nothing that's done in one group changes another.
+  claim every other: Name {
+    other == update.group() or identical(@groups.get(other), (old @groups).get(other))
+  }
+
+  // However many pipelines the other groups have, one that's registered is never locked out.
+  claim if update
+      is :change(name, :register(pipeline) | :progress(pipeline, _) | :remove(pipeline)) {
+    if (old @groups).get(name) is some(group) and group.pipelines.progress.has(pipeline) {
+      succeeds
+    }
+  }
+
+  if @refusal(update) is some(reason) { fail reason }
+  match update {
+    :create(name) => if not @groups.has(name) { @groups[name] = Group.new() }
+    :change(name, change) => {
+      edit group = @groups.get(name) else panic("the group was just found")
+      elsewhere = @pipeline_count - group.pipeline_count()
+      group.apply(change)
+      @pipeline_count = elsewhere + group.pipeline_count()
+    }
+  }
+}
+
+// Returns what a cell of a group held at a time, or none if it had no value yet.
+pub fn State.read(self, name: Name, cell: Cell, time: Time) -> Version? fails Refusal {
+  claim succeeds == (@groups.get(name) is some(group) and time <= group.watermark())
+  claim if succeeds { @groups[name].is_answer(cell, time, result) }
+
+  @group(name).read(cell, time)
+}
