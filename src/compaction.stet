@@ -1,122 +1,167 @@
-// Lists changes that rebuild a Group, to take the place of a log that has grown. That drops old
+// Lists updates that rebuild a State, to take the place of a log that has grown. That drops old
 // progress reports and overwritten ties, which would otherwise pile up for ever.
 //
-// The list is made in parts, and the Group goes on changing between them. Those changes are
-// replayed after the list, which works for two reasons:
-// - The values come first, while there's no watermark to refuse them. Some may be newer than the
+// The list is made in parts, and the State goes on changing between them. Those updates are
+// replayed after the list, which works because of its order:
+// - The groups come first, as they were at the start.
+// - Their values come next, while there's no watermark to refuse them. Some may be newer than the
 //   start of the compaction, but then their own writes are replayed as well, in order.
-// - The pipelines come last, as they were at the start. So each later change meets the same
-//   watermark and pipelines that it met the first time.
+// - Then every group's watermark is raised, by a stand-in pipeline. That's before any group has its
+//   real pipelines, which could take all the room that the groups share.
+// - The pipelines come last, as they were at the start. So each later update meets the same
+//   watermarks and pipelines that it met the first time.
 //
 // `is_restart_lossless`, in proofs/compaction.stet, proves that.
 must only panic explicitly
 
 part proofs/compaction
 
-import ./pipelines { Pipelines }
 import ./group { Change, Group }
-import ./terms { Cell, Mark, Name, not_started, Time }
+import ./pipelines { Pipelines }
+import ./state { main_group, State, Update }
+import ./terms { Cell, Mark, Name, not_started, Time, Value }
 
-pub type Compaction {
-  pipeline_changes: List<Change>,
+pub type Compaction { sections: List<Section>, finished_count: Size = 0 }
+
+// A group's values take many parts, and any other section takes one.
+type Section = whole(List<Update>) | values(Cursor)
+
+pub fn Compaction.begin(state: State) -> Compaction {
+  groups = state.groups
+  creations = groups.map((name, _) => Section.whole(create(name)))
+  values = groups.map((name, group) => Section.values(Cursor.begin(name, group)))
+  watermarks = groups.map((name, group) => Section.whole(raise(name, group.watermark())))
+  pipelines = groups.map((name, group) => Section.whole(rebuild(name, group.pipelines)))
+  Compaction { sections: creations + values + watermarks + pipelines }
+}
+
+// Returns the next part, which has at most `max_writes` writes and may be empty, or none at the
+// end.
+pub fn Compaction.next_part(edit self, state: State, max_writes: Size) -> List<Update>? {
+  require max_writes > 0
+
+  edit section = @sections.get(@finished_count) else return none
+  match edit section {
+    :whole(updates) => {
+      @finished_count += 1
+      updates
+    }
+    :values(cursor) => {
+      writes = cursor.next_writes(state, max_writes)
+      if writes.is_empty() { @finished_count += 1 }
+      writes
+    }
+  }
+}
+
+// How far the listing of one group's values has got.
+type Cursor {
+  group: Name,
   cell_count: Size,
   cell_index: Size = 0,
   listed_up_to: Mark = not_started,  // within the cell at cell_index
 }
   claim @cell_index <= @cell_count
-  claim every change in @pipeline_changes { change is not :write(_, _) }
 
-// Whether the compaction has yet to reach this time in the cell at `index`.
-spec fn Compaction.is_ahead(self, index: Int, time: Time) -> Bool {
+// Whether the cursor has yet to reach this time in the cell at `index`.
+spec fn Cursor.is_ahead(self, index: Int, time: Time) -> Bool {
   index < @cell_count and (index > @cell_index or (index == @cell_index and time > @listed_up_to))
 }
 
-// Whether the change is a write of a value that the state has.
-spec fn is_held(change: Change, state: Group) -> Bool {
-  change is :write(cell, version) and state.written_at(cell, version.time) == version.value
+// Whether the update is a write of a value that the named group has.
+spec fn is_held(update: Update, name: Name, state: State) -> Bool {
+  update is :change(group, :write(cell, version))
+    and group == name
+    and state.written_at(name, cell, version.time) == version.value
 }
 
-spec fn writes_to(change: Change, cell: Cell, time: Time) -> Bool {
-  change is :write(target, version) and target == cell and version.time == time
+spec fn writes_to(update: Update, name: Name, cell: Cell, time: Time) -> Bool {
+  update is :change(group, :write(target, version))
+    and group == name
+    and target == cell
+    and version.time == time
 }
 
-pub fn Compaction.begin(state: Group) -> Compaction {
-  claim every index in 0..state.histories.size {
-    every time: Time { result.is_ahead(index, time) }
-  }
-
-  Compaction { pipeline_changes: rebuild(state.pipelines), cell_count: state.histories.size }
+fn Cursor.begin(name: Name, group: Group) -> Cursor {
+  Cursor { group: name, cell_count: group.histories.size }
 }
 
-// Returns the next changes, with at most `max_writes` writes, or an empty list at the end.
-pub fn Compaction.next_part(edit self, state: Group, max_writes: Size) -> List<Change> {
+// Returns at most `max_writes` more of the group's values, or an empty list at the end.
+fn Cursor.next_writes(edit self, state: State, max_writes: Size) -> List<Update> {
   require max_writes > 0
 
   // It passes no value without listing it.
   claim every index in 0..@cell_count {
     every time: Time {
-      cell = state.histories.key_at(index)
-      if (old self).is_ahead(index, time) and state.written_at(cell, time) is not none {
-        @is_ahead(index, time) or any change in result { writes_to(change, cell, time) }
+      cell = state.groups[@group].histories.key_at(index)
+      if (old self).is_ahead(index, time) and state.written_at(@group, cell, time) is not none {
+        @is_ahead(index, time) or any update in result { writes_to(update, @group, cell, time) }
       }
     }
   }
 
-  // It makes up no value, and the pipelines come once, after all the cells.
-  claim if old @cell_index == @cell_count { result == old @pipeline_changes }
-  claim if result.first() is some(:write(_, _)) {
-    (every change in result { is_held(change, state) })
-      and @pipeline_changes == old @pipeline_changes
-  } else {
-    @cell_index == @cell_count and result == old @pipeline_changes and @pipeline_changes.is_empty()
-  }
+  // It makes up no value, and doesn't stop early.
+  claim every update in result { is_held(update, @group, state) }
+  claim if result.is_empty() { @cell_index == @cell_count }
 
-  if state.histories.size < @cell_count { panic("a cell was removed") }
-  var part = List<Change>()
+  group = state.groups.get(@group) else panic("a group was removed")
+  if group.histories.size < @cell_count { panic("a cell was removed") }
+  var part = List<Update>()
   while @cell_index < @cell_count and part.size < max_writes {
     invariant every index in 0..@cell_count {
       every time: Time {
-        cell = state.histories.key_at(index)
-        if (old self).is_ahead(index, time) and state.written_at(cell, time) is not none {
-          @is_ahead(index, time) or any change in part { writes_to(change, cell, time) }
+        cell = group.histories.key_at(index)
+        if (old self).is_ahead(index, time) and group.written_at(cell, time) is not none {
+          @is_ahead(index, time) or any update in part { writes_to(update, @group, cell, time) }
         }
       }
     }
 
     // Cells are never removed, so each keeps its position.
-    if state.histories.value_at(@cell_index).first_after(@listed_up_to) is some(version) {
+    if group.histories.value_at(@cell_index).first_after(@listed_up_to) is some(version) {
       @listed_up_to = version.time
-      part.push(:write(state.histories.key_at(@cell_index), version))
+      part.push(:change(@group, :write(group.histories.key_at(@cell_index), version)))
     } else {
       @cell_index += 1
       @listed_up_to = not_started
     }
   }
 
-  if part.is_empty() { replace(edit @pipeline_changes, []) } else { part }
+  part
 }
 
-fn rebuild(pipelines: Pipelines) -> List<Change> {
-  claim rebuilds(result, pipelines)
+fn create(name: Name) -> List<Update> {
+  claim creates(result, name)
 
-  var changes = List<Change>()
-
-  // A stand-in raises the watermark, which may have outlasted every real pipeline.
-  if Time.of(pipelines.watermark) is some(time) {
-    changes.append([:register("stand-in"), :progress("stand-in", time), :remove("stand-in")])
-  }
-
-  changes + pipelines.progress.map((name, _) => Change.register(name)) + reports(pipelines)
+  if name == main_group { [] } else { [:create(name)] }
 }
 
-fn reports(pipelines: Pipelines) -> List<Change> {
-  claim every change in result {
-    change is :progress(name, time) and pipelines.progress.get(name) == time
+// A stand-in raises the watermark, which may have outlasted every real pipeline.
+fn raise(name: Name, watermark: Mark) -> List<Update> {
+  claim raises(result, name, watermark)
+
+  time = Time.of(watermark) else return []
+  [
+    :change(name, :register("stand-in")),
+    :change(name, :progress("stand-in", time)),
+    :change(name, :remove("stand-in")),
+  ]
+}
+
+fn rebuild(name: Name, pipelines: Pipelines) -> List<Update> {
+  claim rebuilds(result, name, pipelines)
+
+  pipelines.progress.map((pipeline, _) => Update.change(name, :register(pipeline)))
+    + reports(name, pipelines)
+}
+
+fn reports(name: Name, pipelines: Pipelines) -> List<Update> {
+  claim every update in result { is_report(update, name, pipelines) }
+  claim every pipeline, passed in pipelines.progress {
+    passed == not_started or result.has(:change(name, :progress(pipeline, passed)))
   }
 
-  claim every name, passed in pipelines.progress {
-    passed == not_started or result.has(:progress(name, passed))
-  }
-
-  pipelines.progress.filter_map((name, passed) => Change.progress(name, try Time.of(passed)))
+  pipelines.progress.filter_map((pipeline, passed) => {
+    Update.change(name, :progress(pipeline, try Time.of(passed)))
+  })
 }

@@ -2,40 +2,59 @@ import ./model { Id, Step }
 import ./protocol
 import ./terms { Cell, Value, Version }
 
-// Applies the steps that are changes, and returns the ones that were accepted, as the log has them.
-fn run_steps(edit state: Group, steps: [Step]) -> List<Change> {
-  var accepted = List<Change>()
+// Applies the steps that are updates, and returns the ones that were accepted, as the log has them.
+fn run_steps(edit state: State, steps: [Step]) -> List<Update> {
+  var accepted = List<Update>()
   for step in steps {
-    :change(change) =
+    :update(update) =
       (protocol.parse(step.line().trim_suffix("\n")) else panic("a bad step")) else continue
-    state.apply(change) catch _ { continue }
-    accepted.push(change)
+    state.apply(update) catch _ { continue }
+    accepted.push(update)
   }
 
   accepted
+}
+
+// Compacts a state while it takes the next list of steps before each part, and replays the result.
+fn expect_rebuilt(take state: State, during: [List<Step>]) {
+  var listed = List<Update>(), logged = List<Update>()
+  var compaction = Compaction.begin(state), round = 0
+  loop {
+    if during.get(round) is some(steps) { logged.append(run_steps(edit state, steps)) }
+    listed.append(compaction.next_part(state, 2) else break)
+    round += 1
+  }
+
+  var rebuilt = State.new()
+  for update in listed + logged { rebuilt.apply(update) }
+  expect rebuilt.groups.keys() == state.groups.keys()
+  for name, group in state.groups {
+    expect rebuilt.groups[name].pipelines.watermark == group.pipelines.watermark
+    expect rebuilt.groups[name].pipelines.progress == group.pipelines.progress
+    expect every_answer(rebuilt.groups[name]) == every_answer(group)
+  }
 }
 
 test "a compaction and the changes made during it rebuild the state" (
   before: List<Step>,
   during: List<List<Step>>,
 ) {
-  var state = Group.new(), listed = List<Change>(), logged = List<Change>()
+  var state = State.new()
   _ = run_steps(edit state, [Step.register(0)] + before)
+  expect_rebuilt(state, during)
+}
 
-  var compaction = Compaction.begin(state), round = 0
-  loop {
-    if during.get(round) is some(steps) { logged.append(run_steps(edit state, steps)) }
-    part = compaction.next_part(state, 2)
-    if part.is_empty() { break }
-    listed.append(part)
-    round += 1
+test "a group with no pipelines keeps its watermark, when another has all 10,000" {
+  (emptied, crowded) = each(("main", "risk"), ("risk", "main"))
+  var state = State.new()
+  state.apply(:create("risk"))
+  state.apply(:create("empty"))
+  for change in [Change.register("p"), :progress("p", 5), :remove("p")] {
+    state.apply(:change(emptied, change))
   }
 
-  var rebuilt = Group.new()
-  for change in listed + logged { rebuilt.apply(change) }
-  expect rebuilt.pipelines.watermark == state.pipelines.watermark
-  expect rebuilt.pipelines.progress == state.pipelines.progress
-  expect every_answer(rebuilt) == every_answer(state)
+  for i in 0..10_000 { state.apply(:change(crowded, :register("p{i}"))) }
+  expect_rebuilt(state, [])
 }
 
 type PartSize = Size where 1 <= it <= 4
@@ -44,20 +63,19 @@ test "a compaction lists the last write at each time once, whatever its time and
   writes: List<(Id, Version)>,
   max_writes: PartSize,
 ) {
-  var state = Group.new(), expected = Map<(Cell, Time), Value>()
+  var state = State.new(), expected = Map<(Cell, Time), Value>()
   for (entity, version) in writes {
     cell = Cell { entity: "e{entity}", feature: "f" }
-    state.apply(:write(cell, version))
+    state.apply(:change("main", :write(cell, version)))
     expected[(cell, version.time)] = version.value
   }
 
   var compaction = Compaction.begin(state), listed = Map<(Cell, Time), Value>()
   loop {
-    part = compaction.next_part(state, max_writes)
-    if part.is_empty() { break }
+    part = compaction.next_part(state, max_writes) else break
     expect part.size <= max_writes
-    for change in part {
-      :write(cell, version) = change else panic("there are no pipelines to list")
+    for update in part {
+      :change("main", :write(cell, version)) = update else panic("there are no pipelines to list")
       expect listed.put((cell, version.time), version.value) is none
     }
   }
@@ -65,9 +83,9 @@ test "a compaction lists the last write at each time once, whatever its time and
   expect listed == expected
 }
 
-fn every_answer(state: Group) -> Map<(Cell, Int), Version?> {
+fn every_answer(group: Group) -> Map<(Cell, Int), Version?> {
   var answers = Map<(Cell, Int), Version?>()
-  for cell, history in state.histories {
+  for cell, history in group.histories {
     for tick in -4..=7 { answers[(cell, tick)] = history.as_of(model.time_of(tick)) }
   }
 

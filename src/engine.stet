@@ -1,14 +1,14 @@
-// The one Group that all connections share, and its log. No other task runs during a call of the
+// The one State that all connections share, and its log. No other task runs during a call of the
 // port, which is what puts overlapping requests in a one-at-a-time order.
 must only panic explicitly
 
-import bytes
 import server/config
 import server/wal
 import ./clock { Unit }
 import ./compaction { Compaction }
 import ./protocol { max_line_size, Reply, Request }
-import ./group { Change, Group }
+import ./records
+import ./state { State, Update }
 import ./terms { Cell, Mark, Name, Time, Version }
 
 const writes_per_part = 128
@@ -19,19 +19,19 @@ const room_for_reads = 16 * max_line_size
 pub shared port Engine = Core { run, read, begin_compaction, next_part }
 
 // With no `clock_unit`, a report may have any time.
-pub type Core { state: Group, clock_unit: Unit? }
+pub type Core { state: State, clock_unit: Unit? }
   claim every method { @clock_unit == old @clock_unit }
 
-  // The state changes only by the change that has just been logged, and by every such change. It
+  // The state changes only by the update that has just been logged, and by every such update. It
   // has to be in the same method, or a compaction could begin in between and leave it out.
   claim every method { wal.write.calls.size <= 1 }
   claim every method { wal.write returned _ or identical(@state, old @state) }
   claim every method {
     every wal.write(record) returned _ {
-      any change: Change {
-        bytes.spells(record, change)
-          and (old @state).refusal(change) is none
-          and @state.is_after(old @state, change)
+      any update: Update {
+        records.holds(record, update)
+          and (old @state).refusal(update) is none
+          and @state.is_after(old @state, update)
       }
     }
   }
@@ -39,13 +39,13 @@ pub type Core { state: Group, clock_unit: Unit? }
   // No report is logged, and so none is accepted, if it's too far ahead of the clock.
   claim every method {
     before wal.write(record) {
-      any change: Change {
-        bytes.spells(record, change) and (old self).is_timely(change)
+      any update: Update {
+        records.holds(record, update) and (old self).is_timely(update)
       }
     }
   }
 
-pub fn Core.new(take state: Group, clock_unit: Unit?) -> Core {
+pub fn Core.new(take state: State, clock_unit: Unit?) -> Core {
   claim identical(result.state, state) and result.clock_unit == clock_unit
 
   Core { state, clock_unit }
@@ -55,26 +55,44 @@ pub fn Core.new(take state: Group, clock_unit: Unit?) -> Core {
 // `wait_until_saved`.
 fn Core.run(edit self, request: Request) -> Reply {
   claim match request {
-    :change(change) => @is_outcome(old @state, change, result)
-    :read(query) => if query.time <= @state.watermark() {
-      result == :snapshot(query)
+    :update(update) => @is_outcome(old @state, update, result)
+    :read(query) => if @state.groups.get(query.group) is some(group) {
+      if query.time <= group.watermark() {
+        result == :snapshot(query)
+      } else {
+        result == :refused(:early(group.watermark()))
+      }
     } else {
-      result == :refused(:early(@state.watermark()))
+      result == :refused(:unknown_group)
     }
-    :watermark => result == :ok(@state.watermark())
-    :pipelines => result is :pipelines(listed) and lists(listed, @state.pipelines.progress)
+    :watermark(name) => if @state.groups.get(name) is some(group) {
+      result == :ok(group.watermark())
+    } else {
+      result == :refused(:unknown_group)
+    }
+    :pipelines(name) => if @state.groups.get(name) is some(group) {
+      result is :pipelines(listed) and lists(listed, group.pipelines.progress)
+    } else {
+      result == :refused(:unknown_group)
+    }
   }
 
-  claim request is :change(_) or wal.write never called
+  claim request is :update(_) or wal.write never called
 
-  match request {
-    :change(change) => @make(change)
-    :read(query) => {
-      @state.check_readable(query.time) catch reason { return :refused(reason) }
-      :snapshot(query)
+  {
+    match request {
+      :update(update) => @make(update)
+      :read(query) => {
+        @state.group(query.group).check_readable(query.time)
+        :snapshot(query)
+      }
+      :watermark(name) => :ok(@state.group(name).watermark())
+      :pipelines(name) => :pipelines(
+        @state.group(name).pipelines.progress.map((pipeline, passed) => (pipeline, passed))
+      )
     }
-    :watermark => :ok(@state.watermark())
-    :pipelines => :pipelines(@state.pipelines.progress.map((name, passed) => (name, passed)))
+  } catch reason {
+    :refused(reason)
   }
 }
 
@@ -83,75 +101,83 @@ spec fn lists(listed: [(Name, Mark)], progress: Map<Name, Mark>) -> Bool {
   listed.size == progress.size and every name, passed in progress { listed.has((name, passed)) }
 }
 
-// Whether the reply tells the truth about what became of a change.
-spec fn Core.is_outcome(self, before: Group, change: Change, reply: Reply) -> Bool {
+// Whether the reply tells the truth about what became of an update.
+spec fn Core.is_outcome(self, before: State, update: Update, reply: Reply) -> Bool {
   is_untouched = identical(@state, before) and not wal.write returned _
-  is_allowed = before.refusal(change) is none and @is_timely(change)
+  is_allowed = before.refusal(update) is none and @is_timely(update)
   match reply {
     :ok(watermark) => is_allowed
-      and (any wal.write(record) returned _ { bytes.spells(record, change) })
-      and @state.is_after(before, change)
-      and watermark == @state.watermark()
+      and (any wal.write(record) returned _ { records.holds(record, update) })
+      and @state.is_after(before, update)
+      and @state.groups.get(update.group())?.watermark() == watermark
     :refused(:future(watermark)) => is_untouched
-      and before.refusal(change) is none
-      and @is_too_far_ahead(change)
-      and watermark == @state.watermark()
-    :refused(reason) => is_untouched and before.refusal(change) == reason
+      and before.refusal(update) is none
+      and @is_too_far_ahead(update)
+      and @state.groups.get(update.group())?.watermark() == watermark
+    :refused(reason) => is_untouched and before.refusal(update) == reason
     :failed(:full) => is_untouched
       and is_allowed
       and (wal.write failed :full
-        or (change is :write(_, _) and config.has_memory_for_growth returned false))
+        or (update is :change(_, :write(_, _)) and config.has_memory_for_growth returned false))
     :failed(:unavailable) => is_untouched and is_allowed and wal.write failed _
     else => false
   }
 }
 
-// Whether the clock has no say in a change, or was read and allows it.
-spec fn Core.is_timely(self, change: Change) -> Bool {
-  if change is :progress(_, time) and @clock_unit is some(unit) {
+// Whether the clock has no say in an update, or was read and allows it.
+spec fn Core.is_timely(self, update: Update) -> Bool {
+  if update is :change(_, :progress(_, time)) and @clock_unit is some(unit) {
     last Clock.now returned now and not unit.is_over_five_minutes_after(time, now)
   } else {
     true
   }
 }
 
-spec fn Core.is_too_far_ahead(self, change: Change) -> Bool {
-  change is :progress(_, time)
+spec fn Core.is_too_far_ahead(self, update: Update) -> Bool {
+  update is :change(_, :progress(_, time))
     and @clock_unit is some(unit)
     and last Clock.now returned now
     and unit.is_over_five_minutes_after(time, now)
 }
 
-fn Core.make(edit self, change: Change) -> Reply {
-  claim @is_outcome(old @state, change, result)
+fn Core.make(edit self, update: Update) -> Reply {
+  claim @is_outcome(old @state, update, result)
 
-  if @state.refusal(change) is some(reason) { return :refused(reason) }
+  if @state.refusal(update) is some(reason) { return :refused(reason) }
 
-  // This isn't a rule of Group, since a saved report has to replay whatever the clock says by then.
-  if change is :progress(_, time)
+  // This isn't a rule of State, since a saved report has to replay whatever the clock says by then.
+  if update is :change(_, :progress(_, time))
       and @clock_unit is some(unit)
       and unit.is_future(time, Clock.now()) {
-    return :refused(:future(@state.watermark()))
+    return :refused(:future(@watermark_after(update)))
   }
 
   // A full server still takes progress, so that what it holds can be read.
-  if change is :write(_, _) and not config.has_memory_for_growth(room_for_reads) {
+  if update is :change(_, :write(_, _)) and not config.has_memory_for_growth(room_for_reads) {
     return :failed(:full)
   }
 
-  _ = wal.write(bytes.encode(change)) catch e {
+  _ = wal.write(records.encode(update)) catch e {
     return :failed(if e is :full { :full } else { :unavailable })
   }
 
-  @state.apply(change) catch _ { panic("the change was just checked") }
-  :ok(@state.watermark())
+  @state.apply(update) catch _ { panic("the update was just checked") }
+  :ok(@watermark_after(update))
+}
+
+fn Core.watermark_after(self, update: Update) -> Mark {
+  (@state.groups.get(update.group()) else panic("the update was just checked")).watermark()
 }
 
 // Looks up one row of a read that `run` has allowed.
-fn Core.read(self, cell: Cell, time: Time) -> Version? {
-  claim time <= @state.watermark() and @state.is_answer(cell, time, result)
+fn Core.read(self, name: Name, cell: Cell, time: Time) -> Version? {
+  claim @state.groups.get(name) is some(group)
+    and time <= group.watermark()
+    and group.is_answer(cell, time, result)
 
-  @state.read(cell, time) catch _ { panic("the watermark moved backward") }
+  @state.read(name, cell, time) catch _ {
+    panic("a group was lost, or its watermark moved backward")
+  }
 }
 
 // Waits until every change so far is on disk, and returns false if that can't be confirmed.
@@ -164,28 +190,28 @@ pub fn wait_until_saved() -> Bool {
 
 // Applies a record of the log, and returns false if it's not one that the server could have
 // written.
-pub fn replay(edit state: Group, record: [u8]) -> Bool {
+pub fn replay(edit state: State, record: [u8]) -> Bool {
   claim never uses Clock
-  claim every change: Change {
-    if bytes.spells(record, change) {
-      result == ((old state).refusal(change) is none)
-        and (not result or state.is_after(old state, change))
+  claim every update: Update {
+    if records.holds(record, update) {
+      result == ((old state).refusal(update) is none)
+        and (not result or state.is_after(old state, update))
     }
   }
 
-  claim if bytes.try_decode<Change>(record) is none { not result }
+  claim if records.decode(record) is none { not result }
 
-  change = bytes.try_decode<Change>(record) else return false
-  state.apply(change) catch _ { return false }
+  update = records.decode(record) else return false
+  state.apply(update) catch _ { return false }
   true
 }
 
 pub fn is_record(record: [u8]) -> Bool {
-  claim every change: Change {
-    if bytes.spells(record, change) { result }
+  claim every update: Update {
+    if records.holds(record, update) { result }
   }
 
-  bytes.try_decode<Change>(record) is not none
+  records.decode(record) is not none
 }
 
 // Writes a checkpoint for the log, a part at a time so that clients are served meanwhile. Returns
@@ -201,29 +227,31 @@ pub fn write_checkpoint(checkpoint: wal.Checkpoint) -> Bool {
 
   // Each part is put once, before the next is asked for, and it reports success after the last.
   claim before Engine.next_part(_) {
-    after Engine.next_part(_) returned part { put_part(part: part) returned _ }
+    after Engine.next_part(_) returned some(part) { put_part(part: part) returned _ }
   }
 
-  claim before put_part(_, part) { last Engine.next_part returned latest and latest == part }
+  claim before put_part(_, part) {
+    last Engine.next_part returned some(latest) and latest == part
+  }
+
   claim before put_part(_, _) { put_part.calls.size == Engine.next_part.calls.size - 1 }
-  claim if result { last Engine.next_part returned part and part.is_empty() }
+  claim if result { last Engine.next_part returned none }
 
   var compaction = Engine.begin_compaction()
   loop {
-    part = Engine.next_part(edit compaction)
-    if part.is_empty() { return true }
+    part = Engine.next_part(edit compaction) else return true
     put_part(checkpoint, part)
     if not checkpoint.yield_now() { return false }
   }
 }
 
-fn put_part(checkpoint: wal.Checkpoint, part: [Change]) {
+fn put_part(checkpoint: wal.Checkpoint, part: [Update]) {
   claim wal.Checkpoint.put.calls.size == part.size
   claim before wal.Checkpoint.put(_, record) {
-    part.get(wal.Checkpoint.put.calls.size) is some(change) and bytes.spells(record, change)
+    part.get(wal.Checkpoint.put.calls.size) is some(update) and records.holds(record, update)
   }
 
-  for change in part { checkpoint.put(bytes.encode(change)) }
+  for update in part { checkpoint.put(records.encode(update)) }
 }
 
 fn Core.begin_compaction(self) -> Compaction {
@@ -234,7 +262,7 @@ fn Core.begin_compaction(self) -> Compaction {
   Compaction.begin(@state)
 }
 
-fn Core.next_part(self, edit compaction: Compaction) -> List<Change> {
+fn Core.next_part(self, edit compaction: Compaction) -> List<Update>? {
   claim Compaction.next_part.calls.size == 1
   claim last Compaction.next_part(_, source) returned part
     and identical(source, @state)

@@ -7,17 +7,16 @@ import ./history { History }
 import ./pipelines { Pipelines }
 import ./terms { Cell, Mark, Name, not_started, Time, Value, Version }
 
-pub const max_pipelines = 10_000
-
 pub type Change = register(Name) | progress(Name, Time) | remove(Name) | write(Cell, Version)
 
-// The log is a series of these.
+// The log's records hold these.
 pub Change is Bytes { is_saved = true }
 
+// A Group only says `late`, `early` or `unknown_pipeline`.
 pub type Refusal =
   | late(watermark: Mark)    // The write is at or below the watermark.
   | early(watermark: Mark)   // The read is above it.
-  | future(watermark: Mark)  // The report is too far ahead of the clock. A Group never says this.
+  | future(watermark: Mark)  // The report is too far ahead of the clock.
   | unknown_pipeline
   | too_many_pipelines
   | unknown_group
@@ -27,18 +26,17 @@ pub type Group {
   pub readonly pipelines: Pipelines = Pipelines.new(),
   pub readonly histories: Map<Cell, History> = Map(),
 }
-  claim @pipelines.progress.size <= max_pipelines
-
   // The watermark never moves backward, and nothing at or below it ever changes.
-  claim every method { @watermark() >= old @watermark() }
-  claim every method {
-    every cell: Cell, time: Time {
-      if time <= old @watermark() { @written_at(cell, time) == (old self).written_at(cell, time) }
-    }
-  }
+  claim every method { @keeps_sealed(old self) }
 
   // A cell keeps its position, which is how a compaction knows where it has got to.
   claim every method { @has_cells_of(old self) }
+
+pub spec fn Group.keeps_sealed(self, earlier: Group) -> Bool {
+  @watermark() >= earlier.watermark() and every cell: Cell, time: Time {
+    if time <= earlier.watermark() { @written_at(cell, time) == earlier.written_at(cell, time) }
+  }
+}
 
 // Whether it begins with the same cells as an earlier group, in the same order.
 pub spec fn Group.has_cells_of(self, earlier: Group) -> Bool {
@@ -118,25 +116,17 @@ pub fn Group.pipeline_count(self) -> Size { @pipelines.progress.size }
 
 // Returns why a change can't be made, or none if it can.
 pub fn Group.refusal(self, change: Change) -> Refusal? {
-  // A change is refused for the reasons that README.md gives, and no others. The limit is written
-  // out, so that a slip in the constant doesn't change the claim too.
+  // A change is refused for the reasons that README.md gives, and no others.
   claim (result is some(:late(_)))
     == (change is :write(_, version) and version.time <= @pipelines.watermark)
   claim (result is some(:unknown_pipeline))
     == (change is :progress(name, _) | :remove(name) and not @pipelines.progress.has(name))
-  claim (result is some(:too_many_pipelines))
-    == (change is :register(name)
-      and not @pipelines.progress.has(name)
-      and @pipelines.progress.size == 10_000)
-  claim result is not some(:early(_) | :future(_) | :unknown_group | :too_many_groups)
+  claim result is none | some(:late(_) | :unknown_pipeline)
   claim if result is some(:late(given)) { given == @pipelines.watermark }
 
   match change {
     :write(_, version) => if version.time > @watermark() { none } else { :late(@watermark()) }
-    :register(name) => {
-      has_room = @pipelines.progress.size < max_pipelines or @pipelines.progress.has(name)
-      if has_room { none } else { :too_many_pipelines }
-    }
+    :register(_) => none
     :progress(name, _) | :remove(name) => if @pipelines.progress.has(name) {
       none
     } else {
@@ -179,26 +169,4 @@ pub fn Group.read(self, cell: Cell, time: Time) -> Version? fails Refusal {
 
   @check_readable(time)
   (try @histories.get(cell)).as_of(time)
-}
-
-// The harm that the server exists to prevent, in a reader's terms: a read that was answered gets
-// the same answer after any changes at all. Only the prover uses this.
-pub fn is_answer_final(take group: Group, cell: Cell, time: Time, changes: [Change]) -> Bool {
-  claim result
-
-  answer = group.read(cell, time) catch _ { return true }
-  spec before = group
-  for change in changes {
-    invariant time <= group.watermark()
-    invariant every past: Time {
-      if past <= time {
-        group.written_at(cell, past) == before.written_at(cell, past)
-      }
-    }
-
-    group.apply(change) catch _ {}
-  }
-
-  again = group.read(cell, time) catch _ { return false }
-  again == answer
 }

@@ -12,7 +12,7 @@ import ./access { Access }
 import ./clock { Unit }
 import ./data_folder
 import ./engine { Core, Engine }
-import ./group { Group }
+import ./state { State }
 import ./talk
 
 // The log is opened only by way of data_folder's checks, and it's created only if --new was given.
@@ -49,7 +49,7 @@ fn main() {
   system.private_file_modes()  // so that this machine's other users can't read what it saves
   options = cli.read<Options>("snapshots")
   who_may_connect = access.from_settings(options.listen)
-  var state = Group.new()
+  var state = State.new()
   var log = if options.new {
     data_folder.create_log(options.data.path())
   } else {

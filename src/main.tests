@@ -1,5 +1,4 @@
 // These tests run the real main on a simulated network and clock.
-import bytes
 import concurrency_check { Call, Timing }
 import io
 import json
@@ -11,7 +10,7 @@ import server/scenarios {
 }
 import server/wal
 import ./model { Model, Step }
-import ./group { Change }
+import ./records
 import ./terms { Cell, Time, Value, Version }
 
 // A later `start([])`, or a simulated restart, uses the same arguments again.
@@ -669,23 +668,25 @@ test "it won't start on the most that the library would begin a new log over" wi
 }
 
 // Adds records to the log of a server that isn't running, as a faulty version might have.
-fn append_to_log(records: [List<u8>]) {
+fn append_to_log(added: [List<u8>]) {
   scenarios.main_host().run_function(() => {
     var log = wal.open_blocking("data", "changes", _ => true)
-    for record in records { log.append(record) }
+    for record in added { log.append(record) }
     wal.ended(log)
   })
 }
 
 fn write_record(time: Time, value: Value) -> List<u8> {
-  bytes.encode(Change.write(Cell { entity: "ann", feature: "plan" }, Version { time, value }))
+  cell = Cell { entity: "ann", feature: "plan" }
+  records.encode(:change("main", :write(cell, Version { time, value })))
 }
 
 test "it won't start if a logged change breaks the rules, or can't be read" with scenarios {
   bad_record = each(
     write_record(10, "late"),
-    bytes.encode(Change.progress("unknown", 20)),
-    bytes.encode(Change.remove("unknown")),
+    records.encode(:change("main", :progress("unknown", 20))),
+    records.encode(:change("main", :remove("unknown"))),
+    records.encode(:change("unknown", :register("p"))),
     concat([write_record(15, "gold"), "trailing"]),
     concat(["not a change"]),
   )

@@ -2,17 +2,18 @@
 must only panic explicitly
 
 import ./group { Change, Refusal }
+import ./state { main_group, Update }
 import ./terms { Cell, Mark, Name, NameList, not_started, Time, Value, Version }
 
 pub const max_line_size = 1 << 20
 pub const max_cells_per_read = 1_000_000
 
 // Asks for each of the features of each of the entities.
-pub data Query { time: Time, entities: NameList, features: NameList }
+pub data Query { group: Name, time: Time, entities: NameList, features: NameList }
 
 fn Query.cell_count(self) -> i128 { i128(@entities.count(",") + 1) * (@features.count(",") + 1) }
 
-pub type Request = change(Change) | read(Query) | watermark | pipelines
+pub type Request = update(Update) | read(Query) | watermark(group: Name) | pipelines(group: Name)
 
 pub type Reply =
   | ok(watermark: Mark)
@@ -33,19 +34,28 @@ pub type Failure =
   | unconfirmed  // A sync failed or was cut short, so unanswered changes may or may not last.
 
 // Returns none if the line isn't a request.
-pub fn parse(line: [u8]) -> Request? {
-  (verb, rest) = (try line.utf8()).cut(' ')
+pub fn parse(line: [u8]) -> Request? { parse_in(main_group, try line.utf8()) }
+
+// Parses a request that's run in one group.
+fn parse_in(group: Name, text: Str) -> Request? {
+  (verb, rest) = text.cut(' ')
   match verb {
-    "WATERMARK" if rest is none => :watermark
-    "PIPELINES" if rest is none => :pipelines
-    "REGISTER" => :change(:register(try parse_name(try rest)))
-    "REMOVE" => :change(:remove(try parse_name(try rest)))
+    "WATERMARK" if rest is none => :watermark(group)
+    "PIPELINES" if rest is none => :pipelines(group)
+    "READ" => :read(try parse_query(group, try rest))
+    else => :update(:change(group, try parse_change(verb, try rest)))
+  }
+}
+
+fn parse_change(verb: Str, text: Str) -> Change? {
+  match verb {
+    "REGISTER" => :register(try parse_name(text))
+    "REMOVE" => :remove(try parse_name(text))
     "PROGRESS" => {
-      (name, time) = try next_word(try rest)
-      :change(:progress(try parse_name(name), try parse_time(time)))
+      (name, time) = try next_word(text)
+      :progress(try parse_name(name), try parse_time(time))
     }
-    "WRITE" => :change(try parse_write(try rest))
-    "READ" => :read(try parse_query(try rest))
+    "WRITE" => parse_write(text)
     else => none
   }
 }
@@ -60,10 +70,11 @@ fn parse_write(text: Str) -> Change? {
   )
 }
 
-fn parse_query(text: Str) -> Query? {
+fn parse_query(group: Name, text: Str) -> Query? {
   (time, after_time) = try next_word(text)
   (entities, features) = try next_word(after_time)
   query = Query {
+    group,
     time: try parse_time(time),
     entities: try NameList.of(entities),
     features: try NameList.of(features),

@@ -1,12 +1,14 @@
+fn in_main(change: Change) -> Request { :update(:change("main", change)) }
+
 test "a time is any 64-bit integer but the lowest" {
-  expect parse("PROGRESS p -9223372036854775807") == :change(:progress("p", -Int.max_value()))
-  expect parse("PROGRESS p 9223372036854775807") == :change(:progress("p", Int.max_value()))
+  expect parse("PROGRESS p -9223372036854775807") == in_main(:progress("p", -Int.max_value()))
+  expect parse("PROGRESS p 9223372036854775807") == in_main(:progress("p", Int.max_value()))
   time = each("-9223372036854775808", "9223372036854775808", "1.5", "none", "", " 1", "1 2")
   expect parse("PROGRESS p {time}") is none
 }
 
 test "a name is up to 256 bytes, with no space, comma or control character" {
-  expect parse("REGISTER café:7") == :change(:register("café:7"))
+  expect parse("REGISTER café:7") == in_main(:register("café:7"))
   expect parse("REGISTER {"n".repeat(256)}") is not none
   expect parse("REGISTER {"n".repeat(257)}") is none
   expect parse("REGISTER {each("", "a b", "a,b", "a\tb", "a\r")}") is none
@@ -34,5 +36,5 @@ test "a read names at least one cell, and at most a million" {
 
 test "any write is parsed as it was sent" (cell: Cell, version: Version) {
   line = "WRITE {cell.entity} {cell.feature} {version.time} {version.value}"
-  expect parse(line) == :change(:write(cell, version))
+  expect parse(line) == in_main(:write(cell, version))
 }

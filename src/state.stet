@@ -26,8 +26,12 @@ pub type State {
   claim @pipeline_count == @groups.values().sum(group => group.pipeline_count())
   claim @pipeline_count <= max_pipelines
 
-  // No group is ever lost.
+  // No group is ever lost, its watermark never moves backward, and nothing at or below that
+  // changes.
   claim every method { @has_cells_of(old self) }
+  claim every method {
+    every name, was in old @groups { @groups.get(name) is some(now) and now.keeps_sealed(was) }
+  }
 
 // Whether it has every group of an earlier state, and each begins with the cells that it had then.
 pub spec fn State.has_cells_of(self, earlier: State) -> Bool {
@@ -147,4 +151,32 @@ pub fn State.read(self, name: Name, cell: Cell, time: Time) -> Version? fails Re
   claim if succeeds { @groups[name].is_answer(cell, time, result) }
 
   @group(name).read(cell, time)
+}
+
+// The harm that the server exists to prevent, in a reader's terms: a read that was answered gets
+// the same answer after any updates at all, in any groups. Only the prover uses this.
+pub fn is_answer_final(
+  take state: State,
+  name: Name,
+  cell: Cell,
+  time: Time,
+  updates: [Update],
+) -> Bool {
+  claim result
+
+  answer = state.read(name, cell, time) catch _ { return true }
+  spec before = state.groups[name]
+  for update in updates {
+    invariant state.groups.has(name) and time <= state.groups[name].watermark()
+    invariant every past: Time {
+      if past <= time {
+        state.groups[name].written_at(cell, past) == before.written_at(cell, past)
+      }
+    }
+
+    state.apply(update) catch _ {}
+  }
+
+  again = state.read(name, cell, time) catch _ { return false }
+  again == answer
 }

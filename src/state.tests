@@ -32,6 +32,16 @@ test "there may be 1,000 groups, counting main" {
   state.apply(:create("main"))
 }
 
+test "at the limit, only a pipeline that's already there can register" {
+  var state = State.new()
+  for i in 0..max_pipelines { state.apply(:change("main", :register("p{i}"))) }
+  expect state.apply(:change("main", :register("another"))) fails :too_many_pipelines
+  state.apply(:change("main", :register("p0")))
+
+  state.apply(:change("main", :remove("p0")))
+  state.apply(:change("main", :register("another")))
+}
+
 test "the groups share the limit of 10,000 pipelines" {
   var state = State.new()
   state.apply(:create("risk"))

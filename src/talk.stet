@@ -35,8 +35,8 @@ pub fn handle_connection(edit connection: listener.Connection, access: Access) {
   }
 
   // Rows are looked up after that sync, so they have to be at a time that was sealed before it.
-  claim before Engine.read(_, time) {
-    any Engine.run(_) returned :snapshot(query) { query.time == time }
+  claim before Engine.read(group, _, time) {
+    any Engine.run(_) returned :snapshot(query) { query.group == group and query.time == time }
   }
 
   // No line is run after a failure, so a progress report can't overtake a write that was lost.
@@ -122,7 +122,7 @@ fn add_rows(edit connection: listener.Connection, edit output: Text, query: Quer
   for entity in query.entities.split(',') {
     for feature in query.features.split(',') {
       cell = Cell { entity, feature }
-      output.add(protocol.row_text(cell, Engine.read(cell, query.time)))
+      output.add(protocol.row_text(cell, Engine.read(query.group, cell, query.time)))
       if output.size >= chunk_size {
         connection.send(replace(edit output, ""))
         if not tasks.yield_now() { fail listener.EndReason.aborted }
