@@ -71,10 +71,13 @@ fn Core.run(edit self, request: Request) -> Reply {
       result == :refused(:unknown_group)
     }
     :pipelines(name) => if @state.groups.get(name) is some(group) {
-      result is :pipelines(listed) and lists(listed, group.pipelines.progress)
+      result is :listing(listed) and lists(listed, group.pipelines.progress)
     } else {
       result == :refused(:unknown_group)
     }
+    :groups => result is :listing(listed)
+      and listed.size == @state.groups.size
+      and every name, group in @state.groups { listed.has((name, group.watermark())) }
   }
 
   claim request is :update(_) or wal.write never called
@@ -87,9 +90,10 @@ fn Core.run(edit self, request: Request) -> Reply {
         :snapshot(query)
       }
       :watermark(name) => :ok(@state.group(name).watermark())
-      :pipelines(name) => :pipelines(
+      :pipelines(name) => :listing(
         @state.group(name).pipelines.progress.map((pipeline, passed) => (pipeline, passed))
       )
+      :groups => :listing(@state.groups.map((name, group) => (name, group.watermark())))
     }
   } catch reason {
     :refused(reason)

@@ -210,6 +210,83 @@ test "any other unit is a bad setting, and begins no log" with scenarios {
   })
 }
 
+// ## Groups
+
+// Sends lines on a new connection, and expects just this reply before it's closed.
+fn expect_closed(lines: Str, reply: Str) {
+  received = write_bytes("doomed", "{lines}\n", 1s)
+  expect received.bytes().utf8_lossy() == "{reply}\n"
+  expect received.is_closed()
+  close("doomed")
+}
+
+test "the same names in two groups are unrelated, and IN covers only its own line" with scenarios {
+  with_server(() => {
+    _ = ask("REGISTER p\nWRITE ann plan 5 gold\nPROGRESS p 10\nCREATE risk")
+    expect ask("IN risk REMOVE p\nIN risk REGISTER p\nWATERMARK")
+      == "ERR unknown_pipeline\nOK none\nOK 10"
+    expect ask("IN risk WRITE ann plan 5 free\nIN risk PROGRESS p 20") == "OK none\nOK 20"
+    expect ask("IN risk READ 10 ann plan\nREAD 10 ann plan")
+      == "OK 1\nann plan 5 free\nOK 1\nann plan 5 gold"
+    expect ask("IN risk REMOVE p\nIN risk PIPELINES\nPIPELINES") == "OK 20\nOK 0\nOK 1\np 10"
+  })
+}
+
+test "an unknown group closes the connection, so no report overtakes it" with scenarios {
+  request = each(
+    "REGISTER p",
+    "PROGRESS p 5",
+    "REMOVE p",
+    "WRITE ann score 5 0.2",
+    "READ 5 ann score",
+    "WATERMARK",
+    "PIPELINES",
+  )
+  with_server(() => {
+    expect_closed(
+      "CREATE risk\nIN risk REGISTER p\nIN rsik {request}\nIN risk PROGRESS p 10",
+      "OK none\nOK none\nERR unknown_group",
+    )
+    expect ask("GROUPS") == "OK 2\nmain none\nrisk none"
+  })
+}
+
+test "every group is saved, even one that's empty or has no pipelines left" with scenarios {
+  (is_compacted, ending) = (each(false, true), each(Ending.all))
+  with_server(() => {
+    _ = ask("CREATE empty\nCREATE left\nIN left REGISTER departed\nIN left WRITE ann plan 5 gold")
+    _ = ask("IN left PROGRESS departed 10\nIN left REMOVE departed")
+    _ = ask("CREATE busy\nIN busy REGISTER p\nIN busy REGISTER q\nIN busy PROGRESS q 7")
+    if is_compacted {
+      compact()
+      expect count_files_containing("departed") == 0
+    }
+
+    restart(ending)
+    expect ask("GROUPS") == "OK 4\nbusy none\nempty none\nleft 10\nmain none"
+    expect ask("IN busy PIPELINES\nIN left PIPELINES") == "OK 2\np none\nq 7\nOK 0"
+    expect ask("IN left READ 10 ann plan") == "OK 1\nann plan 5 gold"
+  })
+}
+
+test "nobody hears of a group before it's on disk" with scenarios {
+  (request, reply) = each(
+    ("GROUPS\n", "OK 2\nmain none\nrisk none\n"),
+    ("CREATE risk\n", "OK none\n"),
+    ("IN risk WATERMARK\n", "OK none\n"),
+  )
+  with_server(() => {
+    set_disk_fault(:slow(5s))
+    expect send("pipeline", "CREATE risk\n") == ""
+    expect send("client", request) == ""
+
+    set_disk_fault(:ok)
+    wait(10s)
+    expect send("pipeline", "") == "OK none\n"
+    expect send("client", "") == reply
+  })
+}
+
 // ## Restarts and disk failures
 
 type Ending = shutdown | crash | power_failure
@@ -1019,6 +1096,10 @@ test "a stranger learns nothing of what's stored, or of how close a guess was" w
     "PROGRESS p 20",
     "PROGRESS q 20",
     "PIPELINES",
+    "GROUPS",
+    "CREATE risk",
+    "IN main WATERMARK",
+    "IN nope WATERMARK",
     "AUTH {token[..31]}",
     "AUTH {token.upper_ascii()}",
     "AUTH ann:{token}",

@@ -13,17 +13,24 @@ pub data Query { group: Name, time: Time, entities: NameList, features: NameList
 
 fn Query.cell_count(self) -> i128 { i128(@entities.count(",") + 1) * (@features.count(",") + 1) }
 
-pub type Request = update(Update) | read(Query) | watermark(group: Name) | pipelines(group: Name)
+pub type Request =
+  | update(Update)
+  | read(Query)
+  | watermark(group: Name)
+  | pipelines(group: Name)
+  | groups
 
 pub type Reply =
   | ok(watermark: Mark)
-  | snapshot(Query)  // The read is allowed. Its rows are looked up as they're sent.
-  | pipelines(List<(Name, Mark)>)
+  | snapshot(Query)              // The read is allowed. Its rows are looked up as they're sent.
+  | listing(List<(Name, Mark)>)  // pipelines with their progress, or groups with their watermarks
   | refused(Refusal)
   | failed(Failure)
 
-// A failure ends the connection, and the lines after it aren't run. Otherwise a progress report
-// could overtake a write that was lost, and seal a snapshot without it.
+// The lines after such a reply aren't run. Otherwise a progress report could overtake a write that
+// was lost, or whose group was mistyped, and seal a snapshot without it.
+pub fn Reply.ends_connection(self) -> Bool { self is :failed(_) | :refused(:unknown_group) }
+
 pub type Failure =
   | denied
   | bad_request
@@ -34,7 +41,19 @@ pub type Failure =
   | unconfirmed  // A sync failed or was cut short, so unanswered changes may or may not last.
 
 // Returns none if the line isn't a request.
-pub fn parse(line: [u8]) -> Request? { parse_in(main_group, try line.utf8()) }
+pub fn parse(line: [u8]) -> Request? {
+  text = try line.utf8()
+  (verb, rest) = text.cut(' ')
+  match verb {
+    "GROUPS" if rest is none => :groups
+    "CREATE" => :update(:create(try parse_name(try rest)))
+    "IN" => {
+      (group, request) = try next_word(try rest)
+      parse_in(try parse_name(group), request)
+    }
+    else => parse_in(main_group, text)
+  }
+}
 
 // Parses a request that's run in one group.
 fn parse_in(group: Name, text: Str) -> Request? {
@@ -105,9 +124,9 @@ pub fn Reply.text(self) -> Text {
   match self {
     :ok(watermark) => "OK {mark_text(watermark)}\n"
     :snapshot(query) => "OK {query.cell_count()}\n"
-    :pipelines(progress) => {
-      var text = "OK {progress.size}\n"
-      for (name, passed) in progress.sorted() { text.add("{name} {mark_text(passed)}\n") }
+    :listing(marks) => {
+      var text = "OK {marks.size}\n"
+      for (name, mark) in marks.sorted() { text.add("{name} {mark_text(mark)}\n") }
       text
     }
     :failed(failure) => failure_text(failure)

@@ -17,6 +17,7 @@ test "a name is up to 256 bytes, with no space, comma or control character" {
 test "a line with a word too many or too few isn't a request" {
   expect parse(each("", "REGISTER", "PROGRESS p", "WATERMARK 1", "PIPELINES p", "watermark"))
     is none
+  expect parse(each("CREATE", "GROUPS main", "IN", "IN main")) is none
 }
 
 test "a value is up to 64 KiB of UTF-8, with no line break" {
@@ -37,4 +38,32 @@ test "a read names at least one cell, and at most a million" {
 test "any write is parsed as it was sent" (cell: Cell, version: Version) {
   line = "WRITE {cell.entity} {cell.feature} {version.time} {version.value}"
   expect parse(line) == in_main(:write(cell, version))
+}
+
+test "IN takes each request that belongs to a group, and IN main is the same as no prefix" {
+  request = each(
+    "REGISTER p",
+    "PROGRESS p 1",
+    "REMOVE p",
+    "WRITE e f 1 IN risk",
+    "READ 1 e f",
+    "WATERMARK",
+    "PIPELINES",
+  )
+  expect parse(request) is not none
+  expect parse("IN main {request}") == parse(request)
+  expect parse("IN risk {request}") is some(parsed) and parsed != parse(request)
+}
+
+test "IN takes no other" {
+  request = each("", "IN main WATERMARK", "GROUPS", "CREATE g", "AUTH t", " WATERMARK")
+  expect parse("IN {each("main", "risk")} {request}") is none
+}
+
+test "a group's name is like any other" {
+  expect parse("CREATE {"n".repeat(256)}") is not none
+  expect parse("IN IN WATERMARK") == :watermark("IN")
+  name = each("", "a b", "a,b", "a\tb", "n".repeat(257))
+  expect parse("CREATE {name}") is none
+  expect parse("IN {name} WATERMARK") is none
 }

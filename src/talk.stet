@@ -39,10 +39,12 @@ pub fn handle_connection(edit connection: listener.Connection, access: Access) {
     any Engine.run(_) returned :snapshot(query) { query.group == group and query.time == time }
   }
 
-  // No line is run after a failure, so a progress report can't overtake a write that was lost.
+  // No line is run after a failure or an unknown group, so a progress report can't overtake a write
+  // that was lost.
   claim never uses Engine.run except [run_next]
   claim before run_next(_) {
     not run_next returned :failed(_)
+      and not run_next returned :refused(:unknown_group)
       and not engine.wait_until_saved returned false
       and not Access.admit returned false
   }
@@ -67,7 +69,7 @@ pub fn handle_connection(edit connection: listener.Connection, access: Access) {
     // Reads and refusals wait too, or a power failure could undo the watermark that they relied on.
     if not engine.wait_until_saved() { return connection.send(failure_text(:unconfirmed)) }
     send_replies(edit connection, replies)
-    if replies.last() is some(:failed(_)) { return }
+    if replies.last() is some(reply) and reply.ends_connection() { return }
   }
 }
 
@@ -78,7 +80,7 @@ fn run_batch(edit connection: listener.Connection) -> List<Reply> {
     reply = run_next(edit connection)
 
     // A listing can be large, so a batch holds only one.
-    is_last = reply is :failed(_) | :pipelines(_)
+    is_last = reply.ends_connection() or reply is :listing(_)
     replies.push(reply)
     if is_last or replies.size >= max_batch_size or not connection.buffered().has('\n') {
       return replies
