@@ -65,6 +65,11 @@ fn Core.run(edit self, request: Request) -> Reply {
     } else {
       result == :refused(:unknown_group)
     }
+    :join(join) => if @state.join_refusal(join.groups, join.time) is some(reason) {
+      result == :refused(reason)
+    } else {
+      result == :joined(join)
+    }
     :watermark(name) => if @state.groups.get(name) is some(group) {
       result == :ok(group.watermark())
     } else {
@@ -88,6 +93,10 @@ fn Core.run(edit self, request: Request) -> Reply {
       :read(query) => {
         @state.group(query.group).check_readable(query.time)
         :snapshot(query)
+      }
+      :join(join) => {
+        if @state.join_refusal(join.groups, join.time) is some(reason) { fail reason }
+        :joined(join)
       }
       :watermark(name) => :ok(@state.group(name).watermark())
       :pipelines(name) => :listing(
@@ -173,7 +182,7 @@ fn Core.watermark_after(self, update: Update) -> Mark {
   (@state.groups.get(update.group()) else panic("the update was just checked")).watermark()
 }
 
-// Looks up one row of a read that `run` has allowed.
+// Looks up one row of a read or a join that `run` has allowed.
 fn Core.read(self, name: Name, cell: Cell, time: Time) -> Version? {
   claim @state.groups.get(name) is some(group)
     and time <= group.watermark()

@@ -14,9 +14,10 @@ pub Change is Bytes { is_saved = true }
 
 // A Group only says `late`, `early` or `unknown_pipeline`.
 pub type Refusal =
-  | late(watermark: Mark)    // The write is at or below the watermark.
-  | early(watermark: Mark)   // The read is above it.
-  | future(watermark: Mark)  // The report is too far ahead of the clock.
+  | late(watermark: Mark)                   // The write is at or below the watermark.
+  | early(watermark: Mark)                  // The read is above it.
+  | early_in(watermark: Mark, group: Name)  // The join is above that of its slowest group.
+  | future(watermark: Mark)                 // The report is too far ahead of the clock.
   | unknown_pipeline
   | too_many_pipelines
   | unknown_group

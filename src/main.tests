@@ -274,6 +274,7 @@ test "nobody hears of a group before it's on disk" with scenarios {
     ("GROUPS\n", "OK 2\nmain none\nrisk none\n"),
     ("CREATE risk\n", "OK none\n"),
     ("IN risk WATERMARK\n", "OK none\n"),
+    ("JOIN 1 ann risk score\n", "ERR early none risk\n"),
   )
   with_server(() => {
     set_disk_fault(:slow(5s))
@@ -286,6 +287,121 @@ test "nobody hears of a group before it's on disk" with scenarios {
     expect send("client", "") == reply
   })
 }
+
+test "an early join names its slowest group, or the first of a tie" with scenarios {
+  with_server(() => {
+    _ = ask("CREATE a\nCREATE b\nCREATE idle\nREGISTER p\nIN a REGISTER p\nIN b REGISTER p")
+    _ = ask("PROGRESS p 20\nIN a PROGRESS p 10\nIN b PROGRESS p 10")
+    expect ask("JOIN 21 e main f b f a f b f") == "ERR early 10 b"
+    expect ask("JOIN 11 e a f main f b f") == "ERR early 10 a"
+    expect ask("JOIN -9223372036854775807 e a f idle f") == "ERR early none idle"
+    expect ask("JOIN 10 e a f main f a g,f")
+      == "OK 4\ne a f none\ne main f none\ne a g none\ne a f none"
+    expect_closed("JOIN 21 e idle f nope f\nPROGRESS p 30", "ERR unknown_group")
+    expect ask("WATERMARK") == "OK 20"
+  })
+}
+
+test "a long join arrives whole, while another client backfills" with scenarios {
+  with_server(() => {
+    value = "v".repeat(60_000)
+    _ = ask("CREATE risk\nIN risk REGISTER p\nIN risk WRITE ann bio 1 {value}")
+    _ = ask("IN risk PROGRESS p 10\nREGISTER p\nPROGRESS p 10")
+    replies = tasks.all(
+      () => send("reader", "JOIN 10 ann,ann,ann,ann risk bio main bio\n"),
+      () => send("writer", "CREATE new\nIN new WRITE ann bio 2 x\nIN risk WRITE ann bio 2 x\n"),
+    )
+    expect replies.0 == "OK 8\n" + "ann risk bio 1 {value}\nann main bio none\n".repeat(4)
+    expect replies.1 == "OK none\nOK none\nERR late 10\n"
+  })
+}
+
+test "a new feature is backfilled in its own group, and joined with main" with scenarios {
+  scenarios.run(main_at_start_of_2027, autostart: false, () => {
+    latest = Int.max_value()
+    start_on("data", ["--new"])
+    _ = ask("REGISTER p\nWRITE ann plan 100 gold\nWRITE ann plan 1900000000000 silver")
+    _ = ask("PROGRESS p {latest}")
+    restart(:shutdown)
+
+    expect ask("READ 150 ann score") == "OK 1\nann score none"
+    expect ask("WRITE ann score 90 0.2") == "ERR late {latest}"
+    expect_closed("IN risk WRITE ann score 90 0.2\nCREATE never", "ERR unknown_group")
+    expect ask("GROUPS") == "OK 1\nmain {latest}"
+
+    expect ask("CREATE risk\nCREATE main") == "OK none\nOK {latest}"
+    expect ask("IN risk PROGRESS p 50") == "ERR unknown_pipeline"
+    expect ask("IN risk REGISTER p") == "OK none"
+    for version in ["140 0.5", "90 0.2", "140 0.7"] {
+      expect ask("IN risk WRITE ann score {version}") == "OK none"
+    }
+
+    expect ask("IN risk READ 100 ann score\nWATERMARK") == "ERR early none\nOK {latest}"
+
+    expect ask("IN risk PROGRESS p 150\nCREATE risk") == "OK 150\nOK 150"
+    expect ask("IN risk WRITE bob score 150 0.9") == "ERR late 150"
+    expect ask("IN risk READ 150 ann score,plan") == "OK 2\nann score 140 0.7\nann plan none"
+    expect ask("IN main READ 150 ann score") == "OK 1\nann score none"
+
+    join = "JOIN 120 ann,bob risk score main plan,score"
+    rows = """
+      OK 6
+      ann risk score 90 0.2
+      ann main plan 100 gold
+      ann main score none
+      bob risk score none
+      bob main plan none
+      bob main score none
+      """
+    expect ask(join) == rows
+    expect ask("JOIN 151 ann main plan risk score") == "ERR early 150 risk"
+
+    expect ask("CREATE Geo") == "OK none"
+    expect ask(join) == rows
+    expect ask("JOIN 151 ann risk score Geo city") == "ERR early none Geo"
+    expect ask("IN Geo REGISTER q\nIN Geo PROGRESS q 150\nIN Geo REMOVE q")
+      == "OK none\nOK 150\nOK 150"
+    expect ask("JOIN 151 ann risk score Geo city") == "ERR early 150 risk"
+    expect ask("GROUPS") == "OK 3\nGeo 150\nmain {latest}\nrisk 150"
+
+    expect_closed("JOIN 151 ann risk score nope x", "ERR unknown_group")
+    for line in [
+      "JOIN 150 ann risk",
+      "IN risk IN main WATERMARK",
+      "IN risk GROUPS",
+      "IN nope READ x ann score",
+      "JOIN 150 {name_list(1_000)} main {name_list(500)} risk {name_list(501)}",
+    ] {
+      expect_closed(line, "ERR bad_request")
+    }
+
+    restart(:crash, ["--clock", "s"])
+    expect ask("GROUPS") == "OK 3\nGeo 150\nmain {latest}\nrisk 150"
+    expect ask(join) == rows
+    expect ask("IN risk PROGRESS p 1900000000000") == "ERR future 150"
+    expect ask("IN risk PIPELINES") == "OK 1\np 150"
+
+    expect send("client", List.filled_by(9_998, i => "IN risk REGISTER p{i}\n").join(""))
+      == "OK 150\n".repeat(9_998)
+    expect ask("IN Geo REGISTER q") == "ERR too_many_pipelines"
+    added = List.filled_by(997, i => "g{i.zero_pad(3)}")
+    expect send("client", added.map(name => "CREATE {name}\n").join("")) == "OK none\n".repeat(997)
+    expect ask("CREATE extra\nCREATE risk") == "ERR too_many_groups\nOK 150"
+
+    // The second restart is from a compacted log, which has to find room to raise Geo's watermark.
+    empty_groups = added.map(name => "{name} none\n").join("")
+    for _ in 0..2 {
+      restart(:shutdown)
+      expect ask("GROUPS") == "OK 1000\nGeo 150\n{empty_groups}main {latest}\nrisk 150"
+      expect ask("IN Geo WATERMARK\nIN Geo REGISTER q") == "OK 150\nERR too_many_pipelines"
+      expect ask("IN risk REGISTER p") == "OK 150"  // A log that hasn't grown isn't compacted.
+      compact()
+      expect count_files_containing("0.5") == 0
+    }
+  })
+}
+
+fn name_list(count: Size) -> Text { List.filled_by(count, i => "n{i}").join(",") }
 
 // ## Restarts and disk failures
 
@@ -325,6 +441,7 @@ test "nobody hears of a watermark before it's on disk" with scenarios {
   (request, reply) = each(
     ("READ 10 ann plan\n", "OK 1\nann plan none\n"),
     ("READ 11 ann plan\n", "ERR early 10\n"),
+    ("JOIN 10 ann main plan\n", "OK 1\nann main plan none\n"),
     ("WRITE ann plan 10 gold\n", "ERR late 10\n"),
     ("WATERMARK\n", "OK 10\n"),
     ("PIPELINES\n", "OK 1\np 10\n"),
@@ -1100,6 +1217,7 @@ test "a stranger learns nothing of what's stored, or of how close a guess was" w
     "CREATE risk",
     "IN main WATERMARK",
     "IN nope WATERMARK",
+    "JOIN 10 ann main plan",
     "AUTH {token[..31]}",
     "AUTH {token.upper_ascii()}",
     "AUTH ann:{token}",

@@ -3,7 +3,7 @@ must only panic explicitly
 
 import ./group { Change, Refusal }
 import ./state { main_group, Update }
-import ./terms { Cell, Mark, Name, NameList, not_started, Time, Value, Version }
+import ./terms { Cell, Mark, Name, NameList, NameLists, not_started, Time, Value, Version }
 
 pub const max_line_size = 1 << 20
 pub const max_cells_per_read = 1_000_000
@@ -13,9 +13,18 @@ pub data Query { group: Name, time: Time, entities: NameList, features: NameList
 
 fn Query.cell_count(self) -> i128 { i128(@entities.count(",") + 1) * (@features.count(",") + 1) }
 
+// Asks for features of each entity from several groups. Each of the groups goes with the list of
+// features that has the same position.
+pub data Join { time: Time, entities: NameList, groups: NameList, features: NameLists }
+
+fn Join.cell_count(self) -> i128 {
+  i128(@entities.count(",") + 1) * (i128(@features.count(",")) + @features.count(" ") + 1)
+}
+
 pub type Request =
   | update(Update)
   | read(Query)
+  | join(Join)
   | watermark(group: Name)
   | pipelines(group: Name)
   | groups
@@ -23,6 +32,7 @@ pub type Request =
 pub type Reply =
   | ok(watermark: Mark)
   | snapshot(Query)              // The read is allowed. Its rows are looked up as they're sent.
+  | joined(Join)                 // So is this.
   | listing(List<(Name, Mark)>)  // pipelines with their progress, or groups with their watermarks
   | refused(Refusal)
   | failed(Failure)
@@ -47,6 +57,7 @@ pub fn parse(line: [u8]) -> Request? {
   match verb {
     "GROUPS" if rest is none => :groups
     "CREATE" => :update(:create(try parse_name(try rest)))
+    "JOIN" => :join(try parse_join(try rest))
     "IN" => {
       (group, request) = try next_word(try rest)
       parse_in(try parse_name(group), request)
@@ -102,6 +113,30 @@ fn parse_query(group: Name, text: Str) -> Query? {
   if query.cell_count() <= max_cells_per_read { query } else { none }
 }
 
+fn parse_join(text: Str) -> Join? {
+  (time, after_time) = try next_word(text)
+  (entities, pairs) = try next_word(after_time)
+  var groups = "", features = "", words = pairs.split(' ')
+  while words.next() is some(group) {
+    if not groups.is_empty() {
+      groups.push(',')
+      features.push(' ')
+    }
+
+    groups.add(try parse_name(group))
+    features.add(try words.next())
+  }
+
+  join = Join {
+    time: try parse_time(time),
+    entities: try NameList.of(entities),
+    groups: try NameList.of(groups),
+    features: try NameLists.of(features),
+  }
+
+  if join.cell_count() <= max_cells_per_read { join } else { none }
+}
+
 // Returns what's before the first space, and what's after it.
 fn next_word(text: Str) -> (Str, Str)? {
   (word, rest) = text.cut(' ')
@@ -112,7 +147,7 @@ fn parse_name(word: Str) -> Name? { Name.of(word) }
 
 fn parse_time(word: Str) -> Time? { Time.of(try word.to_int()) }
 
-// Returns the whole reply, apart from the rows of a snapshot.
+// Returns the whole reply, apart from the rows of a read or a join.
 pub fn Reply.text(self) -> Text {
   // A client can always tell a refusal from a success, and read back the watermark that was meant.
   claim result.starts_with(if self is :refused(_) | :failed(_) { "ERR " } else { "OK " })
@@ -124,6 +159,7 @@ pub fn Reply.text(self) -> Text {
   match self {
     :ok(watermark) => "OK {mark_text(watermark)}\n"
     :snapshot(query) => "OK {query.cell_count()}\n"
+    :joined(join) => "OK {join.cell_count()}\n"
     :listing(marks) => {
       var text = "OK {marks.size}\n"
       for (name, mark) in marks.sorted() { text.add("{name} {mark_text(mark)}\n") }
@@ -132,6 +168,7 @@ pub fn Reply.text(self) -> Text {
     :failed(failure) => failure_text(failure)
     :refused(:late(watermark)) => "ERR late {mark_text(watermark)}\n"
     :refused(:early(watermark)) => "ERR early {mark_text(watermark)}\n"
+    :refused(:early_in(watermark, group)) => "ERR early {mark_text(watermark)} {group}\n"
     :refused(:future(watermark)) => "ERR future {mark_text(watermark)}\n"
     :refused(:unknown_pipeline) => "ERR unknown_pipeline\n"
     :refused(:too_many_pipelines) => "ERR too_many_pipelines\n"
@@ -155,6 +192,11 @@ pub fn failure_text(failure: Failure) -> Text { "ERR {failure.name}\n" }
 pub fn row_text(cell: Cell, found: Version?) -> Text {
   version = found else return "{cell.entity} {cell.feature} none\n"
   "{cell.entity} {cell.feature} {version.time} {version.value}\n"
+}
+
+pub fn joined_row_text(group: Name, cell: Cell, found: Version?) -> Text {
+  version = found else return "{cell.entity} {group} {cell.feature} none\n"
+  "{cell.entity} {group} {cell.feature} {version.time} {version.value}\n"
 }
 
 fn mark_text(mark: Mark) -> Text {

@@ -56,7 +56,8 @@ test "IN takes each request that belongs to a group, and IN main is the same as 
 }
 
 test "IN takes no other" {
-  request = each("", "IN main WATERMARK", "GROUPS", "CREATE g", "AUTH t", " WATERMARK")
+  request =
+    each("", "IN main WATERMARK", "GROUPS", "CREATE g", "JOIN 1 e main f", "AUTH t", " WATERMARK")
   expect parse("IN {each("main", "risk")} {request}") is none
 }
 
@@ -66,4 +67,34 @@ test "a group's name is like any other" {
   name = each("", "a b", "a,b", "a\tb", "n".repeat(257))
   expect parse("CREATE {name}") is none
   expect parse("IN {name} WATERMARK") is none
+  expect parse("JOIN 1 e {name} f") is none
+  expect parse("JOIN 1 e main f {name} f") is none
+}
+
+test "a join has one or more whole pairs" {
+  expect parse("JOIN 1 a,b g x,y h z g x")
+    == :join(Join { time: 1, entities: "a,b", groups: "g,h,g", features: "x,y z x" })
+  rest = each(
+    "1",
+    "1 e",
+    "1 e ",
+    "1 e g",
+    "1 e g ",
+    "1 e g f ",
+    "1 e g f h",
+    "1 e g f h ",
+    "1 e g f,",
+    "1 e, g f",
+    "e g f",
+    "1 e g  h f",
+  )
+  expect parse("JOIN {rest}") is none
+}
+
+test "a join's limit of a million rows counts all its pairs" {
+  thousand = List.filled(1_000, "n").join(",")
+  half = List.filled(500, "n").join(",")
+  expect parse("JOIN 1 {thousand} main {half} risk {half}") is not none
+  expect parse("JOIN 1 {thousand} main {half} risk {half},n") is none
+  expect parse("JOIN 1 {thousand} main {half} risk {half} main n") is none
 }

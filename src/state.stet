@@ -3,7 +3,7 @@
 must only panic explicitly
 
 import ./group { Change, Group, Refusal }
-import ./terms { Cell, Name, Time, Value, Version }
+import ./terms { Cell, Mark, Name, NameList, Time, Value, Version }
 
 pub const main_group: Name = "main"
 
@@ -145,9 +145,45 @@ pub fn State.apply(edit self, update: Update) fails Refusal {
   }
 }
 
+// Whether a read of a group at this time is answered.
+pub spec fn State.is_readable(self, name: Str, time: Time) -> Bool {
+  @groups.get(name) is some(group) and time <= group.watermark()
+}
+
+// Returns why some groups can't all be read at a time, or none if they can.
+pub fn State.join_refusal(self, names: NameList, time: Time) -> Refusal? {
+  claim (result is none) == every name in names.parts(',') { @is_readable(name, time) }
+  claim (result is some(:unknown_group)) == any name in names.parts(',') { not @groups.has(name) }
+  claim result is none | some(:unknown_group | :early_in(_, _))
+  claim if result is some(:early_in(watermark, name)) {
+    watermark < time and @is_slowest(names.parts(','), name, watermark)
+  }
+
+  var lowest: Mark = time, refusal: Refusal? = none
+  for name in names.split(',') {
+    group = @groups.get(name) else return :unknown_group
+    if group.watermark() < lowest {
+      lowest = group.watermark()
+      refusal = :early_in(lowest, name)
+    }
+  }
+
+  refusal
+}
+
+// Whether no named group has a lower watermark than this one's, and none before it has the same.
+spec fn State.is_slowest(self, names: [Str], slowest: Str, watermark: Mark) -> Bool {
+  @groups.get(slowest)?.watermark() == watermark and any at in 0..names.size {
+    names[at] == slowest and every i, name in names {
+      @groups.get(name) is some(group)
+        and (group.watermark() > watermark or (group.watermark() == watermark and i >= at))
+    }
+  }
+}
+
 // Returns what a cell of a group held at a time, or none if it had no value yet.
 pub fn State.read(self, name: Name, cell: Cell, time: Time) -> Version? fails Refusal {
-  claim succeeds == (@groups.get(name) is some(group) and time <= group.watermark())
+  claim succeeds == @is_readable(name, time)
   claim if succeeds { @groups[name].is_answer(cell, time, result) }
 
   @group(name).read(cell, time)

@@ -5,7 +5,7 @@ import server/auth_throttle
 import server/listener
 import ./access { Access }
 import ./engine { Engine }
-import ./protocol { failure_text, max_line_size, Query, Reply }
+import ./protocol { failure_text, Join, max_line_size, Query, Reply }
 import ./terms { Cell }
 
 const max_batch_size = 1_024
@@ -36,7 +36,10 @@ pub fn handle_connection(edit connection: listener.Connection, access: Access) {
 
   // Rows are looked up after that sync, so they have to be at a time that was sealed before it.
   claim before Engine.read(group, _, time) {
-    any Engine.run(_) returned :snapshot(query) { query.group == group and query.time == time }
+    (any Engine.run(_) returned :snapshot(query) { query.group == group and query.time == time })
+      or any Engine.run(_) returned :joined(join) {
+        join.groups.parts(',').has(group) and join.time == time
+      }
   }
 
   // No line is run after a failure or an unknown group, so a progress report can't overtake a write
@@ -112,6 +115,7 @@ fn send_replies(edit connection: listener.Connection, replies: [Reply]) {
   for reply in replies {
     output.add(reply.text())
     if reply is :snapshot(query) { add_rows(edit connection, edit output, query) }
+    if reply is :joined(join) { add_joined_rows(edit connection, edit output, join) }
   }
 
   connection.send(output)
@@ -125,11 +129,29 @@ fn add_rows(edit connection: listener.Connection, edit output: Text, query: Quer
     for feature in query.features.split(',') {
       cell = Cell { entity, feature }
       output.add(protocol.row_text(cell, Engine.read(query.group, cell, query.time)))
-      if output.size >= chunk_size {
-        connection.send(replace(edit output, ""))
-        if not tasks.yield_now() { fail listener.EndReason.aborted }
+      send_if_full(edit connection, edit output)
+    }
+  }
+}
+
+fn add_joined_rows(edit connection: listener.Connection, edit output: Text, join: Join) {
+  for entity in join.entities.split(',') {
+    var feature_lists = join.features.split(' ')
+    for group in join.groups.split(',') {
+      features = feature_lists.next() else panic("each group was parsed with its features")
+      for feature in features.split(',') {
+        cell = Cell { entity, feature }
+        output.add(protocol.joined_row_text(group, cell, Engine.read(group, cell, join.time)))
+        send_if_full(edit connection, edit output)
       }
     }
+  }
+}
+
+fn send_if_full(edit connection: listener.Connection, edit output: Text) {
+  if output.size >= chunk_size {
+    connection.send(replace(edit output, ""))
+    if not tasks.yield_now() { fail listener.EndReason.aborted }
   }
 }
 

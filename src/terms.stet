@@ -2,7 +2,7 @@
 
 pub const max_name_size = 256
 
-// The name of a pipeline, an entity or a feature.
+// The name of a group, a pipeline, an entity or a feature.
 pub type Name = Text where is_name(it)
 
 // Spaces and commas separate names in a request, so a name can't hold them.
@@ -13,6 +13,10 @@ fn is_name(text: Str) -> Bool {
 // Names with commas between them. It stays as text, since a list of short names would take over
 // twenty times the memory.
 pub type NameList = Text where it.split(',').all(name => is_name(name))
+
+// NameLists with spaces between them.
+pub type NameLists = Text
+  where it.split(' ').all(list => list.split(',').all(name => is_name(name)))
 
 // How far a pipeline or the watermark has got. It's either a Time or `not_started`.
 pub type Mark = Int
