@@ -1,9 +1,9 @@
-import ./model { Id, Step }
+import ./model { GroupStep, Id, Step }
 import ./protocol
 import ./terms { Cell, Value, Version }
 
 // Applies the steps that are updates, and returns the ones that were accepted, as the log has them.
-fn run_steps(edit state: State, steps: [Step]) -> List<Update> {
+fn run_steps(edit state: State, steps: [GroupStep]) -> List<Update> {
   var accepted = List<Update>()
   for step in steps {
     :update(update) =
@@ -16,7 +16,7 @@ fn run_steps(edit state: State, steps: [Step]) -> List<Update> {
 }
 
 // Compacts a state while it takes the next list of steps before each part, and replays the result.
-fn expect_rebuilt(take state: State, during: [List<Step>]) {
+fn expect_rebuilt(take state: State, during: [List<GroupStep>]) {
   var listed = List<Update>(), logged = List<Update>()
   var compaction = Compaction.begin(state), round = 0
   loop {
@@ -40,8 +40,17 @@ test "a compaction and the changes made during it rebuild the state" (
   during: List<List<Step>>,
 ) {
   var state = State.new()
-  _ = run_steps(edit state, [Step.register(0)] + before)
-  expect_rebuilt(state, during)
+  _ = run_steps(edit state, ([Step.register(0)] + before).map(step => GroupStep.plain(step)))
+  expect_rebuilt(state, during.map(steps => steps.map(step => GroupStep.plain(step))))
+}
+
+test "they do with several groups, which may be created meanwhile" (
+  before: List<GroupStep>,
+  during: [[GroupStep; 3]; 12],
+) {
+  var state = State.new()
+  _ = run_steps(edit state, model.opening_group_steps + before)
+  expect_rebuilt(state, during.map(steps => copy steps[..]))
 }
 
 test "a group with no pipelines keeps its watermark, when another has all 10,000" {

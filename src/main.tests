@@ -9,7 +9,7 @@ import server/scenarios {
   write_bytes_until, write_file,
 }
 import server/wal
-import ./model { Model, Step }
+import ./model { GroupId, GroupsModel, GroupStep, Model, Step }
 import ./records
 import ./terms { Cell, Time, Value, Version }
 
@@ -1033,18 +1033,21 @@ const closing_steps: List<Step> = [
 ] + List.filled_by(12, i => Step.read(i - 4))
 
 // Returns none if the client can't tell what became of its request.
-fn try_step(connection: Str, step: Step) -> Text? {
+fn try_line(connection: Str, line: Str) -> Text? {
   // A simulation may cancel this client's own write, and write_bytes then abandons the whole test.
-  reply = tasks.uncanceled(forever, () => write_bytes(connection, step.line(), 60s))
+  reply = tasks.uncanceled(forever, () => write_bytes(connection, line, 60s))
   text = reply.bytes().utf8_lossy()
   if not reply.is_closed() and text != "" { return text }
   close(connection)
   if text is "" | "ERR unconfirmed\n" { none } else { text }
 }
 
+const timing: Timing = Timing { gaps: [0s, 0s, 1ms, 150ms] }
+
 fn run_client(name: Str, steps: [Step]) -> List<Call<Step, Text>> {
-  timing = Timing { gaps: [0s, 0s, 1ms, 150ms] }
-  steps.map(step => concurrency_check.call_or_unknown(step, timing, it => try_step(name, it)))
+  steps.map(
+    step => concurrency_check.call_or_unknown(step, timing, it => try_line(name, it.line()))
+  )
 }
 
 fn run_clients(scripts: [List<Step>]) -> List<List<Call<Step, Text>>> {
@@ -1099,6 +1102,111 @@ test "they still do if the server crashes, the power fails or the disk does" wit
     closing = run_client("closer", closing_steps)
     expect closing.all(call => call.result is not none)
     expect_some_order([opening] + racing + [middle, closing])
+  })
+}
+
+// ## Groups against the model
+
+// An unknown group closes the connection, so these go one at a time.
+fn expect_group_replies(edit groups: GroupsModel, steps: [GroupStep]) {
+  for step in steps { expect try_line("client", step.line()) == groups.run(step) }
+}
+
+// These seal and join every time in every group.
+fn closing_group_steps() -> List<GroupStep> {
+  var steps: List<GroupStep> = [:groups]
+  for group in GroupId.all {
+    steps.push(:create(group))
+    for step in [Step.pipelines, :register(0), :remove(1), :progress(0, 7)] {
+      steps.push(:inside(group, step))
+    }
+  }
+
+  steps
+    + List.filled_by(12, i => GroupStep.join(i - 4, :geo, :risk, :main))
+    + List.filled_by(12, i => GroupStep.join(i - 4, :risk, none, none))
+}
+
+test "groups get the model's replies, across a compaction and a restart" (
+  before: [GroupStep; 20],
+  is_compacted: Bool,
+  ending: Ending,
+  after: [GroupStep; 10],
+) with scenarios {
+  with_server(() => {
+    var groups = GroupsModel {}
+    _ = ask("REGISTER departed\nREMOVE departed")
+    expect_group_replies(edit groups, model.opening_group_steps + before + [:groups])
+    if is_compacted {
+      compact()
+      expect count_files_containing("departed") == 0
+    }
+
+    restart(ending)
+    expect_group_replies(edit groups, after + closing_group_steps())
+  })
+}
+
+fn run_group_client(name: Str, steps: [GroupStep]) -> List<Call<GroupStep, Text>> {
+  steps.map(
+    step => concurrency_check.call_or_unknown(step, timing, it => try_line(name, it.line()))
+  )
+}
+
+fn run_group_clients(scripts: [List<GroupStep>]) -> List<List<Call<GroupStep, Text>>> {
+  tasks.map_index(scripts.size, i => run_group_client("racer {i}", scripts[i]))
+}
+
+fn fits_groups(edit groups: GroupsModel, call: Call<GroupStep, Text>) -> Bool {
+  if call.result is some(reply) and is_disk_failure(reply) { return true }
+  groups.run(call.request) == call.result
+}
+
+fn expect_some_group_order(take calls: List<List<Call<GroupStep, Text>>>) {
+  expect concurrency_check.find_violation(
+    GroupsModel {},
+    concurrency_check.merge(calls),
+    fits_groups,
+  ) is none
+}
+
+// A backfill, and the training job that's waiting for it.
+const backfill_scripts: List<List<GroupStep>> = [
+  [
+    GroupStep.create(:geo),
+    :inside(:geo, :register(0)),
+    :inside(:geo, :write(0, 1, -4, 10)),
+    :inside(:geo, :progress(0, 2)),
+  ],
+  [GroupStep.join(-4, :main, :geo, none), :groups, :join(-4, :main, :geo, none)],
+]
+
+test "overlapping requests fit some one-at-a-time order across groups" (
+  scripts: [[GroupStep; 4]; 2],
+) with scenarios {
+  with_server(() => {
+    opening = run_group_client("opener", model.opening_group_steps)
+    set_disk_fault(:slow(20ms))
+    racing = run_group_clients(scripts.map(script => copy script[..]) + backfill_scripts)
+    calls = [opening] + racing + [run_group_client("closer", closing_group_steps())]
+    expect calls.all(
+      made => made.all(call => call.result is some(reply) and not is_disk_failure(reply))
+    )
+    expect_some_group_order(calls)
+  })
+}
+
+test "a backfill fits one too, whatever fails" with scenarios {
+  with_server(() => {
+    opening = run_group_client("opener", model.opening_group_steps)
+    rival: List<GroupStep> = [:inside(:geo, :write(0, 1, -4, 11)), :create(:geo), :groups]
+    racing = simulate(() => run_group_clients(backfill_scripts + [rival]))
+    middle = run_group_client("reader", [:groups, :join(-4, :geo, :main, none)])
+    power_loss()
+    start_on("data")
+    closing = run_group_client("closer", closing_group_steps())
+    expect closing.all(call => call.result is not none)
+    expect_some_group_order([opening] + racing + [middle, closing])
   })
 }
 

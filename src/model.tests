@@ -45,6 +45,7 @@ pub fn Step.line(self) -> Text {
 
 data Write { entity: Id, feature: Id, time: Tick, value: u8 }
 
+// One group, or a server whose clients know of no others.
 pub data Model {
   writes: List<Write> = [],              // in the order that they were accepted
   reports: Map<Id, List<Tick>> = Map(),  // the times that each registered pipeline has passed
@@ -114,19 +115,111 @@ fn Model.snapshot(self, time: Tick) -> Text {
   var text = "OK 4\n"
   for entity in 0..=1 {
     for feature in 0..=1 {
-      known =
-        @writes.filter(it => it.entity == entity and it.feature == feature and it.time <= time)
-
-      // The sort is stable, so the last of a tie is the one that was accepted last.
-      row = if known.sorted_by(it => it.time).last() is some(it) {
-        "{time_of(it.time)} {value_of(it.value)}"
-      } else {
-        "none"
-      }
-
-      text.add("e{entity} f{feature} {row}\n")
+      text.add("e{entity} f{feature} {@found(entity, feature, time)}\n")
     }
   }
 
   text
 }
+
+// Returns the end of a row.
+fn Model.found(self, entity: Id, feature: Id, time: Tick) -> Text {
+  known = @writes.filter(it => it.entity == entity and it.feature == feature and it.time <= time)
+
+  // The sort is stable, so the last of a tie is the one that was accepted last.
+  if known.sorted_by(it => it.time).last() is some(it) {
+    "{time_of(it.time)} {value_of(it.value)}"
+  } else {
+    "none"
+  }
+}
+
+// ## Groups
+
+// These are in byte order.
+pub table GroupId | word: Str {
+  geo             | "Geo"
+  main            | "main"
+  risk            | "risk"
+}
+
+pub type GroupStep =
+  | plain(Step)
+  | inside(GroupId, Step)
+  | create(GroupId)
+  | join(time: Tick, first: GroupId, second: GroupId?, third: GroupId?)
+  | groups
+
+// The pairs of a join differ in their features, so that a mix-up shows.
+fn pairs_of(first: GroupId, second: GroupId?, third: GroupId?) -> List<(GroupId, List<Id>)> {
+  var pairs: List<(GroupId, List<Id>)> = [(first, [0, 1])]
+  if second is some(group) { pairs.push((group, [1])) }
+  if third is some(group) { pairs.push((group, [1, 0, 0])) }
+  pairs
+}
+
+pub fn GroupStep.line(self) -> Text {
+  match self {
+    :plain(step) => step.line()
+    :inside(group, step) => "IN {group.word} {step.line()}"
+    :create(group) => "CREATE {group.word}\n"
+    :join(time, first, second, third) => {
+      pairs = pairs_of(first, second, third).map(((group, features)) => {
+        "{group.word} {features.map(feature => "f{feature}").join(",")}"
+      })
+
+      "JOIN {time_of(time)} e0,e1 {pairs.join(" ")}\n"
+    }
+    :groups => "GROUPS\n"
+  }
+}
+
+pub data GroupsModel { groups: Map<GroupId, Model> = Map.of_pairs([(GroupId.main, Model {})]) }
+
+pub fn GroupsModel.run(edit self, step: GroupStep) -> Text {
+  match step {
+    :plain(inner) => @groups[:main].run(inner)
+    :inside(group, inner) => if @groups.has(group) {
+      @groups[group].run(inner)
+    } else {
+      "ERR unknown_group\n"
+    }
+    :create(group) => @groups.get_or_insert(group, Model {}).run(:watermark)
+    :join(time, first, second, third) => @join(time, pairs_of(first, second, third))
+    :groups => {
+      names = GroupId.all.filter(group => @groups.has(group))
+      lines = names.map(group => "{group.word} {@groups[group].watermark_text()}\n")
+      "OK {lines.size}\n{lines.join("")}"
+    }
+  }
+}
+
+fn GroupsModel.join(self, time: Tick, pairs: [(GroupId, List<Id>)]) -> Text {
+  named = pairs.map(pair => pair.0)
+  if not named.all(group => @groups.has(group)) { return "ERR unknown_group\n" }
+  if not named.all(group => @groups[group].is_sealed(time)) {
+    // The sort is stable, so a tie goes to the one that was named first.
+    slowest = named.sorted_by(group => @groups[group].watermark else Int.min_value())[0]
+    return "ERR early {@groups[slowest].watermark_text()} {slowest.word}\n"
+  }
+
+  var rows = List<Text>()
+  for entity in 0..=1 {
+    for (group, features) in pairs {
+      for feature in features {
+        found = @groups[group].found(entity, feature, time)
+        rows.push("e{entity} {group.word} f{feature} {found}\n")
+      }
+    }
+  }
+
+  "OK {rows.size}\n{rows.join("")}"
+}
+
+// Drawn steps seldom start a group by themselves. These leave `Geo` to them.
+pub const opening_group_steps: List<GroupStep> = [
+  GroupStep.create(:risk),
+  :plain(:register(0)),
+  :inside(:risk, :register(0)),
+  :plain(:progress(0, -4)),
+]
