@@ -6,7 +6,7 @@ import server/listener
 import ./access { Access }
 import ./engine { Engine }
 import ./protocol { failure_text, Join, max_line_size, Query, Reply }
-import ./terms { Cell }
+import ./terms { Cell, Name }
 
 const max_batch_size = 1_024
 const chunk_size = 64 << 10
@@ -137,7 +137,8 @@ fn add_rows(edit connection: listener.Connection, edit output: Text, query: Quer
 fn add_joined_rows(edit connection: listener.Connection, edit output: Text, join: Join) {
   for entity in join.entities.split(',') {
     var feature_lists = join.features.split(' ')
-    for group in join.groups.split(',') {
+    for name in join.groups.split(',') {
+      group: Name = name
       features = feature_lists.next() else panic("each group was parsed with its features")
       for feature in features.split(',') {
         cell = Cell { entity, feature }

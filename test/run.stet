@@ -1,6 +1,6 @@
 // Tries the built server on real sockets: many pipelines at once, the largest requests, and the
 // same answers after it's killed, after it's shut down and when its memory is full. Last, it tries
-// the most pipelines and too many connections.
+// the most groups and pipelines, and too many connections.
 import conns { Conns }
 import exec
 import net
@@ -16,6 +16,7 @@ fn main() {
   run_pipelines(port)
   report_future(port)
   write_largest_value(port)
+  backfill(port)
   check_answers(port)
   _ = exec.stop(first, :kill, 10s)
 
@@ -23,6 +24,7 @@ fn main() {
   check_answers(port)
   fill_memory(port)
   check_answers(port)
+  create_most_groups(port)
   register_most_pipelines(port)
   shut_down(second)
 
@@ -34,6 +36,7 @@ fn main() {
     exec.ResourceLimit { resource: :files, soft: few_files, hard: few_files },
   ])
   check_longest_listing(port)
+  check_most_groups(port)
   fill_connections(port)
   shut_down(fourth)
 }
@@ -129,6 +132,13 @@ fn write_largest_value(port: net.Port) {
   _ = exchange(port, List.filled_by(pipeline_count, i => "PROGRESS p{i} {later}\n"))
 }
 
+// Loads history from below main's watermark into the group `g`, and leaves it with no pipeline.
+fn backfill(port: net.Port) {
+  writes = List.filled_by(1_000, i => "IN g WRITE e{i} f0 5 old {i}\n").join("")
+  requests = "CREATE g\nIN g REGISTER p\n{writes}IN g PROGRESS p 9\nIN g REMOVE p\n"
+  expect_reply(port, "a backfill", requests, "OK none\n".repeat(1_002) + "OK 9\nOK 9\n")
+}
+
 fn fill_memory(port: net.Port) {
   accepted = "OK {later}\n"
   for round in 0..300 {
@@ -146,6 +156,8 @@ fn check_answers(port: net.Port) {
   check_every_value(port)
   check_most_cells(port)
   check_longest_line(port)
+  check_largest_join(port)
+  check_most_pairs(port)
 }
 
 fn check_every_value(port: net.Port) {
@@ -184,6 +196,51 @@ fn check_longest_line(port: net.Port) {
   expect_reply(port, "the longest line", "READ {later} {entities} {longest_name}\n", reply)
 }
 
+fn check_largest_join(port: net.Port) {
+  var reply = "OK 1000000\n"
+  for i in 0..1_000 {
+    reply.add(
+      if i < pipeline_count { "e{i} main f0 7 value {i}/7\n" } else { "e{i} main f0 none\n" }
+    )
+    for j in 1..500 { reply.add("e{i} main f{j} none\n") }
+    reply.add("e{i} g f0 5 old {i}\n")
+    for j in 1..500 { reply.add("e{i} g f{j} none\n") }
+  }
+
+  entities = List.filled_by(1_000, i => "e{i}").join(",")
+  features = List.filled_by(500, j => "f{j}").join(",")
+  expect_reply(port, "the largest join", "JOIN 7 {entities} main {features} g {features}\n", reply)
+}
+
+// The request is nearly 1 MiB of the shortest pairs.
+fn check_most_pairs(port: net.Port) {
+  pairs = "g x ".repeat(262_000) + "main f0"
+  rows = "e1 g x none\n".repeat(262_000) + "e1 main f0 7 value 1/7\n"
+  expect_reply(port, "the most pairs", "JOIN 7 e1,e1,e1 {pairs}\n", "OK 786003\n" + rows.repeat(3))
+  expect_reply(port, "an early join", "JOIN 10 e1 {pairs}\n", "ERR early 9 g\n")
+}
+
+fn long_group_name(i: Int) -> Text { i.zero_pad(256) }
+
+// The memory is full by now, which stops a write to any group, but not the making of one.
+fn create_most_groups(port: net.Port) {
+  requests = List.filled_by(998, i => "CREATE {long_group_name(i)}\n").join("")
+  expect_reply(port, "the most groups", requests, "OK none\n".repeat(998))
+  check_most_groups(port)
+
+  writes = List.filled_by(64, i => "IN g WRITE filler f{i} 10 {largest_value}\n").join("")
+  if exchange(port, [writes])[0].replace("OK 9\n", "") != "ERR full\n" {
+    panic("a group took more than the memory limit")
+  }
+}
+
+fn check_most_groups(port: net.Port) {
+  expect_reply(port, "a group too many", "CREATE extra\n", "ERR too_many_groups\n")
+  empty = List.filled_by(998, i => "{long_group_name(i)} none\n").join("")
+  listing = "OK 1000\n{empty}g 9\nmain {later}\n"
+  expect_reply(port, "the longest list of groups", "GROUPS\n".repeat(100), listing.repeat(100))
+}
+
 fn long_pipeline_name(i: Int) -> Text { i.zero_pad(256) }
 
 // The memory is full by now, which mustn't stop a pipeline from joining or leaving.
@@ -197,6 +254,7 @@ fn register_most_pipelines(port: net.Port) {
   }
 
   expect_reply(port, "a pipeline too many", "REGISTER extra\n", "ERR too_many_pipelines\n")
+  expect_reply(port, "one in another group", "IN g REGISTER p\n", "ERR too_many_pipelines\n")
   check_longest_listing(port)
 }
 
