@@ -56,6 +56,12 @@ pub spec fn Group.written_at(self, cell: Cell, time: Time) -> Value? {
 pub spec fn Group.is_after(self, before: Group, change: Change) -> Bool {
   @has_values_after(before, change)
     and @has_progress_after(before, change)
+    and @pipeline_count()
+      == before.pipeline_count() + match change {
+        :register(name) if not before.pipelines.progress.has(name) => 1
+        :remove(_) => -1
+        else => 0
+      }
     and (not @pipelines.progress.is_empty() or @watermark() == before.watermark())
 }
 

@@ -155,6 +155,10 @@ pub fn Reply.text(self) -> Text {
   claim if self is :refused(:late(watermark)) { shows_mark(result, "ERR late ", watermark) }
   claim if self is :refused(:early(watermark)) { shows_mark(result, "ERR early ", watermark) }
   claim if self is :refused(:future(watermark)) { shows_mark(result, "ERR future ", watermark) }
+  claim if self is :refused(:early_in(watermark, group)) {
+    result.ends_with(" {group}\n")
+      and shows_mark(result.bytes[..result.size - group.size - 2] + "\n", "ERR early ", watermark)
+  }
 
   match self {
     :ok(watermark) => "OK {mark_text(watermark)}\n"

@@ -146,7 +146,7 @@ pub fn State.apply(edit self, update: Update) fails Refusal {
 }
 
 // Whether a read of a group at this time is answered.
-pub spec fn State.is_readable(self, name: Str, time: Time) -> Bool {
+pub spec fn State.is_readable(self, name: [u8], time: Time) -> Bool {
   @groups.get(name) is some(group) and time <= group.watermark()
 }
 
@@ -160,11 +160,31 @@ pub fn State.join_refusal(self, names: NameList, time: Time) -> Refusal? {
   }
 
   var lowest: Mark = time, refusal: Refusal? = none
-  for name in names.split(',') {
+  spec parts = names.parts(',')
+  spec var lowest_at = 0
+  for at, name in names.split(',') {
+    invariant every i in 0..at {
+      @groups.get(parts[i]) is some(it) and it.watermark() >= lowest
+    }
+
+    invariant if refusal is some(:early_in(watermark, slowest)) {
+      watermark == lowest
+        and lowest < time
+        and 0 <= lowest_at < at
+        and parts[lowest_at] == slowest
+        and @groups.get(slowest)?.watermark() == lowest
+        and every i in 0..lowest_at {
+          @groups.get(parts[i]) is some(it) and it.watermark() > lowest
+        }
+    } else {
+      refusal is none and lowest == time
+    }
+
     group = @groups.get(name) else return :unknown_group
     if group.watermark() < lowest {
       lowest = group.watermark()
       refusal = :early_in(lowest, name)
+      spec lowest_at = at
     }
   }
 
@@ -172,7 +192,7 @@ pub fn State.join_refusal(self, names: NameList, time: Time) -> Refusal? {
 }
 
 // Whether no named group has a lower watermark than this one's, and none before it has the same.
-spec fn State.is_slowest(self, names: [Str], slowest: Str, watermark: Mark) -> Bool {
+spec fn State.is_slowest(self, names: [List<u8>], slowest: Str, watermark: Mark) -> Bool {
   @groups.get(slowest)?.watermark() == watermark and any at in 0..names.size {
     names[at] == slowest and every i, name in names {
       @groups.get(name) is some(group)

@@ -80,6 +80,8 @@ pub fn handle_connection(edit connection: listener.Connection, access: Access) {
 fn run_batch(edit connection: listener.Connection) -> List<Reply> {
   var replies = List<Reply>()
   loop {
+    invariant every earlier in replies { earlier is :failed(_) or Engine.run returned earlier }
+
     reply = run_next(edit connection)
 
     // A listing can be large, so a batch holds only one.
@@ -135,10 +137,15 @@ fn add_rows(edit connection: listener.Connection, edit output: Text, query: Quer
 }
 
 fn add_joined_rows(edit connection: listener.Connection, edit output: Text, join: Join) {
+  claim before Engine.read(group, _, time) {
+    join.groups.parts(',').has(group) and time == join.time
+  }
+
   for entity in join.entities.split(',') {
     var feature_lists = join.features.split(' ')
-    for name in join.groups.split(',') {
+    for at, name in join.groups.split(',') {
       group: Name = name
+      prove join.groups.parts(',')[at] == group
       features = feature_lists.next() else panic("each group was parsed with its features")
       for feature in features.split(',') {
         cell = Cell { entity, feature }

@@ -30,8 +30,20 @@ pub fn is_restart_lossless(
 
     if meanwhile.get(round) is some(updates) { server.serve(updates) }
     done = compaction.finished_count
+    spec earlier = compaction
     part = compaction.next_part(server.state, max_writes) else break
     count = start.groups.size
+    prove if earlier.is_ahead(start, spot) and value_at(server.state, spot) is not none {
+      compaction.is_ahead(start, spot) or is_written(part, spot)
+    } by {
+      if start.groups.position(spot.group) is some(i)
+          and start.groups.value_at(i).histories.position(spot.cell) is some(index) {
+        prove server.state.groups[spot.group].has_cells_of(start.groups.value_at(i))
+        prove server.state.groups[spot.group].histories.key_at(index) == spot.cell
+        cases done == count + i
+      }
+    }
+
     is_accepted = if done < count {
       replay_creation(edit restarted, part, start, done)
     } else if done < 2 * count {
@@ -220,7 +232,13 @@ fn replay_creation(edit state: State, updates: [Update], start: State, position:
   claim result and has_sections(state, start, position + 1)
   claim every spot: Spot { value_at(state, spot) == value_at(old state, spot) }
 
-  for update in updates {
+  for at, update in updates {
+    invariant if at == 0 {
+      identical(state, old state)
+    } else {
+      state.is_after(old state, updates[0])
+    }
+
     state.apply(update) catch _ { return false }
   }
 
@@ -312,10 +330,33 @@ fn replay_pipelines(edit state: State, updates: [Update], name: Name, source: Pi
         and state.groups[name].pipelines.progress.get(pipeline) == time
     }
 
+    spec before = state.groups[name]
     state.apply(update) catch _ { return false }
+    spec after = state.groups[name]
+    prove update is :change(_, change) and after.is_after(before, change)
+    proof rebuilding_keeps_watermark(before, after, update, name, source)
   }
 
   true
+}
+
+proof fn rebuilding_keeps_watermark(
+  before: Group,
+  after: Group,
+  update: Update,
+  name: Name,
+  source: Pipelines,
+) {
+  require update is :change(_, change) and after.is_after(before, change)
+  require before.watermark() == source.watermark
+  require (update is :change(_, :register(pipeline))
+      and not before.pipelines.progress.has(pipeline))
+    or (is_report(update, name, source) and every pipeline, wanted in source.progress {
+      before.pipelines.progress.get(pipeline) is some(passed)
+        and (passed == source.watermark or passed == wanted)
+    })
+
+  claim after.watermark() == source.watermark
 }
 
 fn replay_log(edit state: State, server: Server, spot: Spot) -> Bool {
