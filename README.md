@@ -1,6 +1,6 @@
 # Watermarked Snapshot Server
 
-A TCP server that stores timestamped feature values, and answers reads of them as they stood at a past time. Pipelines write, often late, and report their progress. The *watermark* is the earliest time that every registered pipeline has passed. Reads above it are refused, and so are writes at or below it, so a read that has been answered gets the same answer forever, across restarts too.
+A TCP server that stores timestamped feature values, and answers reads of them as they stood at a past time. Pipelines write, often late, and report their progress. The *watermark* is the earliest time that every registered pipeline has passed. Reads above it are refused, and so are writes at or below it, so a read that has been answered gets the same answer forever, across restarts too. Features can be kept in *groups*, each with its own pipelines, values and watermark, so that a new feature's history can be loaded, and a stalled pipeline holds back only its own group.
 
 ## Running it
 
@@ -30,31 +30,62 @@ That's the first start. Leave out `--new` on every later one. Then send it lines
 - **If the first start fails before it's listening,** it may have made its log already, so try without `--new`. If it's then said to be blank, with exit 4, remove `changes.0` and `changes.1` and use `--new` again.
 - **`--clock UNIT` refuses progress from the future.** It says that times count `s`, `ms`, `us` or `ns` from the start of 1970, UTC, and a report that's more than five minutes ahead of the server's clock then gets `ERR future W`. Without it, any time is accepted, so a report in the wrong unit can make ordinary writes late for good. The option isn't saved, so give it on every start. It doesn't undo a report that was already accepted, and a write may still have a future time.
 - **To serve other machines,** set `TOKENS=name:token,name:token`, with a long random token for each client. Without it, the server only starts on a loopback address. Any token may do anything, and there's no TLS, so keep it on a private network.
-- **All values are kept in memory,** at about 270 bytes for each feature of each entity, and 45 for each further short value. `STET_MEMORY=8G` sets the limit. Near 70% of it, writes get `ERR full`, while progress goes on, and so do reads that fit in what's left.
+- **All values are kept in memory,** at about 270 bytes for each feature of each entity, and 45 for each further short value. `STET_MEMORY=8G` sets the limit. Near 70% of it, writes get `ERR full` in every group, while progress and `CREATE` go on, and so do reads that fit in what's left.
 - **Clients have no share of memory each.** When it's full, large reads that overlap may have their connections reset, and clients that leave large replies unread can keep others waiting. With `STET_MEMORY=150M` and full, 8 of 40 clients that each sent a 1 MB read at once were reset, and 22 if they were slow to take their replies. After a reset, wait a little, reconnect and send the read again, which gets the same answer. If it keeps happening, split the read up, send fewer at once or raise the limit.
 - **The data folder** holds the log, which needs room for a second copy while it's compacted, and more if writes pour in meanwhile. Ten million short values take 540 MB there, and about 4 s to load.
 - **SIGTERM** shuts it down within about 4 s, or later if the disk is slow, since it waits for the last sync. It exits with 2 for a bad setting or a refused folder, 3 if the data is in use, and 4 if it's damaged.
 - **Stop it before you copy the data folder.** Unless it was shut down cleanly, a log that has lost its end looks like a write that a crash cut off. The server then starts without those changes, so answers may differ. Even after a clean shutdown, a log that's cut to exactly its first line, and whose other file is lost or damaged too, passes for an empty one.
 
+## Backfilling a new feature
+Carrying on from above, a new feature's history is below the watermark, so it's refused. Create a group for it, register its pipeline, load the history in any order, and then report progress:
+
+    > WRITE ann score 90 0.2
+    ERR late 150
+    > CREATE risk
+    OK none
+    > IN risk REGISTER scorer
+    OK none
+    > IN risk WRITE ann score 140 0.7
+    OK none
+    > IN risk WRITE ann score 90 0.2
+    OK none
+    > JOIN 120 ann,bob risk score main plan
+    ERR early none risk
+    > IN risk PROGRESS scorer 150
+    OK 150
+    > JOIN 120 ann,bob risk score main plan
+    OK 4
+    ann risk score 90 0.2
+    ann main plan 100 free trial
+    bob risk score none
+    bob main plan none
+
+Report a time only once all the history up to it is loaded, since the group then refuses the rest as late. The feature stays in `risk`, so its pipeline goes on using `IN risk`, and `READ 150 ann score` still finds none in `main`. Once `CREATE` has been used, a version of the server from before groups may refuse the data as damaged.
+
 ## The protocol
-A request is a line of UTF-8, of up to 1 MiB, with one space between its parts. `W` below is the watermark after the request, or `none` until it first moves.
+A request is a line of UTF-8, of up to 1 MiB, with one space between its parts. `W` below is the group's watermark after the request, or `none` until it first moves.
 
 | Request | What it does | Reply |
 |-|-|-|
 | `AUTH token` | Signs in. It has to be the first line if TOKENS is set, and isn't allowed otherwise | `OK` |
-| `REGISTER pipeline` | Makes the watermark wait for a pipeline. Do this before it writes | `OK W`, or `ERR too_many_pipelines` past 10,000 |
+| `REGISTER pipeline` | Makes the watermark wait for a pipeline. Do this before it writes | `OK W`, or `ERR too_many_pipelines` past 10,000 in all the groups together |
 | `PROGRESS pipeline time` | Reports that it has written everything up to and including `time` | `OK W`, `ERR unknown_pipeline`, or with `--clock`, `ERR future W` |
 | `REMOVE pipeline` | Stops waiting for it | `OK W` or `ERR unknown_pipeline` |
 | `WRITE entity feature time value` | Records that the value became true at `time` | `OK W` or `ERR late W` |
 | `READ time entity,… feature,…` | Reads each feature of each entity as of `time` | `OK n` and n rows, or `ERR early W` |
 | `WATERMARK` | Shows the watermark | `OK W` |
 | `PIPELINES` | Shows who is holding it back | `OK n`, and n lines of `pipeline progress` |
+| `CREATE group` | Makes an empty group, unless it exists | `OK W`, or `ERR too_many_groups` past 1,000, counting `main` |
+| `IN group request` | Runs one of the requests from `REGISTER` to `PIPELINES` in that group. Without it, they run in `main`, which always exists | That request's reply |
+| `JOIN time entity,… group feature,… …` | Reads as of `time` from one or more pairs of a group and its features | `OK n` and n rows, or `ERR early W group` |
+| `GROUPS` | Lists the groups by name, in byte order | `OK n`, and n lines of `group W` |
 
 - A **time** is an integer from -(2^63 - 1) to 2^63 - 1. All clients have to use the same unit, such as milliseconds since 1970.
-- A **name** is 1 to 256 bytes, with no space, comma or ASCII control character.
+- A **name** is 1 to 256 bytes, with no space, comma or ASCII control character. The same pipeline or feature name in two groups means two unrelated things.
 - A **token** is up to 16 KiB.
 - A **value** is the rest of the line: up to 64 KiB, possibly empty, with no CR or LF.
 - A **row** is `entity feature time value`, with the time at which the value became true, or `entity feature none`. Rows go entity by entity, in the order asked, and a read may have up to a million. If the connection ends before n whole rows, read again.
+- A **join's row** is `entity group feature time value`, or `entity group feature none`. Its million counts all the pairs together, and a group may come twice. If the time is above the watermark of any group that it names, the refusal gives the one with the lowest, where `none` is lowest and a tie goes to the one named first.
 
 A reply is only sent once all that it depends on is on disk. For speed, send many requests without waiting, and read the replies as they come, which is in order. A connection that's idle for ten minutes is closed.
 
@@ -64,6 +95,7 @@ These errors close the connection, and no later line on it is run. So a progress
 |-|-|
 | `denied` | The first line wasn't `AUTH` with a valid token |
 | `bad_request`, `too_long` | The line isn't a request, or is over a limit |
+| `unknown_group` | An `IN` or a `JOIN` names a group that doesn't exist. This comes after `bad_request`, and before `early` |
 | `busy` | There's no room for the connection |
 | `full`, `unavailable` | There's no room for the change, or the disk failed. It wasn't made |
 | `unconfirmed` | The disk failed, or a shutdown ran out of time. Any request that has had no other reply may or may not have taken effect |
@@ -73,19 +105,25 @@ After `unconfirmed` or a lost connection, send the unanswered requests again, in
 ## What's proved
 These hold for every input. They assume that Stet's log and listener do what they say, and that one request runs at a time. They don't rule out a panic, or a request or a compaction that never finishes.
 
-**The rules,** for a request that has been parsed:
-- A write is refused as late exactly when it's at or below the watermark, and a read as early exactly when it's above it. A pipeline is turned away only if it's new and 10,000 are registered, and is unknown only if it isn't registered.
+**The rules,** within each group, for a request that has been parsed:
+- A write is refused as late exactly when it's at or below the watermark, and a read as early exactly when it's above it. A pipeline is turned away only if it's new and 10,000 are registered in all the groups together, and is unknown only if it isn't registered.
 - With `--clock`, a registered pipeline's report is refused as future exactly when it's more than five minutes after the server's clock, in the unit that was given. Nothing else is, and replaying the log never reads the clock.
 - Any other change is made, unless the log refuses it, or it's a write and memory is full. One that's refused, or that gets `full` or `unavailable`, alters nothing and isn't logged.
-- Looking up a row finds the value with the latest time that isn't after the one asked for. Of two writes with the same time, the later one wins. Once a row has been answered, it gets the same answer after any series of changes.
+- Looking up a row finds the value with the latest time that isn't after the one asked for. Of two writes with the same time, the later one wins. Once a row has been answered, it gets the same answer after any series of changes, in any groups.
 - The watermark never moves backward. While any pipeline is registered, it equals the slowest one's progress, and with none it stays put. A pipeline's progress starts at the watermark, and is raised only by its own reports.
-- `OK W`, `ERR late W`, `ERR early W` and `ERR future W` show the watermark as that request left it, and no refusal or failure begins with `OK`. Sending each reply once and in order is only tested.
+- `OK W`, `ERR late W`, `ERR early W`, `ERR early W group` and `ERR future W` show the group's watermark as that request left it, and no refusal or failure begins with `OK`. Sending each reply once and in order is only tested.
+
+**Groups,** again for a request that has been parsed:
+- Nothing that's done in one group changes another's watermark, pipelines or values. `main` always exists, and no group is ever lost.
+- `CREATE` makes an empty group, and leaves one that exists as it was. It's refused only if the group is new and there are 1,000, and full memory doesn't stop it.
+- A request gets `ERR unknown_group` exactly when it uses a group that doesn't exist, and then changes nothing.
+- A `JOIN` is answered exactly when a `READ` of each of its groups at that time would be. If it's early, it names the group with the lowest watermark, and the first of a tie. Its rows are looked up as a `READ`'s are, at its own time and only in groups that it names. Pairing each group with its features is only tested.
 
 **The log:**
 - Each change that's made is logged once, and nothing else is. Replaying its record makes the same change, and a record that can't be read or that breaks a rule is rejected.
 - After a request has been run, its client is sent nothing but `ERR unconfirmed` until the log has confirmed that every change so far is on disk.
 - After an error that closes a connection, no later line on it is run. Nor is a line skipped: each one that's read is run as it was parsed, or else gets such an error.
-- A compaction loses nothing, whatever clients change meanwhile. Replaying what it lists, and then all the changes since it began, is accepted and gives the same values, pipelines and watermark. It lists the server's own state, and begins before any client can change that. It writes just what it lists, once and in order, and reports success only at the end.
+- A compaction loses nothing, whatever clients change meanwhile. Replaying what it lists, and then all the changes since it began, is accepted and gives the same groups, with the same values, pipelines and watermarks. It lists the server's own state, and begins before any client can change that. It writes just what it lists, once and in order, and reports success only at the end.
 
 That proof of compaction runs the real listing and the real rules, with a plain list in place of the log's files. Swapping the files, picking out the changes to replay, and recovering from a crash partway are only tested.
 
@@ -97,18 +135,19 @@ That proof of compaction runs the real listing and the real rules, with a plain 
 - The server does without tokens only if `TOKENS` is unset, which an empty one isn't, and it takes its address for a loopback one. Recognizing those addresses, and main's passing this choice on to each connection, are only tested.
 
 ## What's only tested
-- Parsing, putting a read's rows together, and the rest of the replies' text, including the rows and the lines of `PIPELINES`.
+- Parsing, putting the rows of a read or a join together, and the rest of the replies' text, including the rows and the lines of `PIPELINES` and `GROUPS`.
 - That overlapping requests fit a one-at-a-time order. Simulated clients race with every kind of request, and their replies are checked against a plain model, also under crashes, power failures and disk faults.
 - That the whole server gives the same answers after a shutdown, a crash, a power failure or a compaction, including for empty values and the earliest and latest times.
+- That `main`'s changes are saved in the same bytes as before there were groups, so older data still opens.
 - That the server gives the model's replies while its clock jumps either way, and as `--clock` comes and goes between restarts.
 - The exit codes, and that it won't start on a log that's in use, holds a rejected record, or had a record changed or cut off after a clean shutdown.
 - That it won't start on a log whose files are missing or blank, that `--new` leaves any log as it was, and that a first start's log outlasts a crash or a power failure once it's listening.
 - That any token the server starts with is accepted, and that no token is logged or saved.
-- The largest requests, 200 pipelines at once, 10,000 registered, full memory and too many connections, which test/run.stet tries on the built server.
+- The largest requests, 200 pipelines at once, 10,000 registered, 1,000 groups, full memory and too many connections, which test/run.stet tries on the built server.
 
 ## What's checked as it runs
 - On every start, each change in the log is checked against the rules again, and the server won't start if one breaks them.
-- Each row's time is checked against the watermark again as it's looked up, and each part of a compaction checks that no cell has gone. If either fails, which would take a bug, it panics.
+- Each row's time is checked against the watermark again as it's looked up, and a compaction checks that no group or cell has gone as it lists the values. If either fails, which would take a bug, it panics.
 
 ## The code
-In src/, `group` has the rules, with `pipelines` for the watermark and `history` for one feature's values. `clock` says which times are in the future. `engine` shares the state and logs its changes, and `compaction` shortens the log, with its proof in src/proofs/. `data_folder` opens or creates the log. `talk` serves a connection, using `access` and `protocol`. `terms` has the ranges of names, times and values.
+In src/, `state` holds the groups and the limits that they share. `group` has the rules within one, with `pipelines` for the watermark and `history` for one feature's values. `clock` says which times are in the future. `engine` shares the state and logs its changes, in the form that `records` gives them, and `compaction` shortens the log, with its proof in src/proofs/. `data_folder` opens or creates the log. `talk` serves a connection, using `access` and `protocol`. `terms` has the ranges of names, times and values.
