@@ -22,7 +22,7 @@ pub type State {
   pub readonly groups: Map<Name, Group>,
   pub readonly pipeline_count: Size = 0,  // in all the groups together
 }
-  claim 1 <= @groups.size <= max_groups and @groups.key_at(0) == "main"
+  claim 1 <= @groups.size <= max_groups and @groups.position("main") == 0
   claim @pipeline_count == @groups.values().sum(group => group.pipeline_count())
   claim @pipeline_count <= max_pipelines
 
