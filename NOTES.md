@@ -1,12 +1,12 @@
 # Notes
 
 ## Open questions about the spec
-None.
+- **Should a group be dropped once its watermark has moved?** The ticket for `DROP` names only `main` as one that can't be. But reads of such a group may have been answered, and dropping it would take those answers away. A new group of the same name could then give different ones, from a lower watermark. That breaks rules 1 and 2, which the ticket doesn't lift, so it gets `ERR cannot_drop`, even if nobody has read it, since reads aren't logged. The cost is that a backfill that's only found to be wrong after its progress was reported, as by reading it, still holds its memory for good. Allowing that takes an exception to those two rules.
 
 ## Rules that must always hold
 Each group has its own pipelines, values and watermark, and a rule that speaks of those holds within each.
 
-1. A `READ` or `JOIN` that was answered gives the same answer forever, even a `none`, whatever the clock does and whatever is created or backfilled later. Writes at or below the watermark are refused, and so are reads above it.
+1. A `READ` or `JOIN` that was answered gives the same answer forever, even a `none`, whatever the clock does and whatever is created, dropped or backfilled later. Writes at or below the watermark are refused, and so are reads above it.
 2. The watermark never moves backward, whatever a pipeline reports, whoever joins or leaves, and whatever the clock does.
 3. The watermark is the earliest time that every registered pipeline has passed, so it neither runs ahead of a pipeline nor lags behind them all.
 4. A read never sees the future. It gets the value with the latest time that isn't after the one it asked for, and a tie goes to the write that was accepted later.
@@ -15,9 +15,10 @@ Each group has its own pipelines, values and watermark, and a rule that speaks o
 7. With `TOKENS` set, a client that hasn't signed in can't change anything, or learn anything of what's stored.
 8. The server never begins an empty log unless `--new` asks for one, and asking never harms a log that's there.
 9. With `--clock`, no report more than five minutes ahead of the clock is ever accepted.
-10. Nothing that's done in one group changes another group's watermark, pipelines or values.
+10. Nothing that's done in one group, or to it, changes another group's watermark, pipelines or values.
 11. A `JOIN` within the limits is answered exactly when a `READ` of each of its pairs would be, and gives the same values.
-12. No line is run after one on the same connection that named a group that doesn't exist.
+12. No line is run after one on the same connection that named a group that doesn't exist, or that got `ERR cannot_drop`.
+13. A dropped group's values and pipelines never come back, whether after a restart or a crash, or in a new group of the same name.
 
 ## Other rules
 - A folder holds a log if it has `changes.0` or `changes.1`, whatever is in them. A leftover `changes.end` or `changes.torn` isn't one.
@@ -25,12 +26,13 @@ Each group has its own pipelines, values and watermark, and a rule that speaks o
 - A new pipeline counts as having passed the current watermark, and holds it there until it reports more.
 - Registering a pipeline again changes nothing, and nor does reporting older progress. Both succeed, unless `--clock` refuses the report.
 - Creating a group that exists is logged, as registering again is, so it fails too if the disk is full.
-- A group is never removed or renamed, so one that's created by mistake keeps its place among the 1,000.
+- A group can be dropped exactly when it isn't `main` and its watermark is still `none`. Any other keeps its memory and its place among the 1,000 for good, and no group is ever renamed.
+- Dropping a group is logged, so it fails if the disk is full. Its values stay in the log until the next compaction, and a start before then loads them and drops them again.
 - Groups have no share each of the pipelines or the memory, so one can use up what another needs.
 - `--clock` judges only a report as it arrives, and never what's saved. So if the clock is set back, a report that it once accepted may be refused when it's sent again.
 - The clock counts whole microseconds, so in `ns` its last three digits are 0.
 - A write doesn't name its pipeline. So one that's behind its own pipeline's progress is accepted while it's above the watermark.
-- Old values are never dropped, so all of them have to fit in memory.
+- Old values only go when their whole group is dropped, so all of them have to fit in memory.
 - Writes aren't slowed for a compaction, which also lists the values that arrive ahead of it. So while many connections flood one feature of one entity, it doesn't end, and both the disk that's needed and the next start's time grow.
 - Clients have no share of memory each. Any that has signed in may open many connections and leave large replies unread, and if memory is nearly full too, other clients' reads are then reset or kept waiting.
 - Removing the slowest pipeline moves the watermark up to the slowest of the rest. With no pipelines it stays where it is.
