@@ -22,6 +22,7 @@ pub type Refusal =
   | too_many_pipelines
   | unknown_group
   | too_many_groups
+  | cannot_drop
 
 pub type Group {
   pub readonly pipelines: Pipelines = Pipelines.new(),

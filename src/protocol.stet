@@ -178,6 +178,7 @@ pub fn Reply.text(self) -> Text {
     :refused(:too_many_pipelines) => "ERR too_many_pipelines\n"
     :refused(:unknown_group) => "ERR unknown_group\n"
     :refused(:too_many_groups) => "ERR too_many_groups\n"
+    :refused(:cannot_drop) => "ERR cannot_drop\n"
   }
 }
 

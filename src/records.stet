@@ -14,6 +14,7 @@ type Record =
   | write(Cell, Version)
   | create(Name)
   | in_group(Name, Change)
+  | drop(Name)
 
 Record is Bytes { is_saved = true }
 
@@ -25,6 +26,7 @@ spec fn Record.meaning(self) -> Update {
     :write(cell, version) => :change("main", :write(cell, version))
     :create(name) => :create(name)
     :in_group(name, change) => :change(name, change)
+    :drop(name) => :drop(name)
   }
 }
 
@@ -38,6 +40,7 @@ pub fn encode(update: Update) -> List<u8> {
 
   record: Record = match update {
     :create(name) => :create(name)
+    :drop(name) => :drop(name)
     :change(name, change) if name != main_group => :in_group(name, change)
     :change(_, :register(pipeline)) => :register(pipeline)
     :change(_, :progress(pipeline, time)) => :progress(pipeline, time)
@@ -63,5 +66,6 @@ pub fn decode(saved: [u8]) -> Update? {
     :write(cell, version) => :change(main_group, :write(cell, version))
     :create(name) => :create(name)
     :in_group(name, change) => :change(name, change)
+    :drop(name) => :drop(name)
   }
 }

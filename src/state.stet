@@ -3,18 +3,18 @@
 must only panic explicitly
 
 import ./group { Change, Group, Refusal }
-import ./terms { Cell, Mark, Name, NameList, Time, Value, Version }
+import ./terms { Cell, Mark, Name, NameList, not_started, Time, Value, Version }
 
 pub const main_group: Name = "main"
 
 const max_groups = 1_000
 const max_pipelines = 10_000
 
-pub type Update = create(group: Name) | change(group: Name, change: Change)
+pub type Update = create(group: Name) | change(group: Name, change: Change) | drop(group: Name)
 
 pub fn Update.group(self) -> read Name {
   match self {
-    :create(name) | :change(name, _) => name
+    :create(name) | :change(name, _) | :drop(name) => name
   }
 }
 
@@ -26,17 +26,17 @@ pub type State {
   claim @pipeline_count == @groups.values().sum(group => group.pipeline_count())
   claim @pipeline_count <= max_pipelines
 
-  // No group is ever lost, its watermark never moves backward, and nothing at or below that
-  // changes.
-  claim every method { @has_cells_of(old self) }
+  // No group that has a watermark is ever lost, its watermark never moves backward, and nothing at
+  // or below that changes.
   claim every method {
-    every name, was in old @groups { @groups.get(name) is some(now) and now.keeps_sealed(was) }
+    every name, was in old @groups {
+      if @groups.get(name) is some(now) {
+        now.keeps_sealed(was) and now.has_cells_of(was)
+      } else {
+        was.watermark() == not_started
+      }
+    }
   }
-
-// Whether it has every group of an earlier state, and each begins with the cells that it had then.
-pub spec fn State.has_cells_of(self, earlier: State) -> Bool {
-  every name, was in earlier.groups { @groups.get(name) is some(now) and now.has_cells_of(was) }
-}
 
 pub spec fn State.written_at(self, name: Name, cell: Cell, time: Time) -> Value? {
   if @groups.get(name) is some(group) { group.written_at(cell, time) } else { none }
@@ -45,13 +45,19 @@ pub spec fn State.written_at(self, name: Name, cell: Cell, time: Time) -> Value?
 // Whether this is `before` with the update made, and nothing else.
 pub spec fn State.is_after(self, before: State, update: Update) -> Bool {
   name = update.group()
-  now = @groups.get(name) else return false
-  is_made = if before.groups.get(name) is some(was) {
-    @groups.size == before.groups.size
+  is_made = if update is :drop(_) {
+    before.groups.get(name) is some(was)
+      and not @groups.has(name)
+      and @groups.size == before.groups.size - 1
+      and @pipeline_count == before.pipeline_count - was.pipeline_count()
+  } else if before.groups.get(name) is some(was) {
+    @groups.get(name) is some(now)
+      and @groups.size == before.groups.size
       and @pipeline_count - before.pipeline_count == now.pipeline_count() - was.pipeline_count()
       and if update is :change(_, change) { now.is_after(was, change) } else { identical(now, was) }
   } else {
-    @groups.size == before.groups.size + 1
+    @groups.get(name) is some(now)
+      and @groups.size == before.groups.size + 1
       and @pipeline_count == before.pipeline_count
       and update is :create(_)
       and now.is_new()
@@ -99,6 +105,18 @@ pub fn State.refusal(self, update: Update) -> Refusal? {
     }
   }
 
+  claim if update is :drop(name) {
+    if @groups.get(name) is some(group) {
+      if name != "main" and group.watermark() == not_started {
+        result is none
+      } else {
+        result == :cannot_drop
+      }
+    } else {
+      result == :unknown_group
+    }
+  }
+
   match update {
     :create(name) => if @groups.size < max_groups or @groups.has(name) {
       none
@@ -110,6 +128,12 @@ pub fn State.refusal(self, update: Update) -> Refusal? {
       is_new_pipeline = change is :register(pipeline) and not group.pipelines.progress.has(pipeline)
       if is_new_pipeline and @pipeline_count >= max_pipelines { return :too_many_pipelines }
       group.refusal(change)
+    }
+    :drop(name) => {
+      group = @groups.get(name) else return :unknown_group
+
+      // Once it has a watermark, a read of it may have been answered, and that answer is final.
+      if name == main_group or group.watermark() != not_started { :cannot_drop } else { none }
     }
   }
 }
@@ -141,6 +165,10 @@ pub fn State.apply(edit self, update: Update) fails Refusal {
       elsewhere = @pipeline_count - group.pipeline_count()
       group.apply(change)
       @pipeline_count = elsewhere + group.pipeline_count()
+    }
+    :drop(name) => {
+      group = @groups.swap_remove(name) else panic("the group was just found")
+      @pipeline_count -= group.pipeline_count()
     }
   }
 }

@@ -54,3 +54,53 @@ test "the groups share the limit of 10,000 pipelines" {
   state.apply(:change("main", :remove("p1")))
   state.apply(:change("risk", :register("p1")))
 }
+
+test "a dropped group is gone, and a new one of its name is empty" {
+  var state = State.new()
+  cell = Cell { entity: "ann", feature: "left" }
+  for name in ["churn", "risk"] {
+    state.apply(:create(name))
+    state.apply(:change(name, :register("p")))
+    state.apply(:change(name, :write(cell, Version { time: 90, value: "yes" })))
+  }
+
+  risk = state.groups["risk"]
+  state.apply(:drop("churn"))
+  expect state.groups.keys() == ["main", "risk"] and state.groups["risk"] == risk
+  expect state.apply(:drop("churn")) fails :unknown_group
+  expect state.apply(:change("churn", :register("p"))) fails :unknown_group
+
+  state.apply(:create("churn"))
+  expect state.groups["churn"] == Group.new()
+}
+
+test "a drop frees the places of the group and its pipelines" {
+  var state = State.new()
+  for i in 1..1_000 { state.apply(:create("g{i}")) }
+  for i in 0..10_000 {
+    state.apply(:change(if i < 2 { "g1" } else { "g2" }, :register("p{i}")))
+  }
+
+  state.apply(:drop("g1"))
+  state.apply(:create("another"))
+  expect state.apply(:create("g1")) fails :too_many_groups
+  for pipeline in ["p", "q"] { state.apply(:change("main", :register(pipeline))) }
+  expect state.apply(:change("main", :register("r"))) fails :too_many_pipelines
+}
+
+test "main can't be dropped, and nor can a group once its watermark has moved" {
+  var state = State.new()
+  expect state.apply(:drop("main")) fails :cannot_drop
+
+  state.apply(:create("risk"))
+  earliest = -Int.max_value()
+  for change in [Change.register("p"), :register("q"), :progress("p", earliest)] {
+    state.apply(:change("risk", change))
+  }
+
+  expect state.refusal(:drop("risk")) is none  // q still holds the watermark back.
+  for pipeline in ["q", "p"] {
+    state.apply(:change("risk", :remove(pipeline)))
+    expect state.apply(:drop("risk")) fails :cannot_drop
+  }
+}

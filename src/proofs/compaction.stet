@@ -201,7 +201,10 @@ type Server { state: State, log: List<Update>, states: ProofOnly<List<State>> }
     @states[i].refusal(@log[i]) is none and @states[i + 1].is_after(@states[i], @log[i])
   }
 
-  claim @state.has_cells_of(@states[0])
+  claim every name, was in @states[0].groups {
+    @state.groups.get(name) is some(now) and now.has_cells_of(was)
+  }
+
   claim every spot: Spot {
     is_written(@log, spot) or value_at(@state, spot) == value_at(@states[0], spot)
   }
