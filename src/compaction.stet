@@ -5,7 +5,9 @@
 // replayed after the list, which works because of its order:
 // - The groups come first, as they were at the start.
 // - Their values come next, while there's no watermark to refuse them. Some may be newer than the
-//   start of the compaction, but then their own writes are replayed as well, in order.
+//   start of the compaction, but then their own writes are replayed as well, in order. If a group
+//   is dropped meanwhile, its values may be missing, or be those of a new group of the same name,
+//   but then the drop is replayed as well, and throws them all away.
 // - Then every group's watermark is raised, by a stand-in pipeline. That's before any group has its
 //   real pipelines, which could take all the room that the groups share.
 // - The pipelines come last, as they were at the start. So each later update meets the same
@@ -104,8 +106,9 @@ fn Cursor.next_writes(edit self, state: State, max_writes: Size) -> List<Update>
   claim every update in result { is_held(update, @group, state) }
   claim if result.is_empty() { @cell_index == @cell_count }
 
-  group = state.groups.get(@group) else panic("a group was removed")
-  if group.histories.size < @cell_count { panic("a cell was removed") }
+  // Only a drop takes away a group or its cells, and then none of its values are needed.
+  group = state.groups.get(@group) else return []
+  if group.histories.size < @cell_count { return [] }
   var part = List<Update>()
   while @cell_index < @cell_count and part.size < max_writes {
     invariant every index in 0..@cell_count {
@@ -117,7 +120,7 @@ fn Cursor.next_writes(edit self, state: State, max_writes: Size) -> List<Update>
       }
     }
 
-    // Cells are never removed, so each keeps its position.
+    // Each cell keeps its position, for as long as its group lasts.
     if group.histories.value_at(@cell_index).first_after(@listed_up_to) is some(version) {
       @listed_up_to = version.time
       part.push(:change(@group, :write(group.histories.key_at(@cell_index), version)))

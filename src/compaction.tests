@@ -2,12 +2,18 @@ import ./model { GroupStep, Id, Step }
 import ./protocol
 import ./terms { Cell, Value, Version }
 
-// Applies the steps that are updates, and returns the ones that were accepted, as the log has them.
-fn run_steps(edit state: State, steps: [GroupStep]) -> List<Update> {
+// Leaves out the steps that change nothing.
+fn updates_in(steps: [GroupStep]) -> List<Update> {
+  steps.filter_map(step => {
+    request = protocol.parse(step.line().trim_suffix("\n")) else panic("a bad step")
+    if request is :update(update) { update } else { none }
+  })
+}
+
+// Applies updates, and returns the ones that were accepted, as the log has them.
+fn run_updates(edit state: State, updates: [Update]) -> List<Update> {
   var accepted = List<Update>()
-  for step in steps {
-    :update(update) =
-      (protocol.parse(step.line().trim_suffix("\n")) else panic("a bad step")) else continue
+  for update in updates {
     state.apply(update) catch _ { continue }
     accepted.push(update)
   }
@@ -15,12 +21,13 @@ fn run_steps(edit state: State, steps: [GroupStep]) -> List<Update> {
   accepted
 }
 
-// Compacts a state while it takes the next list of steps before each part, and replays the result.
-fn expect_rebuilt(take state: State, during: [List<GroupStep>]) {
+// Compacts a state while it takes the next list of updates before each part, and replays the
+// result.
+fn expect_rebuilt(take state: State, during: [List<Update>]) {
   var listed = List<Update>(), logged = List<Update>()
   var compaction = Compaction.begin(state), round = 0
   loop {
-    if during.get(round) is some(steps) { logged.append(run_steps(edit state, steps)) }
+    if during.get(round) is some(updates) { logged.append(run_updates(edit state, updates)) }
     listed.append(compaction.next_part(state, 2) else break)
     round += 1
   }
@@ -40,8 +47,9 @@ test "a compaction and the changes made during it rebuild the state" (
   during: List<List<Step>>,
 ) {
   var state = State.new()
-  _ = run_steps(edit state, ([Step.register(0)] + before).map(step => GroupStep.plain(step)))
-  expect_rebuilt(state, during.map(steps => steps.map(step => GroupStep.plain(step))))
+  opening = ([Step.register(0)] + before).map(step => GroupStep.plain(step))
+  _ = run_updates(edit state, updates_in(opening))
+  expect_rebuilt(state, during.map(steps => updates_in(steps.map(step => GroupStep.plain(step)))))
 }
 
 test "they do with several groups, which may be created meanwhile" (
@@ -49,8 +57,29 @@ test "they do with several groups, which may be created meanwhile" (
   during: [[GroupStep; 3]; 12],
 ) {
   var state = State.new()
-  _ = run_steps(edit state, model.opening_group_steps + before)
-  expect_rebuilt(state, during.map(steps => copy steps[..]))
+  _ = run_updates(edit state, updates_in(model.opening_group_steps + before))
+  expect_rebuilt(state, during.map(steps => updates_in(steps)))
+}
+
+// Creates a group, and gives it a pipeline and two values in each of some cells.
+fn load(name: Name, cell_count: Size, label: Name) -> List<Update> {
+  var updates: List<Update> = [:create(name), :change(name, :register(label))]
+  for i in 0..2 * cell_count {
+    cell = Cell { entity: "{label}{i / 2}", feature: "f" }
+    updates.push(:change(name, :write(cell, Version { time: i % 2, value: "{i}" })))
+  }
+
+  updates
+}
+
+test "a group may be dropped before any part, and be loaded again with fewer or more cells" {
+  (parts_before, new_cell_count) = (each(0..20), each(none, 0, 2, 3, 4))
+  var state = State.new()
+  for name in ["main", "churn", "risk"] { _ = run_updates(edit state, load(name, 3, "old")) }
+
+  var updates: List<Update> = [:drop("churn")]
+  if new_cell_count is some(count) { updates.append(load("churn", count, "new")) }
+  expect_rebuilt(state, List.filled(parts_before, List<Update>()) + [updates])
 }
 
 test "a group with no pipelines keeps its watermark, when another has all 10,000" {
