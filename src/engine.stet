@@ -118,11 +118,12 @@ spec fn lists(listed: [(Name, Mark)], progress: Map<Name, Mark>) -> Bool {
 spec fn Core.is_outcome(self, before: State, update: Update, reply: Reply) -> Bool {
   is_untouched = identical(@state, before) and not wal.write returned _
   is_allowed = before.refusal(update) is none and @is_timely(update)
+  is_made = is_allowed
+    and (any wal.write(record) returned _ { records.holds(record, update) })
+    and @state.is_after(before, update)
   match reply {
-    :ok(watermark) => is_allowed
-      and (any wal.write(record) returned _ { records.holds(record, update) })
-      and @state.is_after(before, update)
-      and @state.groups.get(update.group())?.watermark() == watermark
+    :ok(watermark) => is_made and @state.groups.get(update.group())?.watermark() == watermark
+    :dropped => is_made and update is :drop(_)
     :refused(:future(watermark)) => is_untouched
       and before.refusal(update) is none
       and @is_too_far_ahead(update)
@@ -165,7 +166,7 @@ fn Core.make(edit self, update: Update) -> Reply {
     return :refused(:future(@watermark_after(update)))
   }
 
-  // A full server still takes progress, so that what it holds can be read.
+  // A full server still takes progress, so that what it holds can be read, and drops.
   if update is :change(_, :write(_, _)) and not config.has_memory_for_growth(room_for_reads) {
     return :failed(:full)
   }
@@ -175,7 +176,7 @@ fn Core.make(edit self, update: Update) -> Reply {
   }
 
   @state.apply(update) catch _ { panic("the update was just checked") }
-  :ok(@watermark_after(update))
+  if update is :drop(_) { :dropped } else { :ok(@watermark_after(update)) }
 }
 
 fn Core.watermark_after(self, update: Update) -> Mark {

@@ -31,6 +31,7 @@ pub type Request =
 
 pub type Reply =
   | ok(watermark: Mark)
+  | dropped
   | snapshot(Query)              // The read is allowed. Its rows are looked up as they're sent.
   | joined(Join)                 // So is this.
   | listing(List<(Name, Mark)>)  // pipelines with their progress, or groups with their watermarks
@@ -38,8 +39,11 @@ pub type Reply =
   | failed(Failure)
 
 // The lines after such a reply aren't run. Otherwise a progress report could overtake a write that
-// was lost, or whose group was mistyped, and seal a snapshot without it.
-pub fn Reply.ends_connection(self) -> Bool { self is :failed(_) | :refused(:unknown_group) }
+// was lost, or whose group was mistyped, and seal a snapshot without it. And a load could
+// go into a group that was meant to have been dropped.
+pub fn Reply.ends_connection(self) -> Bool {
+  self is :failed(_) | :refused(:unknown_group | :cannot_drop)
+}
 
 pub type Failure =
   | denied
@@ -57,6 +61,7 @@ pub fn parse(line: [u8]) -> Request? {
   match verb {
     "GROUPS" if rest is none => :groups
     "CREATE" => :update(:create(try parse_name(try rest)))
+    "DROP" => :update(:drop(try parse_name(try rest)))
     "JOIN" => :join(try parse_join(try rest))
     "IN" => {
       (group, request) = try next_word(try rest)
@@ -150,7 +155,12 @@ fn parse_time(word: Str) -> Time? { Time.of(try word.to_int()) }
 // Returns the whole reply, apart from the rows of a read or a join.
 pub fn Reply.text(self) -> Text {
   // A client can always tell a refusal from a success, and read back the watermark that was meant.
-  claim result.starts_with(if self is :refused(_) | :failed(_) { "ERR " } else { "OK " })
+  claim result.starts_with(match self {
+    :refused(_) | :failed(_) => "ERR "
+    :dropped => "OK\n"
+    else => "OK "
+  })
+
   claim if self is :ok(watermark) { shows_mark(result, "OK ", watermark) }
   claim if self is :refused(:late(watermark)) { shows_mark(result, "ERR late ", watermark) }
   claim if self is :refused(:early(watermark)) { shows_mark(result, "ERR early ", watermark) }
@@ -162,6 +172,7 @@ pub fn Reply.text(self) -> Text {
 
   match self {
     :ok(watermark) => "OK {mark_text(watermark)}\n"
+    :dropped => "OK\n"
     :snapshot(query) => "OK {query.cell_count()}\n"
     :joined(join) => "OK {join.cell_count()}\n"
     :listing(marks) => {

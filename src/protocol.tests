@@ -17,7 +17,7 @@ test "a name is up to 256 bytes, with no space, comma or control character" {
 test "a line with a word too many or too few isn't a request" {
   expect parse(each("", "REGISTER", "PROGRESS p", "WATERMARK 1", "PIPELINES p", "watermark"))
     is none
-  expect parse(each("CREATE", "GROUPS main", "IN", "IN main")) is none
+  expect parse(each("CREATE", "DROP", "GROUPS main", "IN", "IN main")) is none
 }
 
 test "a value is up to 64 KiB of UTF-8, with no line break" {
@@ -56,16 +56,26 @@ test "IN takes each request that belongs to a group, and IN main is the same as 
 }
 
 test "IN takes no other" {
-  request =
-    each("", "IN main WATERMARK", "GROUPS", "CREATE g", "JOIN 1 e main f", "AUTH t", " WATERMARK")
+  request = each(
+    "",
+    "IN main WATERMARK",
+    "GROUPS",
+    "CREATE g",
+    "DROP g",
+    "JOIN 1 e main f",
+    "AUTH t",
+    " WATERMARK",
+  )
   expect parse("IN {each("main", "risk")} {request}") is none
 }
 
 test "a group's name is like any other" {
   expect parse("CREATE {"n".repeat(256)}") is not none
+  expect parse("DROP {"n".repeat(256)}") == :update(:drop("n".repeat(256)))
   expect parse("IN IN WATERMARK") == :watermark("IN")
   name = each("", "a b", "a,b", "a\tb", "n".repeat(257))
   expect parse("CREATE {name}") is none
+  expect parse("DROP {name}") is none
   expect parse("IN {name} WATERMARK") is none
   expect parse("JOIN 1 e {name} f") is none
   expect parse("JOIN 1 e main f {name} f") is none

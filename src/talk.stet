@@ -42,12 +42,13 @@ pub fn handle_connection(edit connection: listener.Connection, access: Access) {
       }
   }
 
-  // No line is run after a failure or an unknown group, so a progress report can't overtake a write
-  // that was lost.
+  // No line is run after a failure, an unknown group or a refused drop, so a progress report can't
+  // overtake a write that was lost, and a second load can't be mixed with the first.
   claim never uses Engine.run except [run_next]
   claim before run_next(_) {
     not run_next returned :failed(_)
       and not run_next returned :refused(:unknown_group)
+      and not run_next returned :refused(:cannot_drop)
       and not engine.wait_until_saved returned false
       and not Access.admit returned false
   }
