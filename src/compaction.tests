@@ -52,7 +52,7 @@ test "a compaction and the changes made during it rebuild the state" (
   expect_rebuilt(state, during.map(steps => updates_in(steps.map(step => GroupStep.plain(step)))))
 }
 
-test "they do with several groups, which may be created meanwhile" (
+test "they do with several groups, which may be created or dropped meanwhile" (
   before: List<GroupStep>,
   during: [[GroupStep; 3]; 12],
 ) {

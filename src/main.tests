@@ -789,6 +789,63 @@ test "a failure during a compaction loses nothing" with scenarios {
   })
 }
 
+// Starts a compaction that waits for a slow disk while it's listing main, before it gets to
+// `churn`.
+fn stall_compaction() {
+  value = "v".repeat(60_000)
+  _ = ask(List.filled_by(130, i => "WRITE ann bio {i} {i}{value}").join("\n"))
+  _ = ask("CREATE churn\nIN churn REGISTER p")
+  _ = ask("IN churn WRITE ann left 90 botched\nIN churn WRITE bob left 90 botched")
+  _ = ask(List.filled(100, "IN churn REGISTER p").join("\n"))
+  wait(280s, jumps: 5)
+  set_disk_fault(:slow(2s))
+  expect becomes_true(1m, () => large_file_count() == 2)
+}
+
+fn large_file_count() -> Int {
+  scenarios.main_host().edit_disk(disk => disk.files.count((_, saved) => saved.size > 1 << 20))
+}
+
+const read_churn = "IN churn REGISTER p\nIN churn PROGRESS p 90\nIN churn READ 90 ann,bob left"
+
+test "a compaction goes on past a group that's dropped during it" with scenarios {
+  (is_created_again, ending) = (each(false, true), each(Ending.all))
+  with_server(() => {
+    stall_compaction()
+    since = checkpoint()
+    _ = ask(if is_created_again { "DROP churn\nCREATE churn" } else { "DROP churn" })
+    wait(30s)
+    expect since.exit_codes().is_empty() and large_file_count() == 1
+    expect count_files_containing("botched") == 0
+
+    set_disk_fault(:ok)
+    restart(ending)
+    expect ask("GROUPS").contains("churn") == is_created_again
+    expect ask("CREATE churn\nIN churn PIPELINES") == "OK none\nOK 0"
+    expect ask(read_churn) == "OK none\nOK 90\nOK 2\nann left none\nbob left none"
+  })
+}
+
+// The compaction leaves out the group's values, so it mustn't outlast a drop that's lost.
+test "whatever fails then, the group is either gone or whole" with scenarios {
+  set_time_limit(120s)
+  with_server(() => {
+    stall_compaction()
+    reply = simulate(() => {
+      heard = try_line("operator", "DROP churn\n")
+      wait(10s)
+      heard
+    })
+
+    set_disk_fault(:ok)
+    restart(:power_failure)
+    if ask("GROUPS") != "OK 1\nmain none" {
+      expect reply != "OK\n"
+      expect ask(read_churn) == "OK none\nOK 90\nOK 2\nann left 90 botched\nbob left 90 botched"
+    }
+  })
+}
+
 // ## The first start
 
 // Returns each file in a folder, or none if there's no such folder.
@@ -1227,7 +1284,7 @@ test "they still do if the server crashes, the power fails or the disk does" wit
 
 // ## Groups against the model
 
-// An unknown group closes the connection, so these go one at a time.
+// An unknown group or a refused drop closes the connection, so these go one at a time.
 fn expect_group_replies(edit groups: GroupsModel, steps: [GroupStep]) {
   for step in steps { expect try_line("client", step.line()) == groups.run(step) }
 }
@@ -1322,6 +1379,47 @@ test "a backfill fits one too, whatever fails" with scenarios {
     rival: List<GroupStep> = [:inside(:geo, :write(0, 1, -4, 11)), :create(:geo), :groups]
     racing = simulate(() => run_group_clients(backfill_scripts + [rival]))
     middle = run_group_client("reader", [:groups, :join(-4, :geo, :main, none)])
+    power_loss()
+    start_on("data")
+    closing = run_group_client("closer", closing_group_steps())
+    expect closing.all(call => call.result is not none)
+    expect_some_group_order([opening] + racing + [middle, closing])
+  })
+}
+
+// A first load of Geo, which hasn't reported any progress.
+const botched_steps: List<GroupStep> = [
+  GroupStep.create(:geo),
+  :inside(:geo, :register(0)),
+  :inside(:geo, :write(0, 1, -4, 10)),
+]
+
+// An operator starts it again, while its pipeline is still running and a training job is waiting.
+const reload_scripts: List<List<GroupStep>> = [
+  [GroupStep.drop(:geo), :create(:geo), :inside(:geo, :write(0, 0, -4, 11))],
+  [GroupStep.inside(:geo, :write(1, 1, -4, 12)), :inside(:geo, :progress(0, 2))],
+  [GroupStep.join(-4, :main, :geo, none), :groups, :join(-4, :main, :geo, none)],
+]
+
+test "a drop fits one as it races with a report that would seal its group" (script: [GroupStep; 3])
+    with scenarios {
+  with_server(() => {
+    opening = run_group_client("opener", model.opening_group_steps + botched_steps)
+    set_disk_fault(:slow(20ms))
+    racing = run_group_clients([copy script[..]] + reload_scripts)
+    calls = [opening] + racing + [run_group_client("closer", closing_group_steps())]
+    expect calls.all(
+      made => made.all(call => call.result is some(reply) and not is_disk_failure(reply))
+    )
+    expect_some_group_order(calls)
+  })
+}
+
+test "so does a reload, whatever fails" with scenarios {
+  with_server(() => {
+    opening = run_group_client("opener", model.opening_group_steps + botched_steps)
+    racing = simulate(() => run_group_clients(reload_scripts))
+    middle = run_group_client("reader", [:groups, :inside(:geo, :pipelines)])
     power_loss()
     start_on("data")
     closing = run_group_client("closer", closing_group_steps())

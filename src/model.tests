@@ -147,6 +147,7 @@ pub type GroupStep =
   | plain(Step)
   | inside(GroupId, Step)
   | create(GroupId)
+  | drop(GroupId)
   | join(time: Tick, first: GroupId, second: GroupId?, third: GroupId?)
   | groups
 
@@ -163,6 +164,7 @@ pub fn GroupStep.line(self) -> Text {
     :plain(step) => step.line()
     :inside(group, step) => "IN {group.word} {step.line()}"
     :create(group) => "CREATE {group.word}\n"
+    :drop(group) => "DROP {group.word}\n"
     :join(time, first, second, third) => {
       pairs = pairs_of(first, second, third).map(((group, features)) => {
         "{group.word} {features.map(feature => "f{feature}").join(",")}"
@@ -185,6 +187,7 @@ pub fn GroupsModel.run(edit self, step: GroupStep) -> Text {
       "ERR unknown_group\n"
     }
     :create(group) => @groups.get_or_insert(group, Model {}).run(:watermark)
+    :drop(group) => @drop(group)
     :join(time, first, second, third) => @join(time, pairs_of(first, second, third))
     :groups => {
       names = GroupId.all.filter(group => @groups.has(group))
@@ -192,6 +195,17 @@ pub fn GroupsModel.run(edit self, step: GroupStep) -> Text {
       "OK {lines.size}\n{lines.join("")}"
     }
   }
+}
+
+// A group has to stay if there's any time at which it could have been read.
+fn GroupsModel.drop(edit self, group: GroupId) -> Text {
+  if not @groups.has(group) { return "ERR unknown_group\n" }
+  if group == :main or any time in -4..=7 { @groups[group].is_sealed(time) } {
+    return "ERR cannot_drop\n"
+  }
+
+  @groups.swap_remove(group)
+  "OK\n"
 }
 
 fn GroupsModel.join(self, time: Tick, pairs: [(GroupId, List<Id>)]) -> Text {
