@@ -1,6 +1,7 @@
 // Tries the built server on real sockets: many pipelines at once, the largest requests, and the
-// same answers after it's killed, after it's shut down and when its memory is full. Last, it tries
-// the most groups and pipelines, and too many connections.
+// same answers after it's killed, after it's shut down and when its memory is full. Then it tries
+// the most groups and pipelines, and too many connections. Last, it drops a group that has filled
+// the memory.
 import conns { Conns }
 import exec
 import net
@@ -39,16 +40,20 @@ fn main() {
   check_most_groups(port)
   fill_connections(port)
   shut_down(fourth)
+
+  reload_when_full(port)
 }
 
 fn start_server(
   port: net.Port,
   flags: List<Text> = [],
   limits: List<exec.ResourceLimit> = [],
+  folder: Str = "data",
+  memory_limit: Setting = "200M",
 ) -> exec.Child {
   program = Env.get("PROGRAM") else panic("PROGRAM isn't set")
-  command = exec.any_program(program, ["--listen", "127.0.0.1:{port}", "--data", "data"] + flags)
-  memory = exec.EnvVar { name: "STET_MEMORY", value: "200M" }
+  command = exec.any_program(program, ["--listen", "127.0.0.1:{port}", "--data", folder] + flags)
+  memory = exec.EnvVar { name: "STET_MEMORY", value: memory_limit }
   :started(server) = exec.start(command, exec.Start {
     output: :pipe,
     error: :inherit,
@@ -291,4 +296,68 @@ fn fill_connections(port: net.Port) {
   if not clients.all(client => ask(client, "WATERMARK\n") == "OK {later}\n") {
     panic("a client lost its place")
   }
+}
+
+const round_size = 20_000
+
+fn round_of_writes(group: Str, round: Int) -> Text {
+  List.filled_by(round_size, i => "IN {group} WRITE e{round * round_size + i} f 5 v\n").join("")
+}
+
+// Writes a value for one new entity after another, and returns how many fitted.
+fn fill_group(port: net.Port, group: Str) -> Int {
+  for round in 0..100 {
+    reply = exchange(port, [round_of_writes(group, round)])[0]
+    if reply.replace("OK none\n", "") == "ERR full\n" {
+      return round * round_size + reply.count("OK none\n")
+    }
+
+    if reply != "OK none\n".repeat(round_size) { panic("wrong reply while filling a group") }
+  }
+
+  panic("a group took more than the memory limit")
+}
+
+fn reload_when_full(port: net.Port) {
+  first = start_server(port, ["--new"], folder: "reloaded", memory_limit: "150M")
+  _ = exchange(port, [
+    """
+      REGISTER p
+      WRITE ann plan 100 gold
+      PROGRESS p 150
+      CREATE churn
+      IN churn REGISTER loader
+      IN churn WRITE ann left 110 no
+      IN churn PROGRESS loader 120
+      CREATE g002
+      CREATE g003
+
+      """,
+  ])
+  check_join(port)
+
+  // Nearly all of its memory can be used again, as often as it's dropped.
+  fitted = fill_group(port, "g002")
+  for _ in 0..2 {
+    expect_reply(port, "a drop when full", "DROP g002\nCREATE g002\n", "OK\nOK none\n")
+    if fill_group(port, "g002") < fitted * 9 / 10 { panic("a dropped group kept its memory") }
+  }
+
+  expect_reply(port, "a drop when full", "DROP g002\n", "OK\n")
+  for round in 0..100_000 / round_size {
+    writes = round_of_writes("g003", round)
+    expect_reply(port, "writes after a drop", writes, "OK none\n".repeat(round_size))
+  }
+
+  _ = exec.stop(first, :kill, 10s)
+  second = start_server(port, folder: "reloaded", memory_limit: "150M")
+  expect_reply(port, "GROUPS after a drop", "GROUPS\n", "OK 3\nchurn 120\ng003 none\nmain 150\n")
+  check_join(port)
+  expect_reply(port, "a write after that restart", "WRITE bob plan 200 free\n", "OK 150\n")
+  shut_down(second)
+}
+
+fn check_join(port: net.Port) {
+  rows = "ann churn left 110 no\nann main plan 100 gold\nbob churn left none\nbob main plan none\n"
+  expect_reply(port, "a join", "JOIN 120 ann,bob churn left main plan\n", "OK 4\n{rows}")
 }
