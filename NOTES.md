@@ -34,6 +34,7 @@ Each group has its own pipelines, values and watermark, and a rule that speaks o
 - A write doesn't name its pipeline. So one that's behind its own pipeline's progress is accepted while it's above the watermark.
 - Old values only go when their whole group is dropped, so all of them have to fit in memory.
 - Writes aren't slowed for a compaction, which also lists the values that arrive ahead of it. So while many connections flood one feature of one entity, it doesn't end, and both the disk that's needed and the next start's time grow.
+- A compaction is given up if groups are dropped during it, and they wouldn't fit in memory beside what's there now, since the next start could then need room for both. It's reported as failed, and is tried again once the log has grown further.
 - Clients have no share of memory each. Any that has signed in may open many connections and leave large replies unread, and if memory is nearly full too, other clients' reads are then reset or kept waiting.
 - Removing the slowest pipeline moves the watermark up to the slowest of the rest. With no pipelines it stays where it is.
 - A removed pipeline's values are kept, and its progress is forgotten.

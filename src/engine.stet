@@ -2,6 +2,7 @@
 // port, which is what puts overlapping requests in a one-at-a-time order.
 must only panic explicitly
 
+import bytes
 import server/config
 import server/wal
 import ./clock { Unit }
@@ -16,10 +17,14 @@ const writes_per_part = 128
 // Writes stop this far short of the memory limit, so that the largest reads still fit.
 const room_for_reads = 16 * max_line_size
 
-pub shared port Engine = Core { run, read, begin_compaction, next_part }
+pub shared port Engine = Core { run, read, begin_compaction, next_part, dropped_so_far }
 
 // With no `clock_unit`, a report may have any time.
-pub type Core { state: State, clock_unit: Unit? }
+pub type Core {
+  state: State,
+  clock_unit: Unit?,
+  dropped_size: Int = 0,  // about how many bytes of memory drops have freed since the start
+}
   claim every method { @clock_unit == old @clock_unit }
 
   // The state changes only by the update that has just been logged, and by every such update. It
@@ -175,6 +180,11 @@ fn Core.make(edit self, update: Update) -> Reply {
     return :failed(if e is :full { :full } else { :unavailable })
   }
 
+  if update is :drop(name) {
+    group = @state.groups.get(name) else panic("the update was just checked")
+    @dropped_size += bytes.memory_size(group) else panic("a group holds only text and numbers")
+  }
+
   @state.apply(update) catch _ { panic("the update was just checked") }
   if update is :drop(_) { :dropped } else { :ok(@watermark_after(update)) }
 }
@@ -229,14 +239,14 @@ pub fn is_record(record: [u8]) -> Bool {
 }
 
 // Writes a checkpoint for the log, a part at a time so that clients are served meanwhile. Returns
-// false if it was interrupted.
+// false if it was interrupted or given up, and the old log then stays in use.
 pub fn write_checkpoint(checkpoint: wal.Checkpoint) -> Bool {
   // The log replays what's written from this moment on, so no other task may run before it begins.
   claim before Engine.begin_compaction { not wal.Checkpoint.yield_now called }
   claim Engine.begin_compaction.calls.size == 1
 
   // It has no other way to wait, and it tells the log nothing but the parts.
-  claim never uses tasks except [wal.Checkpoint.yield_now]
+  claim never uses tasks except [wal.Checkpoint.yield_now, config.has_memory_for_growth]
   claim never uses wal.Wal except [put_part, wal.Checkpoint.yield_now]
 
   // Each part is put once, before the next is asked for, and it reports success after the last.
@@ -252,9 +262,15 @@ pub fn write_checkpoint(checkpoint: wal.Checkpoint) -> Bool {
   claim if result { last Engine.next_part returned none }
 
   var compaction = Engine.begin_compaction()
+  dropped_before = Engine.dropped_so_far()
   loop {
     part = Engine.next_part(edit compaction) else return true
     put_part(checkpoint, part)
+
+    // A part may list values that have taken the memory of a group that was dropped meanwhile. A
+    // restart would load them before it replays that drop, so there has to be room for both.
+    dropped = Engine.dropped_so_far() - dropped_before
+    if dropped > 0 and not config.has_memory_for_growth(dropped) { return false }
     if not checkpoint.yield_now() { return false }
   }
 }
@@ -267,6 +283,8 @@ fn put_part(checkpoint: wal.Checkpoint, part: [Update]) {
 
   for update in part { checkpoint.put(records.encode(update)) }
 }
+
+fn Core.dropped_so_far(self) -> Int { @dropped_size }
 
 fn Core.begin_compaction(self) -> Compaction {
   claim last Compaction.begin(source) returned begun

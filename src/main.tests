@@ -2,6 +2,7 @@
 import concurrency_check { Call, Timing }
 import io
 import json
+import runtime
 import tasks
 import server/scenarios {
   becomes_true, checkpoint, close, count_files_containing, kill, power_loss, read_file,
@@ -794,7 +795,7 @@ test "a failure during a compaction loses nothing" with scenarios {
 fn stall_compaction() {
   value = "v".repeat(60_000)
   _ = ask(List.filled_by(130, i => "WRITE ann bio {i} {i}{value}").join("\n"))
-  _ = ask("CREATE churn\nIN churn REGISTER p")
+  _ = ask("CREATE churn\nIN churn REGISTER p\nIN churn WRITE ann left 90 superseded")
   _ = ask("IN churn WRITE ann left 90 botched\nIN churn WRITE bob left 90 botched")
   _ = ask(List.filled(100, "IN churn REGISTER p").join("\n"))
   wait(280s, jumps: 5)
@@ -823,6 +824,29 @@ test "a compaction goes on past a group that's dropped during it" with scenarios
     expect ask("GROUPS").contains("churn") == is_created_again
     expect ask("CREATE churn\nIN churn PIPELINES") == "OK none\nOK 0"
     expect ask(read_churn) == "OK none\nOK 90\nOK 2\nann left none\nbob left none"
+  })
+}
+
+test "it's given up if a restart wouldn't have room for that group too, and is made later"
+    with scenarios {
+  is_dropped_meanwhile = each(false, true)
+  with_server(() => {
+    _ = ask("CREATE earlier\nDROP earlier")
+    stall_compaction()
+    runtime.simulate_memory_shortage(true)
+    if is_dropped_meanwhile { _ = ask("DROP churn") }
+    wait(30s)
+    expect large_file_count() == 1
+    expect count_files_containing("superseded") == if is_dropped_meanwhile { 1 } else { 0 }
+
+    // The log only tries again once it has grown.
+    set_disk_fault(:ok)
+    runtime.simulate_memory_shortage(false)
+    _ = ask(List.filled(40, "WRITE bob bio 1 {"v".repeat(60_000)}").join("\n"))
+    compact()
+    expect count_files_containing("superseded") == 0
+    restart(:power_failure)
+    expect ask("GROUPS").contains("churn") != is_dropped_meanwhile
   })
 }
 
