@@ -70,6 +70,11 @@ spec fn Cursor.is_ahead(self, index: Int, time: Time) -> Bool {
   index < @cell_count and (index > @cell_index or (index == @cell_index and time > @listed_up_to))
 }
 
+// Whether the group is there, with at least as many cells as the cursor began with.
+spec fn Cursor.has_cells_in(self, state: State) -> Bool {
+  state.groups.get(@group) is some(group) and group.histories.size >= @cell_count
+}
+
 // Whether the update is a write of a value that the named group has.
 spec fn is_held(update: Update, name: Name, state: State) -> Bool {
   update is :change(group, :write(cell, version))
@@ -93,18 +98,20 @@ fn Cursor.next_writes(edit self, state: State, max_writes: Size) -> List<Update>
   require max_writes > 0
 
   // It passes no value without listing it.
-  claim every index in 0..@cell_count {
-    every time: Time {
-      cell = state.groups[@group].histories.key_at(index)
-      if (old self).is_ahead(index, time) and state.written_at(@group, cell, time) is not none {
-        @is_ahead(index, time) or any update in result { writes_to(update, @group, cell, time) }
+  claim if @has_cells_in(state) {
+    every index in 0..@cell_count {
+      every time: Time {
+        cell = state.groups[@group].histories.key_at(index)
+        if (old self).is_ahead(index, time) and state.written_at(@group, cell, time) is not none {
+          @is_ahead(index, time) or any update in result { writes_to(update, @group, cell, time) }
+        }
       }
     }
   }
 
   // It makes up no value, and doesn't stop early.
   claim every update in result { is_held(update, @group, state) }
-  claim if result.is_empty() { @cell_index == @cell_count }
+  claim if result.is_empty() and @has_cells_in(state) { @cell_index == @cell_count }
 
   // Only a drop takes away a group or its cells, and then none of its values are needed.
   group = state.groups.get(@group) else return []

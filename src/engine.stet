@@ -23,7 +23,7 @@ pub shared port Engine = Core { run, read, begin_compaction, next_part, dropped_
 pub type Core {
   state: State,
   clock_unit: Unit?,
-  dropped_size: Int = 0,  // about how many bytes of memory drops have freed since the start
+  dropped_size: Size = 0,  // about how many bytes of memory drops have freed since the start
 }
   claim every method { @clock_unit == old @clock_unit }
 
@@ -182,7 +182,8 @@ fn Core.make(edit self, update: Update) -> Reply {
 
   if update is :drop(name) {
     group = @state.groups.get(name) else panic("the update was just checked")
-    @dropped_size += bytes.memory_size(group) else panic("a group holds only text and numbers")
+    size = bytes.memory_size(group) else panic("a group holds only text and numbers")
+    @dropped_size = Size.of(i128(@dropped_size) + size) else panic("no run frees 2^56 bytes")
   }
 
   @state.apply(update) catch _ { panic("the update was just checked") }
@@ -284,7 +285,7 @@ fn put_part(checkpoint: wal.Checkpoint, part: [Update]) {
   for update in part { checkpoint.put(records.encode(update)) }
 }
 
-fn Core.dropped_so_far(self) -> Int { @dropped_size }
+fn Core.dropped_so_far(self) -> Size { @dropped_size }
 
 fn Core.begin_compaction(self) -> Compaction {
   claim last Compaction.begin(source) returned begun

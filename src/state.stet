@@ -144,9 +144,14 @@ pub fn State.apply(edit self, update: Update) fails Refusal {
   claim if fails { identical(self, old self) }
   claim if succeeds { @is_after(old self, update) }
 
-  // Nothing that's done in one group changes another.
+  // Nothing that's done in one group, or to it, changes another.
   claim every other: Name {
     other == update.group() or identical(@groups.get(other), (old @groups).get(other))
+  }
+
+  // A drop never takes away an answer.
+  claim if succeeds and update is :drop(name) {
+    every time: Time { not (old self).is_readable(name, time) }
   }
 
   // However many pipelines the other groups have, one that's registered is never locked out.
@@ -263,4 +268,43 @@ pub fn is_answer_final(
 
   again = state.read(name, cell, time) catch _ { return false }
   again == answer
+}
+
+// The harm that a drop must never do. Whatever updates follow it, a group of that name has no value
+// or pipeline but those that they give it. Only the prover uses this.
+pub fn is_drop_final(
+  take state: State,
+  name: Name,
+  updates: [Update],
+  cell: Cell,
+  version: Version,
+  pipeline: Name,
+) -> ProofOnly<Bool> {
+  claim result
+
+  state.apply(:drop(name)) catch _ { return proof_only(true) }
+  for at, update in updates {
+    invariant state.has_only_from(updates[..at], name, cell, version, pipeline)
+
+    state.apply(update) catch _ {}
+  }
+
+  proof_only(state.has_only_from(updates, name, cell, version, pipeline))
+}
+
+// Whether the group has this value only if the updates write it, and this pipeline only if they
+// register it.
+spec fn State.has_only_from(
+  self,
+  updates: [Update],
+  name: Name,
+  cell: Cell,
+  version: Version,
+  pipeline: Name,
+) -> Bool {
+  group = @groups.get(name) else return true
+  (group.written_at(cell, version.time) != version.value
+      or updates.has(:change(name, :write(cell, version))))
+    and (not group.pipelines.progress.has(pipeline)
+      or updates.has(:change(name, :register(pipeline))))
 }

@@ -24,7 +24,7 @@ pub fn is_restart_lossless(
     invariant identical(server.states[0], start)
     invariant compaction.is_of(start)
     invariant has_sections(restarted, start, compaction.finished_count)
-    invariant is_written(server.log, spot)
+    invariant is_replaced(server.log, spot)
       or value_at(restarted, spot) == value_at(start, spot)
       or (value_at(restarted, spot) is none and compaction.is_ahead(start, spot))
 
@@ -33,7 +33,9 @@ pub fn is_restart_lossless(
     spec earlier = compaction
     part = compaction.next_part(server.state, max_writes) else break
     count = start.groups.size
-    prove if earlier.is_ahead(start, spot) and value_at(server.state, spot) is not none {
+    prove if not is_dropped(server.log, spot.group)
+        and earlier.is_ahead(start, spot)
+        and value_at(server.state, spot) is not none {
       compaction.is_ahead(start, spot) or is_written(part, spot)
     } by {
       if start.groups.position(spot.group) is some(i)
@@ -95,6 +97,15 @@ spec fn is_write_at(update: Update, spot: Spot) -> Bool {
 
 spec fn is_written(updates: [Update], spot: Spot) -> Bool {
   any update in updates { is_write_at(update, spot) }
+}
+
+spec fn is_dropped(updates: [Update], name: Name) -> Bool {
+  any update in updates { update == :drop(name) }
+}
+
+// Whether a spot's value after the updates doesn't depend on what it was before them.
+spec fn is_replaced(updates: [Update], spot: Spot) -> Bool {
+  is_written(updates, spot) or is_dropped(updates, spot.group)
 }
 
 // ## The sections
@@ -202,11 +213,11 @@ type Server { state: State, log: List<Update>, states: ProofOnly<List<State>> }
   }
 
   claim every name, was in @states[0].groups {
-    @state.groups.get(name) is some(now) and now.has_cells_of(was)
+    is_dropped(@log, name) or (@state.groups.get(name) is some(now) and now.has_cells_of(was))
   }
 
   claim every spot: Spot {
-    is_written(@log, spot) or value_at(@state, spot) == value_at(@states[0], spot)
+    is_replaced(@log, spot) or value_at(@state, spot) == value_at(@states[0], spot)
   }
 
 fn Server.new(state: State) -> Server { Server { state, log: [], states: proof_only([state]) } }
@@ -364,7 +375,7 @@ proof fn rebuilding_keeps_watermark(
 
 fn replay_log(edit state: State, server: Server, spot: Spot) -> Bool {
   proved require are_alike(state, server.states[0])
-  proved require is_written(server.log, spot)
+  proved require is_replaced(server.log, spot)
     or value_at(state, spot) == value_at(server.states[0], spot)
   claim result and are_alike(state, server.state)
   claim value_at(state, spot) == value_at(server.state, spot)
@@ -372,12 +383,20 @@ fn replay_log(edit state: State, server: Server, spot: Spot) -> Bool {
   for at, update in server.log {
     // Each update meets the pipelines that it met the first time, so it's accepted again.
     invariant are_alike(state, server.states[at])
-    invariant is_written(server.log[at..], spot)
+    invariant is_replaced(server.log[at..], spot)
       or value_at(state, spot) == value_at(server.states[at], spot)
 
     spec before = state
     state.apply(update) catch _ { return false }
     proof states_stay_alike(before, state, server.states[at], server.states[at + 1], update)
+    proof values_stay_alike(before, state, server.states[at], server.states[at + 1], update, spot)
+
+    // Whatever is still to replace the spot is either this update or a later one.
+    prove if is_replaced(server.log[at..], spot) {
+      is_write_at(update, spot)
+        or update == :drop(spot.group)
+        or is_replaced(server.log[at + 1..], spot)
+    }
   }
 
   true
@@ -396,6 +415,23 @@ proof fn states_stay_alike(a: State, next_a: State, b: State, next_b: State, upd
       next_b.groups[name],
       change,
     )
+  }
+}
+
+// An update that writes a spot or drops its group settles its value, and any other leaves it.
+proof fn values_stay_alike(
+  a: State,
+  next_a: State,
+  b: State,
+  next_b: State,
+  update: Update,
+  spot: Spot,
+) {
+  require next_a.is_after(a, update), next_b.is_after(b, update)
+  claim if is_write_at(update, spot)
+      or update == :drop(spot.group)
+      or value_at(a, spot) == value_at(b, spot) {
+    value_at(next_a, spot) == value_at(next_b, spot)
   }
 }
 
