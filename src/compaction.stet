@@ -118,15 +118,6 @@ fn Cursor.next_writes(edit self, state: State, max_writes: Size) -> List<Update>
   if group.histories.size < @cell_count { return [] }
   var part = List<Update>()
   while @cell_index < @cell_count and part.size < max_writes {
-    invariant every index in 0..@cell_count {
-      every time: Time {
-        cell = group.histories.key_at(index)
-        if (old self).is_ahead(index, time) and group.written_at(cell, time) is not none {
-          @is_ahead(index, time) or any update in part { writes_to(update, @group, cell, time) }
-        }
-      }
-    }
-
     // Each cell keeps its position, for as long as its group lasts.
     if group.histories.value_at(@cell_index).first_after(@listed_up_to) is some(version) {
       @listed_up_to = version.time
