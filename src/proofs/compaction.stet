@@ -387,19 +387,19 @@ fn replay_log(edit state: State, server: Server, spot: Spot) -> Bool {
       or value_at(state, spot) == value_at(server.states[at], spot)
 
     spec before = state
+
+    // Without this step, the proof takes a long search.
+    proof refusals_are_alike(state, server.states[at], update)
     state.apply(update) catch _ { return false }
     proof states_stay_alike(before, state, server.states[at], server.states[at + 1], update)
-    proof values_stay_alike(before, state, server.states[at], server.states[at + 1], update, spot)
-
-    // Whatever is still to replace the spot is either this update or a later one.
-    prove if is_replaced(server.log[at..], spot) {
-      is_write_at(update, spot)
-        or update == :drop(spot.group)
-        or is_replaced(server.log[at + 1..], spot)
-    }
   }
 
   true
+}
+
+proof fn refusals_are_alike(a: State, b: State, update: Update) {
+  require are_alike(a, b), b.refusal(update) is none
+  claim a.refusal(update) is none
 }
 
 // What an update does to the groups and their pipelines doesn't depend on any value.
@@ -415,23 +415,6 @@ proof fn states_stay_alike(a: State, next_a: State, b: State, next_b: State, upd
       next_b.groups[name],
       change,
     )
-  }
-}
-
-// An update that writes a spot or drops its group settles its value, and any other leaves it.
-proof fn values_stay_alike(
-  a: State,
-  next_a: State,
-  b: State,
-  next_b: State,
-  update: Update,
-  spot: Spot,
-) {
-  require next_a.is_after(a, update), next_b.is_after(b, update)
-  claim if is_write_at(update, spot)
-      or update == :drop(spot.group)
-      or value_at(a, spot) == value_at(b, spot) {
-    value_at(next_a, spot) == value_at(next_b, spot)
   }
 }
 
