@@ -30,7 +30,7 @@ That's the first start. Leave out `--new` on every later one. Then send it lines
 - **If the first start fails before it's listening,** it may have made its log already, so try without `--new`. If it's then said to be blank, with exit 4, remove `changes.0` and `changes.1` and use `--new` again.
 - **`--clock UNIT` refuses progress from the future.** It says that times count `s`, `ms`, `us` or `ns` from the start of 1970, UTC, and a report that's more than five minutes ahead of the server's clock then gets `ERR future W`. Without it, any time is accepted, so a report in the wrong unit can make ordinary writes late for good. The option isn't saved, so give it on every start. It doesn't undo a report that was already accepted, and a write may still have a future time.
 - **To serve other machines,** set `TOKENS=name:token,name:token`, with a long random token for each client. Without it, the server only starts on a loopback address. Any token may do anything, and there's no TLS, so keep it on a private network.
-- **All values are kept in memory,** at about 270 bytes for each feature of each entity, and 45 for each further short value. `STET_MEMORY=8G` sets the limit. Near 70% of it, writes get `ERR full` in every group, while progress and `CREATE` go on, and so do reads that fit in what's left.
+- **All values are kept in memory,** at about 270 bytes for each feature of each entity, and 45 for each further short value. `STET_MEMORY=8G` sets the limit. Near 70% of it, writes get `ERR full` in every group, while progress, `CREATE` and `DROP` go on, and so do reads that fit in what's left.
 - **Clients have no share of memory each.** When it's full, large reads that overlap may have their connections reset, and clients that leave large replies unread can keep others waiting. With `STET_MEMORY=150M` and full, 8 of 40 clients that each sent a 1 MB read at once were reset, and 22 if they were slow to take their replies. After a reset, wait a little, reconnect and send the read again, which gets the same answer. If it keeps happening, split the read up, send fewer at once or raise the limit.
 - **The data folder** holds the log, which needs room for a second copy while it's compacted, and more if writes pour in meanwhile. Ten million short values take 540 MB there, and about 4 s to load.
 - **SIGTERM** shuts it down within about 4 s, or later if the disk is slow, since it waits for the last sync. It exits with 2 for a bad setting or a refused folder, 3 if the data is in use, and 4 if it's damaged.
@@ -62,6 +62,36 @@ Carrying on from above, a new feature's history is below the watermark, so it's 
 
 Report a time only once all the history up to it is loaded, since the group then refuses the rest as late. The feature stays in `risk`, so its pipeline goes on using `IN risk`, and `READ 150 ann score` still finds none in `main`. Once `CREATE` has been used, a version of the server from before groups may refuse the data as damaged.
 
+## Loading a backfill again
+If a backfill goes wrong, drop its group and start over. **Stop its pipelines' programs first.** A write doesn't say which load it belongs to, so one that's still running would write into the new group, and could report progress there too. Here the times were in the wrong unit:
+
+    > CREATE churn
+    OK none
+    > IN churn REGISTER loader
+    OK none
+    > IN churn WRITE ann left 110000 no
+    OK none
+    > DROP churn
+    OK
+    > CREATE churn
+    OK none
+    > IN churn REGISTER loader
+    OK none
+    > IN churn WRITE ann left 110 no
+    OK none
+    > IN churn PROGRESS loader 150
+    OK 150
+    > IN churn READ 120 ann left
+    OK 1
+    ann left 110 no
+    > DROP churn
+    ERR cannot_drop
+
+- **A group can only be dropped while its watermark is `none`.** After that, reads of it may have been answered, and they have to get the same answers forever. So check a load before you report its progress. If its programs report as they go, first register one more pipeline, which holds the watermark at `none` until you remove it.
+- **Its memory is free at once** for other writes. If it was loaded alongside values that stay, much larger or smaller ones may only be able to use part of it until a restart. Its values stay on disk until the log is next compacted, and a start before then needs the memory to load them.
+- **Other clients wait while it's freed,** which took 0.3 s for 1.6 million features of entities, and 6 s for 44 million short values in 2 GB. Past 10 s, the drop is still made, but its connection is reset instead of answered. Past 40 s, the server exits, and makes the drop as it starts again.
+- Once `DROP` has been used, a version of the server from before it may refuse the data as damaged.
+
 ## The protocol
 A request is a line of UTF-8, of up to 1 MiB, with one space between its parts. `W` below is the group's watermark after the request, or `none` until it first moves.
 
@@ -76,6 +106,7 @@ A request is a line of UTF-8, of up to 1 MiB, with one space between its parts. 
 | `WATERMARK` | Shows the watermark | `OK W` |
 | `PIPELINES` | Shows who is holding it back | `OK n`, and n lines of `pipeline progress` |
 | `CREATE group` | Makes an empty group, unless it exists | `OK W`, or `ERR too_many_groups` past 1,000, counting `main` |
+| `DROP group` | Throws a group away, with its values and its pipelines, and frees their places | `OK`, or `ERR cannot_drop` for `main` or a group whose watermark has moved |
 | `IN group request` | Runs one of the requests from `REGISTER` to `PIPELINES` in that group. Without it, they run in `main`, which always exists | That request's reply |
 | `JOIN time entity,… group feature,… …` | Reads as of `time` from one or more pairs of a group and its features | `OK n` and n rows, or `ERR early W group` |
 | `GROUPS` | Lists the groups by name, in byte order | `OK n`, and n lines of `group W` |
@@ -95,12 +126,13 @@ These errors close the connection, and no later line on it is run. So a progress
 |-|-|
 | `denied` | The first line wasn't `AUTH` with a valid token |
 | `bad_request`, `too_long` | The line isn't a request, or is over a limit |
-| `unknown_group` | An `IN` or a `JOIN` names a group that doesn't exist. This comes after `bad_request`, and before `early` |
+| `unknown_group` | An `IN`, a `JOIN` or a `DROP` names a group that doesn't exist. This comes after `bad_request`, and before `early` |
+| `cannot_drop` | A `DROP` names `main`, or a group whose watermark has moved |
 | `busy` | There's no room for the connection |
 | `full`, `unavailable` | There's no room for the change, or the disk failed. It wasn't made |
 | `unconfirmed` | The disk failed, or a shutdown ran out of time. Any request that has had no other reply may or may not have taken effect |
 
-After `unconfirmed` or a lost connection, send the unanswered requests again, in order. A repeated write counts as a new one, so it wins a tie, and it gets `ERR late` if the watermark has passed it since.
+After `unconfirmed` or a lost connection, send the unanswered requests again, in order. A repeated write counts as a new one, so it wins a tie, and it gets `ERR late` if the watermark has passed it since. A repeated `DROP` gets `ERR unknown_group` if the first was made, or drops the new group if that name has been created again.
 
 ## What's proved
 These hold for every input. They assume that Stet's log and listener do what they say, and that one request runs at a time. They don't rule out a panic, or a request or a compaction that never finishes.
@@ -109,13 +141,14 @@ These hold for every input. They assume that Stet's log and listener do what the
 - A write is refused as late exactly when it's at or below the watermark, and a read as early exactly when it's above it. A pipeline is turned away only if it's new and 10,000 are registered in all the groups together, and is unknown only if it isn't registered.
 - With `--clock`, a registered pipeline's report is refused as future exactly when it's more than five minutes after the server's clock, in the unit that was given. Nothing else is, and replaying the log never reads the clock.
 - Any other change is made, unless the log refuses it, or it's a write and memory is full. One that's refused, or that gets `full` or `unavailable`, alters nothing and isn't logged.
-- Looking up a row finds the value with the latest time that isn't after the one asked for. Of two writes with the same time, the later one wins. Once a row has been answered, it gets the same answer after any series of changes, in any groups.
+- Looking up a row finds the value with the latest time that isn't after the one asked for. Of two writes with the same time, the later one wins. Once a row has been answered, it gets the same answer after any series of changes and drops, in any groups.
 - The watermark never moves backward. While any pipeline is registered, it equals the slowest one's progress, and with none it stays put. A pipeline's progress starts at the watermark, and is raised only by its own reports.
 - `OK W`, `ERR late W`, `ERR early W`, `ERR early W group` and `ERR future W` show the group's watermark as that request left it, and no refusal or failure begins with `OK`. Sending each reply once and in order is only tested.
 
 **Groups,** again for a request that has been parsed:
-- Nothing that's done in one group changes another's watermark, pipelines or values. `main` always exists, and no group is ever lost.
+- Nothing that's done in one group, or to it, changes another's watermark, pipelines or values. `main` always exists, and a group is only ever lost by a `DROP` of it.
 - `CREATE` makes an empty group, and leaves one that exists as it was. It's refused only if the group is new and there are 1,000, and full memory doesn't stop it.
+- `DROP` gets `ERR cannot_drop` exactly for `main` and for a group whose watermark has moved, so a group that could have been read is never lost. Full memory doesn't stop it. It frees the places of the group and its pipelines, and a later group of that name has no value or pipeline that wasn't sent after the drop. Freeing its memory is only tested.
 - A request gets `ERR unknown_group` exactly when it uses a group that doesn't exist, and then changes nothing.
 - A `JOIN` is answered exactly when a `READ` of each of its groups at that time would be. If it's early, it names the group with the lowest watermark, and the first of a tie. Its rows are looked up as a `READ`'s are, at its own time and only in groups that it names. Pairing each group with its features is only tested.
 
@@ -123,7 +156,7 @@ These hold for every input. They assume that Stet's log and listener do what the
 - Each change that's made is logged once, and nothing else is. Replaying its record makes the same change, and a record that can't be read or that breaks a rule is rejected.
 - After a request has been run, its client is sent nothing but `ERR unconfirmed` until the log has confirmed that every change so far is on disk.
 - After an error that closes a connection, no later line on it is run. Nor is a line skipped: each one that's read is run as it was parsed, or else gets such an error.
-- A compaction loses nothing, whatever clients change meanwhile. Replaying what it lists, and then all the changes since it began, is accepted and gives the same groups, with the same values, pipelines and watermarks. It lists the server's own state, and begins before any client can change that. It writes just what it lists, once and in order, and reports success only at the end.
+- A compaction loses nothing, whatever clients change or drop meanwhile. Replaying what it lists, and then all the changes since it began, is accepted and gives the same groups, with the same values, pipelines and watermarks. It lists the server's own state, and begins before any client can change that. It writes just what it lists, once and in order, and reports success only at the end.
 
 That proof of compaction runs the real listing and the real rules, with a plain list in place of the log's files. Swapping the files, picking out the changes to replay, and recovering from a crash partway are only tested.
 
@@ -138,16 +171,18 @@ That proof of compaction runs the real listing and the real rules, with a plain 
 - Parsing, putting the rows of a read or a join together, and the rest of the replies' text, including the rows and the lines of `PIPELINES` and `GROUPS`.
 - That overlapping requests fit a one-at-a-time order. Simulated clients race with every kind of request, and their replies are checked against a plain model, also under crashes, power failures and disk faults.
 - That the whole server gives the same answers after a shutdown, a crash, a power failure or a compaction, including for empty values and the earliest and latest times.
+- That a drop outlasts a restart, a crash or a power failure, and that one during a compaction leaves its group either gone or whole, whatever fails.
+- That a compaction is given up if memory is short and a group was dropped during it.
 - That `main`'s changes are saved in the same bytes as before there were groups, so older data still opens.
 - That the server gives the model's replies while its clock jumps either way, and as `--clock` comes and goes between restarts.
 - The exit codes, and that it won't start on a log that's in use, holds a rejected record, or had a record changed or cut off after a clean shutdown.
 - That it won't start on a log whose files are missing or blank, that `--new` leaves any log as it was, and that a first start's log outlasts a crash or a power failure once it's listening.
 - That any token the server starts with is accepted, and that no token is logged or saved.
-- The largest requests, 200 pipelines at once, 10,000 registered, 1,000 groups, full memory and too many connections, which test/run.stet tries on the built server.
+- The largest requests, 200 pipelines at once, 10,000 registered, 1,000 groups, full memory, a drop that frees it, and too many connections, which test/run.stet tries on the built server.
 
 ## What's checked as it runs
 - On every start, each change in the log is checked against the rules again, and the server won't start if one breaks them.
-- Each row's time is checked against the watermark again as it's looked up, and a compaction checks that no group or cell has gone as it lists the values. If either fails, which would take a bug, it panics.
+- Each row's time is checked against the watermark again as it's looked up. If that fails, which would take a bug, it panics.
 
 ## The code
 In src/, `state` holds the groups and the limits that they share. `group` has the rules within one, with `pipelines` for the watermark and `history` for one feature's values. `clock` says which times are in the future. `engine` shares the state and logs its changes, in the form that `records` gives them, and `compaction` shortens the log, with its proof in src/proofs/. `data_folder` opens or creates the log. `talk` serves a connection, using `access` and `protocol`. `terms` has the ranges of names, times and values.
