@@ -135,37 +135,43 @@ These errors close the connection, and no later line on it is run. So a progress
 After `unconfirmed` or a lost connection, send the unanswered requests again, in order. A repeated write counts as a new one, so it wins a tie, and it gets `ERR late` if the watermark has passed it since. A repeated `DROP` gets `ERR unknown_group` if the first was made, or drops the new group if that name has been created again.
 
 ## What's proved
-These hold for every input. They assume that Stet's log and listener do what they say, and that one request runs at a time. They don't rule out a panic, or a request or a compaction that never finishes.
+These hold for every input. They assume that Stet's log and listener do what they say, and that one request runs at a time. They leave out three things:
+- **Time and memory.** A request may still panic, never finish, or be cut off for using too much of either, as a very large `DROP` is. A compaction may never finish or be given up, and nothing proves that a start fits in memory.
+- **Most of the text.** The proofs are about requests that have been parsed, and what the server decides to reply. Parsing, a read's rows, the names of most errors, and sending each reply once and in order are only tested.
+- **Restarts as a whole.** Logging, replaying and compacting are each proved. That the server puts them together properly, and so gives the same answers after a restart or a crash, is only tested.
 
-**The rules,** within each group, for a request that has been parsed:
-- A write is refused as late exactly when it's at or below the watermark, and a read as early exactly when it's above it. A pipeline is turned away only if it's new and 10,000 are registered in all the groups together, and is unknown only if it isn't registered.
-- With `--clock`, a registered pipeline's report is refused as future exactly when it's more than five minutes after the server's clock, in the unit that was given. Nothing else is, and replaying the log never reads the clock.
-- Any other change is made, unless the log refuses it, or it's a write and memory is full. One that's refused, or that gets `full` or `unavailable`, alters nothing and isn't logged.
+**The rules,** within each group:
+- A write is refused as late exactly when it's at or below the watermark, and a read as early exactly when it's above it.
+- A pipeline is turned away only if it's new and 10,000 are registered in all the groups together. It's unknown only if it isn't registered.
+- With `--clock`, a registered pipeline's report is refused as future exactly when it's more than five minutes after the server's clock, in the unit that was given. No other request is refused as future, and replaying the log never reads the clock.
+- A change that no rule refuses is made, unless it can't be logged, or it's a write and memory is full. A change that's refused, or that gets `full` or `unavailable`, alters nothing and isn't logged.
 - Looking up a row finds the value with the latest time that isn't after the one asked for. Of two writes with the same time, the later one wins. Once a row has been answered, it gets the same answer after any series of changes and drops, in any groups.
 - The watermark never moves backward. While any pipeline is registered, it equals the slowest one's progress, and with none it stays put. A pipeline's progress starts at the watermark, and is raised only by its own reports.
-- `OK W`, `ERR late W`, `ERR early W`, `ERR early W group` and `ERR future W` show the group's watermark as that request left it, and no refusal or failure begins with `OK`. Sending each reply once and in order is only tested.
+- `OK W`, `ERR late W`, `ERR early W`, `ERR early W group` and `ERR future W` show the group's watermark as that request left it, and no refusal or failure begins with `OK`.
 
-**Groups,** again for a request that has been parsed:
+**Groups:**
 - Nothing that's done in one group, or to it, changes another's watermark, pipelines or values. `main` always exists, and a group is only ever lost by a `DROP` of it.
-- `CREATE` makes an empty group, and leaves one that exists as it was. It's refused only if the group is new and there are 1,000, and full memory doesn't stop it.
-- `DROP` gets `ERR cannot_drop` exactly for `main` and for a group whose watermark has moved, so a group that could have been read is never lost. Full memory doesn't stop it. It frees the places of the group and its pipelines, and a later group of that name has no value or pipeline that wasn't sent after the drop. Freeing its memory is only tested.
+- `CREATE` makes an empty group, and leaves one that exists as it was. It's refused only if the group is new and there are already 1,000.
+- `DROP` gets `ERR cannot_drop` exactly for `main` and for a group whose watermark has moved, so a group that could have been read is never lost.
+- A drop frees the places of the group and its pipelines, and a later group of that name has only the values and pipelines that were sent after the drop. Freeing its memory is only tested.
+- Full memory never makes `CREATE` or `DROP` get `ERR full`, though a full disk can.
 - A request gets `ERR unknown_group` exactly when it uses a group that doesn't exist, and then changes nothing.
-- A `JOIN` is answered exactly when a `READ` of each of its groups at that time would be. If it's early, it names the group with the lowest watermark, and the first of a tie. Its rows are looked up as a `READ`'s are, at its own time and only in groups that it names. Pairing each group with its features is only tested.
+- A `JOIN` is answered exactly when a `READ` of each of its groups at that time would be. If it's early, it names the group with the lowest watermark, and the first of a tie. Its rows are looked up as a `READ`'s are, at the time that it asks for and only in groups that it names. Pairing each group with its features is only tested.
 
 **The log:**
 - Each change that's made is logged once, and nothing else is. Replaying its record makes the same change, and a record that can't be read or that breaks a rule is rejected.
 - After a request has been run, its client is sent nothing but `ERR unconfirmed` until the log has confirmed that every change so far is on disk.
 - After an error that closes a connection, no later line on it is run. Nor is a line skipped: each one that's read is run as it was parsed, or else gets such an error.
-- A compaction loses nothing, whatever clients change or drop meanwhile. Replaying what it lists, and then all the changes since it began, is accepted and gives the same groups, with the same values, pipelines and watermarks. It lists the server's own state, and begins before any client can change that. It writes just what it lists, once and in order, and reports success only at the end.
+- A compaction, which rewrites the log to shorten it, loses nothing, whatever clients change or drop meanwhile. Replaying what it wrote, and then all the changes since it began, gives the same groups, values, pipelines and watermarks. It reports success only once it has written everything.
 
-That proof of compaction runs the real listing and the real rules, with a plain list in place of the log's files. Swapping the files, picking out the changes to replay, and recovering from a crash partway are only tested.
+That proof uses a plain list in place of the log's files. Swapping the files, picking out the changes to replay, and recovering from a crash partway are only tested.
 
 **Starting:**
 - The server asks for a new log only if it was given `--new`, and has looked for the log's files and found none. Without the flag, it writes nothing to the folder until it has found a log there. Recognizing a log's files is only tested, and another program could change the folder between that look and the opening.
 
 **Signing in:**
 - With `TOKENS` set, a client has no request run until the library has accepted its token, and until then it's sent only `ERR denied` or `ERR busy`. So no reply can tell it anything of what's stored. How long a reply takes isn't covered.
-- The server does without tokens only if `TOKENS` is unset, which an empty one isn't, and it takes its address for a loopback one. Recognizing those addresses, and main's passing this choice on to each connection, are only tested.
+- The server chooses to do without tokens only if `TOKENS` is unset and it's listening on a loopback address. An empty `TOKENS` counts as set. Recognizing a loopback address, and applying that choice to each connection, are only tested.
 
 ## What's only tested
 - Parsing, putting the rows of a read or a join together, and the rest of the replies' text, including the rows and the lines of `PIPELINES` and `GROUPS`.
