@@ -33,3 +33,30 @@ I saw each of these. README.md or NOTES.md names all but the last two.
 - **A flood of writes to one feature of one entity draws out a compaction.** With 32 connections, one that began on a log of 139 MB ended with 501 MB.
 - **A start can need more memory than `STET_MEMORY`.** With `1000M`, while a compaction ran, I overwrote 7,800 values of 60 KB that it had listed with short ones, and wrote as many large ones to features that it hadn't reached. The server never held over 680 MB, but its next start took 1,170 MB. That start succeeded here, and might not in a container of that size. NOTES.md guards against this only for drops. It took deliberate timing.
 - **README.md's memory figures can be low.** They give 3.6 GB for the load above, with about 35 values for each entity, and it took 6.2 GB.
+
+## 2027-01-07, of 36a3716 (a second look at the same code)
+I looked where the review above didn't, and saw no wrong answer and no lost data. I found one more bug, in which a restart leaves the server unable to answer anyone.
+
+### What I tried, on the built server
+- Memory before and after a compaction and a restart, with histories of 2 to 1,000 values that were written oldest first, newest first or shuffled. Filling it with one long history, and with up to 4 million entities.
+- Failed syncs, writes and truncations under load, followed by a kill, and a limit on the size of a file. Every confirmed write that I read back was there.
+- Each of the log's files removed or emptied, the two swapped, single bytes changed at either end, and a log cut short just after a compaction. It gave the same answer, or exited with 4.
+- 40 kills or shutdowns in a start's first two seconds, SIGTERM with eight busy writers, SIGINT, SIGHUP, and a pause of 70 s during a load.
+- 5,000 strangers at once, 400 idle connections that had each made a 1 MB read, large reads, joins and listings sent without waiting, and clients that close their sending side early.
+- 9 million reports from 10,000 pipelines, and then a restart.
+
+### Bugs
+1. **After a backfill that's loaded newest first, a restart with the same memory limit can leave the server answering nobody.**
+   - Input: start with `STET_MEMORY=1000M`, and send `REGISTER p` and `CREATE g`. On one connection, for each N from 0 to 86,999, send `WRITE userN score T 0.5` with T falling from 160 to 1. All 13.9 million get `OK`, and the server holds 682 MB. Send `PROGRESS p 1000`. `READ 100 user0 score` gets `user0 score 100 0.5`. Leave it idle until it next logs that the log was rewritten, which took 4 minutes. Send SIGTERM, and start it again with the same limit.
+   - Right answer: that read gets the same row. SPEC.md says that values survive restarts and that reruns get identical answers. README.md says to load a history "in any order", and that small reads and `DROP` go on even when memory is full. No write was refused, and no setting changed.
+   - What it did: it printed `listening on …`, now holding 986 MB, and stayed up without answering. That read, `WATERMARK` and `DROP g` each got nothing in 30 s, not even an error. Its log repeated `task stopped: Memory`.
+   - It did the same with `3G` and 270,000 entities (2,109 MB before, 3,060 MB after), and with histories of 129 values that filled `1000M`.
+   - A restart straight after the load, without the wait, took 914 MB. Small reads worked, but a write got `ERR full`, and a read of all 87,000 entities was reset.
+   - Nothing is lost: reads worked again with `1100M`, and writes with `1400M`. Written oldest first, the same load gets `ERR full` after 9.9 million values, and restarts properly. Most other lengths of history that I tried didn't grow on a restart.
+   - README.md says that nothing proves that a start fits in memory. But unlike the case in the review above, this takes no drop, overwrite or timing.
+
+### For the owner to decide
+I saw both of these, and neither README.md nor NOTES.md names them.
+
+- **Strangers can stop the writes of a server that's fairly full.** With `TOKENS` set, `150M` and 250,000 entities of one value each, I opened 5,000 connections that sent nothing. Signed-in clients' writes then got `ERR full` until I closed them, 70 s later, after which 37,000 more fitted. With 2,500 connections, or 175,000 entities, writes went on. NOTES.md only warns of clients that have signed in.
+- **Many reports from many pipelines slow the next start.** With ten million short values, and 10,000 pipelines that had reported 45,000 times a second in all, a start after a clean shutdown took 24 s. README.md gives about 4 s for that many values.
