@@ -1,7 +1,7 @@
 # Notes
 
 ## Open questions about the spec
-- **Should a group be dropped once its watermark has moved?** The ticket for `DROP` names only `main` as one that can't be. But reads of such a group may have been answered, and dropping it would take those answers away. A new group of the same name could then give different ones, from a lower watermark. That breaks rules 1 and 2, which the ticket doesn't lift, so it gets `ERR cannot_drop`, even if nobody has read it, since reads aren't logged. The cost is that a backfill that's only found to be wrong after its progress was reported, as by reading it, still holds its memory for good. Allowing that takes an exception to those two rules.
+None.
 
 ## Rules that must always hold
 Each group has its own pipelines, values and watermark, and a rule that speaks of those holds within each.
@@ -19,6 +19,9 @@ Each group has its own pipelines, values and watermark, and a rule that speaks o
 11. A `JOIN` within the limits is answered exactly when a `READ` of each of its pairs would be, and gives the same values.
 12. No line is run after one on the same connection that named a group that doesn't exist, or that got `ERR cannot_drop`.
 13. A dropped group's values and pipelines never come back, whether after a restart or a crash, or in a new group of the same name.
+14. What the server accepted under a memory limit, it serves after a restart with that limit.
+15. It never says that it's listening without the room to answer a small read or a `DROP`.
+16. Clients that haven't signed in can't use up the memory that writes need.
 
 ## Other rules
 - A folder holds a log if it has `changes.0` or `changes.1`, whatever is in them. A leftover `changes.end` or `changes.torn` isn't one.
