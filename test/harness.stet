@@ -1,0 +1,67 @@
+// Starts the built server, and talks to it, for the scripts.
+import conns { Conns }
+import exec
+import net
+
+pub fn start_server(
+  port: net.Port,
+  flags: List<Text> = [],
+  limits: List<exec.ResourceLimit> = [],
+  folder: Str = "data",
+  memory_limit: Setting = "200M",
+) -> exec.Child {
+  program = Env.get("PROGRAM") else panic("PROGRAM isn't set")
+  command = exec.any_program(program, ["--listen", "127.0.0.1:{port}", "--data", folder] + flags)
+  memory = exec.EnvVar { name: "STET_MEMORY", value: memory_limit }
+  :started(server) = exec.start(command, exec.Start {
+    output: :pipe,
+    error: :inherit,
+    settings: [memory],
+    limits,
+  }) else panic("the server didn't start")
+
+  if Exec.stream(server, :output)?.next() is none { panic("the server didn't start") }
+  server
+}
+
+pub fn shut_down(server: exec.Child) {
+  if exec.stop(server, :term, 10s) is not :exited(0) { panic("the server didn't stop cleanly") }
+}
+
+// Sends each script on a connection of its own, all at once, and returns what each got back.
+pub fn exchange(port: net.Port, scripts: [Text]) -> List<Text> {
+  var clients = Conns<Int>.new(conns.Limits {
+    max_unsent_bytes: 1 << 20,
+    max_connections: scripts.size,
+    idle_timeout: 2m,
+    write_timeout: 2m,
+  })
+
+  for i, script in scripts {
+    if not clients.add(i, net.connect("127.0.0.1", port)) { panic("no room for a client") }
+    if clients.send(i, script) is not :queued { panic("a script wasn't sent") }
+    clients.shutdown(i)
+  }
+
+  var received = List.filled(scripts.size, List<u8>())
+  while not clients.is_empty() {
+    clients.wait()
+    while clients.next() is some(event) {
+      if event is :data(i, bytes) { received[i].extend(bytes) }
+    }
+  }
+
+  received.map(bytes => bytes.utf8_lossy())
+}
+
+pub fn expect_reply(port: net.Port, what: Str, request: Str, reply: Str) {
+  if exchange(port, [request])[0] != reply { panic("wrong reply to {what}") }
+}
+
+// Sends a request on a connection that stays open, and returns the one line of its reply.
+pub fn ask(client: net.Conn, request: Str) -> Text {
+  _ = Net.write(client, request)
+  var reply = List<u8>()
+  while not reply.ends_with("\n") and Net.read(client, edit reply, 100) is :ok(_) {}
+  reply.utf8_lossy()
+}
