@@ -65,3 +65,30 @@ pub fn ask(client: net.Conn, request: Str) -> Text {
   while not reply.ends_with("\n") and Net.read(client, edit reply, 100) is :ok(_) {}
   reply.utf8_lossy()
 }
+
+const lines_per_round = 10_000
+
+// Sends line(0), line(1) and so on, and returns how many got `OK none` before one got `ERR full`,
+// or `count` if none did.
+pub fn write_until_full(port: net.Port, count: Int, line: fn(Int) -> Text) -> Int {
+  for first in 0..count by lines_per_round {
+    size = min(lines_per_round, count - first)
+    reply = exchange(port, [List.filled_by(size, i => line(first + i)).join("")])[0]
+    if reply.replace("OK none\n", "") == "ERR full\n" { return first + reply.count("OK none\n") }
+    if reply != "OK none\n".repeat(size) { panic("wrong reply while filling memory") }
+  }
+
+  count
+}
+
+// Does the same, with more lines than fit.
+pub fn fill(port: net.Port, line: fn(Int) -> Text, most: Int = 5_000_000) -> Int {
+  fitted = write_until_full(port, most, line)
+  if fitted == most { panic("the server took more than its memory limit") }
+  fitted
+}
+
+pub fn expect_written(port: net.Port, count: Int, line: fn(Int) -> Text) {
+  fitted = write_until_full(port, count, line)
+  if fitted < count { panic("only {fitted} of {count} writes fitted") }
+}

@@ -1,0 +1,70 @@
+// Takes one folder through a hard day on the built server, with little memory and nearly every
+// place for a group or a pipeline taken. Each step goes on from the one before.
+import exec
+import net
+import settings
+import ./harness { expect_reply, expect_written, fill, shut_down, start_server }
+
+const memory_limit: Setting = "150M"
+
+fn main() {
+  port = settings.port("PORT") else panic("PORT isn't set")
+  var server = start_server(port, ["--new"], memory_limit: memory_limit)
+  set_up(port)
+
+  // A backfill that's loaded newest first fills the memory, and can be read past and dropped.
+  fitted = fill(port, i => backfill_line("g004", i))
+  check_large_read(port)
+  server = restart(server, port)
+  check_large_read(port)
+  check_join(port)
+  expect_reply(port, "a drop after a restart", "DROP g004\n", "OK\n")
+
+  // Most of it leaves room for more, after a restart too.
+  expect_written(port, fitted * 9 / 10, i => backfill_line("g005", i))
+  server = restart(server, port)
+  expect_reply(port, "a write after a restart", "IN g005 WRITE ann score 5 0.5\n", "OK none\n")
+  shut_down(server)
+}
+
+fn restart(take server: exec.Child, port: net.Port) -> exec.Child {
+  shut_down(server)
+  start_server(port, memory_limit: memory_limit)
+}
+
+// Leaves 998 groups, and the pipelines p and p1 to p9997 in `risk`, all at 150.
+fn set_up(port: net.Port) {
+  _ = harness.exchange(port, [
+    """
+      REGISTER p
+      WRITE ann plan 100 gold
+      PROGRESS p 150
+      CREATE churn
+      IN churn REGISTER loader
+      IN churn WRITE ann left 110 no
+      IN churn PROGRESS loader 120
+      CREATE risk
+      IN risk REGISTER p
+      IN risk PROGRESS p 150
+
+      """,
+  ])
+  expect_written(port, 995, i => "CREATE g{(i + 4).zero_pad(3)}\n")
+  registrations = List.filled_by(9_997, i => "IN risk REGISTER p{i + 1}\n").join("")
+  expect_reply(port, "REGISTER", registrations, "OK 150\n".repeat(9_997))
+}
+
+// Each entity gets 129 values, newest first.
+fn backfill_line(group: Str, i: Int) -> Text {
+  "IN {group} WRITE user{i / 129} score {129 - i % 129} 0.5\n"
+}
+
+fn check_large_read(port: net.Port) {
+  request = "READ 150 {List.filled(250_000, "ann").join(",")} plan\n"
+  expect_reply(port, "a large read", request, "OK 250000\n" + "ann plan 100 gold\n".repeat(250_000))
+}
+
+fn check_join(port: net.Port) {
+  rows = "ann churn left 110 no\nann main plan 100 gold\nbob churn left none\nbob main plan none\n"
+  expect_reply(port, "a join", "JOIN 120 ann,bob churn left main plan\n", "OK 4\n{rows}")
+}
