@@ -1,0 +1,90 @@
+// Fills the built server's memory with loads of many shapes, and checks that each restart leaves
+// about as much room as there was, from the log as it was written and from a compacted one.
+import net
+import random
+import settings
+import ./harness { expect_reply, expect_written, fill, shut_down, start_server }
+
+const memory_limit: Setting = "80M"
+
+// Room is counted in these. The runtime measures its memory in steps of up to 2 MB.
+const large_value = "v".repeat(60_000)
+const tolerance = 40
+
+type Order = oldest_first | newest_first | shuffled
+
+// Each entity gets `length` values, and `width` entities are loaded side by side.
+data Shape { order: Order, length: Int, width: Int, value_size: Int }
+
+fn main() {
+  port = settings.port("PORT") else panic("PORT isn't set")
+  var rng = random.new(1)
+  for round in 0..9 {
+    // Lists tend to waste the most when they're a little longer than a power of two.
+    power = 1 << rng.between(5, 9)
+    shape = Shape {
+      order: Order.all[round % 3],
+      length: power + rng.between(1, power / 4),
+      width: [1, 100, 2_000][round / 3],
+      value_size: rng.below(30),
+    }
+
+    check_restarts(port, "load{round}", shape, edit rng)
+  }
+
+  // That mustn't come from taking less, even at the lengths that leave the least to waste.
+  for (length, width, least) in [(1, 1, 151_000), (16, 1, 639_000), (128, 100, 774_000)] {
+    server = start_server(port, ["--new"], folder: "length{length}", memory_limit: memory_limit)
+    shape = Shape { order: :oldest_first, length, width, value_size: 3 }
+    if load(port, shape, edit rng) < least { panic("a load that comes oldest first fitted less") }
+    shut_down(server)
+  }
+}
+
+fn check_restarts(port: net.Port, folder: Str, shape: Shape, edit rng: random.Rng) {
+  var server = start_server(port, ["--new"], folder: folder, memory_limit: memory_limit)
+  expect_written(port, 1, _ => "CREATE spare\n")
+  expect_written(port, 100, spare_line)
+  load(port, shape, edit rng)
+  expect_reply(port, "DROP", "DROP spare\n", "OK\n")
+  before = room(port)
+
+  for _ in 0..2 {
+    shut_down(server)
+    server = start_server(port, folder: folder, memory_limit: memory_limit)
+    after = room(port)
+    Log.line("{shape} had room for {before} before a restart, and {after} after it")
+    if after < before - tolerance { panic("a restart took away room") }
+
+    // This more than doubles the log, so it's compacted.
+    expect_written(port, 1_000, _ => "WRITE ann bio 1 {large_value}\n")
+  }
+
+  shut_down(server)
+}
+
+// Writes until the memory is full, and returns how many values that took.
+fn load(port: net.Port, shape: Shape, edit rng: random.Rng) -> ignorable Int {
+  var times = List.filled_by(shape.length, i => i)
+  match shape.order {
+    :oldest_first => {}
+    :newest_first => times.reverse()
+    :shuffled => rng.shuffle(edit times)
+  }
+
+  value = "v".repeat(shape.value_size)
+  fill(port, i => {
+    entity = i / (shape.width * shape.length) * shape.width + i % shape.width
+    "WRITE e{entity} f {times[i / shape.width % shape.length]} {value}\n"
+  })
+}
+
+fn spare_line(i: Int) -> Text { "IN spare WRITE e{i} f 1 {large_value}\n" }
+
+// Returns how many large values would fit.
+fn room(port: net.Port) -> Int {
+  expect_written(port, 1, _ => "CREATE spare\n")
+  fitted = fill(port, spare_line, most: 700)
+  expect_reply(port, "DROP", "DROP spare\n", "OK\n")
+  fitted
+}
