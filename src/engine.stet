@@ -15,7 +15,7 @@ import ./terms { Cell, Mark, Name, Time, Version }
 const writes_per_part = 128
 
 // Writes stop this far short of the memory limit, so that the largest reads still fit.
-const room_for_reads = 16 * max_line_size
+const room_for_reads = 15 * max_line_size
 
 pub shared port Engine = Core { run, read, begin_compaction, next_part, dropped_so_far }
 

@@ -3,6 +3,7 @@
 import net
 import random
 import settings
+import tasks
 import ./harness { expect_reply, expect_written, fill, shut_down, start_server }
 
 const memory_limit: Setting = "80M"
@@ -19,53 +20,60 @@ data Shape { order: Order, length: Int, width: Int, value_size: Int }
 fn main() {
   port = settings.port("PORT") else panic("PORT isn't set")
   var rng = random.new(1)
-  for round in 0..9 {
+  var shapes = List.filled_by(9, i => {
     // Lists tend to waste the most when they're a little longer than a power of two.
     power = 1 << rng.between(5, 9)
-    shape = Shape {
-      order: Order.all[round % 3],
+    Shape {
+      order: Order.all[i % 3],
       length: power + rng.between(1, power / 4),
-      width: [1, 100, 2_000][round / 3],
+      width: [1, 100, 2_000][i / 3],
       value_size: rng.below(30),
     }
+  })
 
-    check_restarts(port, "load{round}", shape, edit rng)
-  }
+  // The compacted part of this one's log is in order, and the rest falls in between.
+  shapes.push(Shape { order: :shuffled, length: 1_000_000, width: 1, value_size: 3 })
+  tasks.each_index(2, lane => {
+    own_port = net.Port(Int(port) + lane)
+    for i in lane..shapes.size by 2 { check_restarts(own_port, "load{i}", shapes[i]) }
+  })
 
   // That mustn't come from taking less, even at the lengths that leave the least to waste.
   for (length, width, least) in [(1, 1, 151_000), (16, 1, 639_000), (128, 100, 774_000)] {
     server = start_server(port, ["--new"], folder: "length{length}", memory_limit: memory_limit)
     shape = Shape { order: :oldest_first, length, width, value_size: 3 }
-    if load(port, shape, edit rng) < least { panic("a load that comes oldest first fitted less") }
+    if load(port, shape) < least { panic("a load that comes oldest first fitted less") }
     shut_down(server)
   }
 }
 
-fn check_restarts(port: net.Port, folder: Str, shape: Shape, edit rng: random.Rng) {
+fn check_restarts(port: net.Port, folder: Str, shape: Shape) {
   var server = start_server(port, ["--new"], folder: folder, memory_limit: memory_limit)
   expect_written(port, 1, _ => "CREATE spare\n")
   expect_written(port, 100, spare_line)
-  load(port, shape, edit rng)
+  load(port, shape)
   expect_reply(port, "DROP", "DROP spare\n", "OK\n")
   before = room(port)
 
-  for _ in 0..2 {
+  for is_compacted in [false, true] {
+    // This more than doubles the log.
+    if is_compacted {
+      expect_written(port, 1_000, _ => "WRITE ann bio 1 {large_value}\n")
+    }
+
     shut_down(server)
     server = start_server(port, folder: folder, memory_limit: memory_limit)
     after = room(port)
     Log.line("{shape} had room for {before} before a restart, and {after} after it")
     if after < before - tolerance { panic("a restart took away room") }
-
-    // This more than doubles the log, so it's compacted.
-    expect_written(port, 1_000, _ => "WRITE ann bio 1 {large_value}\n")
   }
 
   shut_down(server)
 }
 
 // Writes until the memory is full, and returns how many values that took.
-fn load(port: net.Port, shape: Shape, edit rng: random.Rng) -> ignorable Int {
-  var times = List.filled_by(shape.length, i => i)
+fn load(port: net.Port, shape: Shape) -> ignorable Int {
+  var times = List.filled_by(shape.length, i => i), rng = random.new(shape.length)
   match shape.order {
     :oldest_first => {}
     :newest_first => times.reverse()
