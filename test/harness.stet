@@ -10,19 +10,43 @@ pub fn start_server(
   folder: Str = "data",
   memory_limit: Setting = "200M",
 ) -> exec.Child {
-  program = Env.get("PROGRAM") else panic("PROGRAM isn't set")
-  command = exec.any_program(program, ["--listen", "127.0.0.1:{port}", "--data", folder] + flags)
-  memory = exec.EnvVar { name: "STET_MEMORY", value: memory_limit }
-  :started(server) = exec.start(command, exec.Start {
-    output: :pipe,
-    error: :inherit,
-    settings: [memory],
-    limits,
-  }) else panic("the server didn't start")
+  server =
+    launch(port, ["--data", folder] + flags, memory_limit, exec.Start { error: :inherit, limits })
 
-  if Exec.stream(server, :output)?.next() is none { panic("the server didn't start") }
+  if not is_listening(server) { panic("the server didn't start") }
   server
 }
+
+// Returns none if the server says that its memory limit is too low.
+pub fn start_if_room(port: net.Port, memory_limit: Setting) -> exec.Child? {
+  server = launch(port, ["--data", "data"], memory_limit, exec.Start { error: :pipe })
+  if is_listening(server) { return server }
+
+  errors = Exec.stream(server, :error) else panic("its errors were piped")
+  var said = List<u8>()
+  while errors.next() is some(piece) { said.extend(piece) }
+  if exec.wait_for_end(server) is not :exited(2) or not said.contains("raise STET_MEMORY") {
+    panic("the server didn't say why it stopped")
+  }
+
+  none
+}
+
+fn launch(
+  port: net.Port,
+  flags: List<Text>,
+  memory_limit: Setting,
+  take options: exec.Start,
+) -> exec.Child {
+  program = Env.get("PROGRAM") else panic("PROGRAM isn't set")
+  command = exec.any_program(program, ["--listen", "127.0.0.1:{port}"] + flags)
+  options.output = :pipe
+  options.settings.push(exec.EnvVar { name: "STET_MEMORY", value: memory_limit })
+  :started(server) = exec.start(command, options) else panic("the server didn't start")
+  server
+}
+
+fn is_listening(server: exec.Child) -> Bool { Exec.stream(server, :output)?.next() is not none }
 
 pub fn shut_down(server: exec.Child) {
   if exec.stop(server, :term, 10s) is not :exited(0) { panic("the server didn't stop cleanly") }

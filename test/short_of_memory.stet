@@ -24,6 +24,16 @@ fn main() {
   expect_written(port, fitted * 9 / 10, i => backfill_line("g005", i))
   server = restart(server, port)
   expect_reply(port, "a write after a restart", "IN g005 WRITE ann score 5 0.5\n", "OK none\n")
+
+  // Under too low a limit, it doesn't start, and loses nothing.
+  shut_down(server)
+  if harness.start_if_room(port, "30M") is some(started) {
+    shut_down(started)
+    panic("it listened without room")
+  }
+
+  server = start_server(port, memory_limit: memory_limit)
+  check_join(port)
   shut_down(server)
 }
 
