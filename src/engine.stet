@@ -7,15 +7,13 @@ import server/config
 import server/wal
 import ./clock { Unit }
 import ./compaction { Compaction }
-import ./protocol { max_line_size, Reply, Request }
+import ./memory { room_for_reads }
+import ./protocol { Reply, Request }
 import ./records
 import ./state { State, Update }
 import ./terms { Cell, Mark, Name, Time, Version }
 
 const writes_per_part = 128
-
-// Writes stop this far short of the memory limit, so that the largest reads still fit.
-const room_for_reads = 15 * max_line_size
 
 pub shared port Engine = Core { run, read, begin_compaction, next_part, dropped_so_far }
 

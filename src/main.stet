@@ -12,6 +12,7 @@ import ./access { Access }
 import ./clock { Unit }
 import ./data_folder
 import ./engine { Core, Engine }
+import ./memory
 import ./state { State }
 import ./talk
 
@@ -28,6 +29,10 @@ claim before Core.new(_, unit) {
   any cli.read<Options>(_, _, _, _, _) returned options { options.clock == unit }
 }
 
+// It doesn't listen until it has loaded the log, and found that it has room left.
+claim before serve(_, _) { memory.check_room_to_answer returned _ }
+claim never uses listener.serve except [serve]
+
 // Nothing reaches the log except a change that's being made.
 claim never uses wal.write except [engine.Core.make]
 
@@ -43,8 +48,8 @@ data Options {
 
 Options is cli.Cli { clock as "--clock UNIT" }
 
-// The exit code is 2 for a bad setting, or a folder that doesn't suit --new or its absence. It's 3
-// if the data is in use, 4 if it's damaged, and 1 for any other failure.
+// The exit code is 2 for a bad setting, too little memory, or a folder that doesn't suit --new or
+// its absence. It's 3 if the data is in use, 4 if it's damaged, and 1 for any other failure.
 fn main() {
   system.private_file_modes()  // so that this machine's other users can't read what it saves
   options = cli.read<Options>("snapshots")
@@ -56,6 +61,7 @@ fn main() {
     data_folder.open_log(options.data.path(), record => engine.replay(edit state, record))
   }
 
+  memory.check_room_to_answer()
   with wal.Wal = edit log {
     with Engine = Core.new(state, options.clock) {
       tasks.cancel_when(

@@ -26,6 +26,7 @@ pub fn start_if_room(port: net.Port, memory_limit: Setting) -> exec.Child? {
   var said = List<u8>()
   while errors.next() is some(piece) { said.extend(piece) }
   if exec.wait_for_end(server) is not :exited(2) or not said.contains("raise STET_MEMORY") {
+    Log.line("it said {said.utf8_lossy()}")
     panic("the server didn't say why it stopped")
   }
 

@@ -7,6 +7,7 @@ import system
 import ./harness { exchange, expect_reply, expect_written, fill, shut_down, start_server }
 
 const filled_at = 60
+const lowest_limit = 16  // The runtime takes any less for a bad setting.
 
 fn main() {
   port = settings.port("PORT") else panic("PORT isn't set")
@@ -16,7 +17,7 @@ fn main() {
   _ = fill(port, i => "IN full WRITE e{i / 20} f {i} v\n")
   shut_down(first)
 
-  for limit in List.filled_by(40, i => 40 - i) + [filled_at] {
+  for limit in List.filled_by(41 - lowest_limit, i => 40 - i) + [filled_at] {
     if harness.start_if_room(port, megabytes(limit)) is some(server) {
       Log.line("it's listening with {limit}M")
       check_answers(port, "g{limit}")
