@@ -13,6 +13,7 @@ import ./clock { Unit }
 import ./data_folder
 import ./engine { Core, Engine }
 import ./memory
+import ./repack { repack }
 import ./state { State }
 import ./talk
 
@@ -61,6 +62,7 @@ fn main() {
     data_folder.open_log(options.data.path(), record => engine.replay(edit state, record))
   }
 
+  if memory.is_worth_repacking(state) { state = repack(state, options.data.path()) }
   memory.check_room_to_answer()
   with wal.Wal = edit log {
     with Engine = Core.new(state, options.clock) {

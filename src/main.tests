@@ -1348,6 +1348,30 @@ test "groups get the model's replies, across a compaction and a restart" (
   })
 }
 
+test "they get them from a start that's short of memory, and so packs its data" (
+  before: [GroupStep; 20],
+  ending: Ending,
+  has_disk_room: Bool,
+) with scenarios {
+  with_server(() => {
+    var groups = GroupsModel {}
+    expect_group_replies(edit groups, model.opening_group_steps + before)
+    stop(ending)
+    close("client")
+    since = checkpoint()
+    runtime.simulate_memory_shortage(true)
+    if not has_disk_room { set_disk_fault(:full) }
+    start_on("data")
+    expect since.was_logged("being packed")
+    expect since.was_logged("couldn't be packed") != has_disk_room
+
+    runtime.simulate_memory_shortage(false)
+    set_disk_fault(:ok)
+    wait(1m)
+    expect_group_replies(edit groups, closing_group_steps())
+  })
+}
+
 fn run_group_client(name: Str, steps: [GroupStep]) -> List<Call<GroupStep, Text>> {
   steps.map(
     step => concurrency_check.call_or_unknown(step, timing, it => try_line(name, it.line()))

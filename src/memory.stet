@@ -1,13 +1,25 @@
 // How the memory limit is shared between the values that are stored and the clients that read them.
+import bytes
 import runtime
 import server/config
 import ./protocol { max_line_size }
+import ./state { State }
 
 // Writes stop this far short of the memory limit, so that the largest reads still fit.
 pub const room_for_reads = 15 * max_line_size
 
 // What the listener and a few small requests need, beyond what the runtime keeps for itself.
 const room_to_answer = 1 << 20
+
+// Whether a state that has just been loaded takes clearly more memory than writes are allowed,
+// which is 70% of the limit, though it might fit in that.
+pub fn is_worth_repacking(state: State) -> Bool {
+  limit = runtime.read(:memory_limit) else return false
+  held = runtime.read(:memory_long_lived) else return false
+  held > limit / 100 * 73 - room_for_reads
+    and bytes.memory_size(state) is some(least)
+    and least < limit / 100 * 70 - room_for_reads
+}
 
 // The runtime doesn't limit the loading of the log, but it would then stop every request.
 pub fn check_room_to_answer() {
