@@ -1355,7 +1355,7 @@ test "they get them from a start that's short of memory, and so packs its data" 
 ) with scenarios {
   with_server(() => {
     var groups = GroupsModel {}
-    expect_group_replies(edit groups, model.opening_group_steps + before)
+    expect_group_replies(edit groups, model.opening_group_steps + before + [:groups])
     stop(ending)
     close("client")
     since = checkpoint()
