@@ -1,0 +1,12 @@
+// Drops a group that has filled a limit of 8 GB. It takes about ten minutes.
+import settings
+import /test/harness { shut_down, start_server }
+import ./loads
+
+fn main() {
+  port = settings.port("PORT") else panic("PORT isn't set")
+  server = start_server(port, ["--new"], memory_limit: "8G")
+  loads.fill_group(port, loads.score)
+  loads.check_drop(port)
+  shut_down(server)
+}
