@@ -7,8 +7,8 @@ import /test/harness { ask, exchange, expect_reply }
 const connection_count = 4
 const lines_each = 20_000
 
-// Gives `main` one value, and then writes to the group `g` on four connections until the memory is full. `line` is given a count
-// that rises, and a random number below two million.
+// Gives `main` one value, and then writes to the group `g` on four connections until the memory is
+// full. `line` is given a count that rises, and a random number below two million.
 pub fn fill_group(port: net.Port, line: fn(Int, Int) -> Text) {
   _ = exchange(port, ["REGISTER p\nWRITE ann plan 100 gold\nPROGRESS p 150\n"])
   expect_reply(port, "CREATE", "CREATE g\n", "OK none\n")

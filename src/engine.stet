@@ -2,8 +2,9 @@
 // port, which is what puts overlapping requests in a one-at-a-time order.
 must only panic explicitly
 
-import bytes
+import tasks
 import server/config
+import server/listener
 import server/wal
 import ./clock { Unit }
 import ./compaction { Compaction }
@@ -12,17 +13,25 @@ import ./protocol { Reply, Request }
 import ./records
 import ./state { State, Update }
 import ./terms { Cell, Mark, Name, Time, Version }
+import ./trash { Trash }
 
 const writes_per_part = 128
 
-pub shared port Engine = Core { run, read, begin_compaction, next_part, dropped_so_far }
+const trash_changed = tasks.Notify.new()
+
+pub shared port Engine = Core {
+  run,
+  read,
+  has_trash,
+  is_freed,
+  free_part,
+  begin_compaction,
+  next_part,
+  freed_in_compaction,
+}
 
 // With no `clock_unit`, a report may have any time.
-pub type Core {
-  state: State,
-  clock_unit: Unit?,
-  dropped_size: Size = 0,  // about how many bytes of memory drops have freed since the start
-}
+pub type Core { state: State, clock_unit: Unit?, trash: Trash = Trash.new() }
   claim every method { @clock_unit == old @clock_unit }
 
   // The state changes only by the update that has just been logged, and by every such update. It
@@ -126,7 +135,7 @@ spec fn Core.is_outcome(self, before: State, update: Update, reply: Reply) -> Bo
     and @state.is_after(before, update)
   match reply {
     :ok(watermark) => is_made and @state.groups.get(update.group())?.watermark() == watermark
-    :dropped => is_made and update is :drop(_)
+    :dropped(_) => is_made and update is :drop(_)
     :refused(:future(watermark)) => is_untouched
       and before.refusal(update) is none
       and @is_too_far_ahead(update)
@@ -178,14 +187,10 @@ fn Core.make(edit self, update: Update) -> Reply {
     return :failed(if e is :full { :full } else { :unavailable })
   }
 
-  if update is :drop(name) {
-    group = @state.groups.get(name) else panic("the update was just checked")
-    size = bytes.memory_size(group) else panic("a group holds only text and numbers")
-    @dropped_size = Size.of(i128(@dropped_size) + size) else panic("no run frees 2^56 bytes")
-  }
-
-  @state.apply(update) catch _ { panic("the update was just checked") }
-  if update is :drop(_) { :dropped } else { :ok(@watermark_after(update)) }
+  dropped = @state.apply(update) catch _ { panic("the update was just checked") }
+  group = take dropped else return :ok(@watermark_after(update))
+  trash_changed.wake_all()
+  :dropped(@trash.add(group))
 }
 
 fn Core.watermark_after(self, update: Update) -> Mark {
@@ -209,6 +214,31 @@ pub fn wait_until_saved() -> Bool {
   claim result == (wal.wait_synced returned true)
 
   wal.wait_synced(wal.last_seq())
+}
+
+// Frees the memory of dropped groups as they come, until it's canceled.
+pub fn empty_trash() {
+  claim never uses Engine except [Engine.has_trash, Engine.free_part]
+
+  while trash_changed.wait_until(() => Engine.has_trash()) and tasks.yield_now() {
+    Engine.free_part()
+  }
+}
+
+// Waits until a dropped group's memory is free, unless the server is shutting down.
+pub fn wait_until_freed(number: Size) {
+  while not trash_changed.wait_until(100ms, () => Engine.is_freed(number)) {
+    if listener.is_draining() or tasks.is_canceled() { return }
+  }
+}
+
+fn Core.has_trash(self) -> Bool { not @trash.is_empty() }
+
+fn Core.is_freed(self, number: Size) -> Bool { not @trash.holds(number) }
+
+fn Core.free_part(edit self) {
+  @trash.free_part()
+  trash_changed.wake_all()
 }
 
 // Applies a record of the log, and returns false if it's not one that the server could have
@@ -261,15 +291,14 @@ pub fn write_checkpoint(checkpoint: wal.Checkpoint) -> Bool {
   claim if result { last Engine.next_part returned none }
 
   var compaction = Engine.begin_compaction()
-  dropped_before = Engine.dropped_so_far()
   loop {
     part = Engine.next_part(edit compaction) else return true
     put_part(checkpoint, part)
 
     // A part may list values that have taken the memory of a group that was dropped meanwhile. A
     // restart would load them before it replays that drop, so there has to be room for both.
-    dropped = Engine.dropped_so_far() - dropped_before
-    if dropped > 0 and not config.has_memory_for_growth(dropped) { return false }
+    freed = Engine.freed_in_compaction()
+    if freed > 0 and not config.has_memory_for_growth(freed) { return false }
     if not checkpoint.yield_now() { return false }
   }
 }
@@ -283,13 +312,14 @@ fn put_part(checkpoint: wal.Checkpoint, part: [Update]) {
   for update in part { checkpoint.put(records.encode(update)) }
 }
 
-fn Core.dropped_so_far(self) -> Size { @dropped_size }
+fn Core.freed_in_compaction(self) -> Size { @trash.freed_size }
 
-fn Core.begin_compaction(self) -> Compaction {
+fn Core.begin_compaction(edit self) -> Compaction {
   claim last Compaction.begin(source) returned begun
     and identical(source, @state)
     and identical(begun, result)
 
+  @trash.restart_count()
   Compaction.begin(@state)
 }
 

@@ -118,6 +118,8 @@ pub fn Group.new() -> Group {
   Group {}
 }
 
+pub fn Group.into_histories(take self) -> Map<Cell, History> { take @histories }
+
 pub fn Group.watermark(self) -> Mark { @pipelines.watermark }
 
 pub fn Group.pipeline_count(self) -> Size { @pipelines.progress.size }

@@ -125,3 +125,6 @@ pub fn History.first_after(self, mark: Mark) -> Version? {
   ended_count = @blocks.partition_point(block => block.last_time() <= mark)
   (try @blocks.get(ended_count)).first_after(mark)
 }
+
+// Takes out the latest few values, so that a long history can be freed a little at a time.
+pub fn History.pop_block(edit self) -> Block? { @blocks.pop() }

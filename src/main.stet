@@ -38,7 +38,7 @@ claim never uses listener.serve except [serve]
 claim never uses wal.write except [engine.Core.make]
 
 // There's no way to the state that avoids the claims of handle_connection.
-claim never uses Engine except [talk.handle_connection, engine.write_checkpoint]
+claim never uses Engine except [talk.handle_connection, engine.write_checkpoint, engine.empty_trash]
 
 data Options {
   listen: net.Address,  // where clients connect
@@ -85,6 +85,7 @@ fn serve(address: net.Address, who_may_connect: Access) {
     port => Console.line("listening on {address.line_with_port(port)}"),
     connection => talk.handle_connection(edit connection, who_may_connect),
     talk.send_goodbye,
+    background: engine.empty_trash,
   )
   if not has_listened { tasks.quit(1) }
 }

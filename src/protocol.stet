@@ -31,7 +31,7 @@ pub type Request =
 
 pub type Reply =
   | ok(watermark: Mark)
-  | dropped
+  | dropped(number: Size)        // The group is gone, but its memory may not be free yet.
   | snapshot(Query)              // The read is allowed. Its rows are looked up as they're sent.
   | joined(Join)                 // So is this.
   | listing(List<(Name, Mark)>)  // pipelines with their progress, or groups with their watermarks
@@ -157,7 +157,7 @@ pub fn Reply.text(self) -> Text {
   // A client can always tell a refusal from a success, and read back the watermark that was meant.
   claim result.starts_with(match self {
     :refused(_) | :failed(_) => "ERR "
-    :dropped => "OK\n"
+    :dropped(_) => "OK\n"
     else => "OK "
   })
 
@@ -172,7 +172,7 @@ pub fn Reply.text(self) -> Text {
 
   match self {
     :ok(watermark) => "OK {mark_text(watermark)}\n"
-    :dropped => "OK\n"
+    :dropped(_) => "OK\n"
     :snapshot(query) => "OK {query.cell_count()}\n"
     :joined(join) => "OK {join.cell_count()}\n"
     :listing(marks) => {

@@ -138,11 +138,14 @@ pub fn State.refusal(self, update: Update) -> Refusal? {
   }
 }
 
-pub fn State.apply(edit self, update: Update) fails Refusal {
+// Returns the group that a drop has taken out, since freeing it can take a long time.
+pub fn State.apply(edit self, update: Update) -> ignorable Group? fails Refusal {
   claim succeeds == ((old self).refusal(update) is none)
   claim if (old self).refusal(update) is some(reason) { fails reason }
   claim if fails { identical(self, old self) }
   claim if succeeds { @is_after(old self, update) }
+
+  claim if succeeds { (result is not none) == (update is :drop(_)) }
 
   // Nothing that's done in one group, or to it, changes another.
   claim every other: Name {
@@ -174,8 +177,11 @@ pub fn State.apply(edit self, update: Update) fails Refusal {
     :drop(name) => {
       group = @groups.swap_remove(name) else panic("the group was just found")
       @pipeline_count -= group.pipeline_count()
+      return group
     }
   }
+
+  none
 }
 
 // Whether a read of a group at this time is answered.

@@ -85,6 +85,9 @@ fn run_batch(edit connection: listener.Connection) -> List<Reply> {
 
     reply = run_next(edit connection)
 
+    // The lines after a drop may need its memory.
+    if reply is :dropped(number) { engine.wait_until_freed(number) }
+
     // A listing can be large, so a batch holds only one.
     is_last = reply.ends_connection() or reply is :listing(_)
     replies.push(reply)
