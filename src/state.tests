@@ -1,3 +1,5 @@
+import runtime
+
 test "a change needs its group, and creating that again keeps it" {
   var state = State.new()
   expect state.apply(:change("risk", :register("p"))) fails :unknown_group
@@ -103,4 +105,30 @@ test "main can't be dropped, and nor can a group once its watermark has moved" {
     state.apply(:change("risk", :remove(pipeline)))
     expect state.apply(:drop("risk")) fails :cannot_drop
   }
+}
+
+// ## The work that an update takes, which a start repeats for each one in the log
+
+fn steps_to_apply(edit state: State, updates: [Update]) -> Int {
+  before = runtime.read(:test_steps) else panic("this is a test")
+  for update in updates {
+    _ = state.apply(update) catch _ { none }
+  }
+
+  (runtime.read(:test_steps) else panic("this is a test")) - before
+}
+
+fn write_at(time: Time) -> Update {
+  :change(
+    "main",
+    :write(Cell { entity: "e{time % 100}", feature: "f" }, Version { time, value: "" }),
+  )
+}
+
+test "with 10,000 pipelines, a round of reports takes about as long as that many writes" {
+  var state = State.new()
+  for i in 0..10_000 { state.apply(:change("main", :register("p{i}"))) }
+  writing = steps_to_apply(edit state, List.filled_by(1_000, i => write_at(i)))
+  reports = List.filled_by(1_000, i => Update.change("main", :progress("p{i}", 1)))
+  expect steps_to_apply(edit state, reports) < 2 * writing
 }
