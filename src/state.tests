@@ -132,3 +132,39 @@ test "with 10,000 pipelines, a round of reports takes about as long as that many
   reports = List.filled_by(1_000, i => Update.change("main", :progress("p{i}", 1)))
   expect steps_to_apply(edit state, reports) < 2 * writing
 }
+
+type Kind = register | progress | remove | write | create | drop
+type Crowd = Size where 1_000 <= it <= 2_000
+type Position = Size where it < 2_000
+
+test "no update has to go through all the pipelines, values or groups" (
+  crowd: Crowd,
+  is_spread_out: Bool,
+  drawn: [(Kind, Position, Position); 100],
+) {
+  var state = State.new()
+  for i in 0..crowd {
+    state.apply(:change("main", :register("p{i}")))
+    state.apply(write_at(crowd + i))
+    state.apply(:create("g{i / 4}"))
+  }
+
+  for i in 0..if is_spread_out { crowd } else { 0 } {
+    state.apply(:change("main", :progress("p{i}", i)))
+  }
+
+  // The slowest pipeline is the one whose change moves the watermark.
+  for slowest, (kind, position, time) in drawn {
+    pipeline: Name = "p{if position % 2 == 0 { slowest } else { position }}"
+    update: Update = match kind {
+      :register => :change("main", :register(pipeline))
+      :progress => :change("main", :progress(pipeline, time))
+      :remove => :change("main", :remove(pipeline))
+      :write => write_at(crowd + time)
+      :create => :create("g{position}")
+      :drop => :drop("g{position}")
+    }
+
+    expect steps_to_apply(edit state, [update]) < 4 * crowd
+  }
+}
