@@ -1,18 +1,28 @@
 // The registered pipelines, and the watermark that follows from their progress.
 must only panic explicitly
 
+import ./tally { Tally }
 import ./terms { Mark, Name, not_started, Time }
 
 pub type Pipelines {
   pub readonly progress: Map<Name, Mark> = Map(),
   pub readonly watermark: Mark = not_started,
+  tally: Tally = Tally.new(),
 }
+  claim is_tally_of(@tally, @progress)
+
   // The watermark is the earliest time that every registered pipeline has passed.
   claim every _, passed in @progress { @watermark <= passed }
   claim @progress.is_empty() or any _, passed in @progress { passed == @watermark }
 
   // The watermark never moves backward.
   claim every method { @watermark >= old @watermark }
+
+spec fn is_tally_of(tally: Tally, progress: Map<Name, Mark>) -> Bool {
+  every mark: Mark {
+    tally.count_at(mark) == progress.values().count(passed => passed == mark)
+  }
+}
 
 pub fn Pipelines.new() -> Pipelines { Pipelines {} }
 
@@ -24,7 +34,9 @@ pub fn Pipelines.register(edit self, name: Name) {
     other == name or @progress.get(other) == (old @progress).get(other)
   }
 
-  if not @progress.has(name) { @progress[name] = @watermark }
+  if @progress.has(name) { return }
+  @progress[name] = @watermark
+  @tally.add(@watermark)
 }
 
 pub fn Pipelines.report(edit self, name: Name, time: Time) {
@@ -34,8 +46,12 @@ pub fn Pipelines.report(edit self, name: Name, time: Time) {
     other == name or @progress.get(other) == (old @progress).get(other)
   }
 
-  @progress[name] = max(@progress[name], time)
-  @watermark = earliest(@progress) else panic("this pipeline is registered")
+  edit passed = @progress[name]
+  if time <= passed { return }
+  @tally.remove(passed)
+  @tally.add(time)
+  passed = time
+  @watermark = earliest(@tally, proof_only(@progress)) else panic("this pipeline is registered")
 }
 
 pub fn Pipelines.remove(edit self, name: Name) {
@@ -46,8 +62,21 @@ pub fn Pipelines.remove(edit self, name: Name) {
 
   claim if @progress.is_empty() { @watermark == old @watermark }
 
-  @progress.swap_remove(name)
-  if earliest(@progress) is some(passed) { @watermark = passed }
+  @tally.remove(@progress.swap_remove(name) else return)
+  if earliest(@tally, proof_only(@progress)) is some(passed) { @watermark = passed }
 }
 
-fn earliest(progress: Map<Name, Mark>) -> Mark? { progress.values().min() }
+fn earliest(tally: Tally, progress: ProofOnly<Map<Name, Mark>>) -> Mark? {
+  proved require is_tally_of(tally, progress)
+  claim every _, passed in progress { result is some(mark) and mark <= passed }
+  claim if result is some(mark) {
+    any _, passed in progress { passed == mark }
+  }
+
+  prove every _, passed in progress { progress.values().count(it => it == passed) > 0 }
+  prove every _, passed in progress { tally.count_at(passed) > 0 }
+  first = try tally.earliest()
+  prove progress.values().count(it => it == first) > 0
+  prove progress.values().has(first)
+  first
+}

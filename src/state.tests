@@ -134,8 +134,8 @@ test "with 10,000 pipelines, a round of reports takes about as long as that many
 }
 
 type Kind = register | progress | remove | write | create | drop
-type Crowd = Size where 1_000 <= it <= 2_000
-type Position = Size where it < 2_000
+type Crowd = Size where 3_000 <= it <= 4_000
+type Position = Size where it < 4_000
 
 test "no update has to go through all the pipelines, values or groups" (
   crowd: Crowd,
@@ -146,7 +146,7 @@ test "no update has to go through all the pipelines, values or groups" (
   for i in 0..crowd {
     state.apply(:change("main", :register("p{i}")))
     state.apply(write_at(crowd + i))
-    state.apply(:create("g{i / 4}"))
+    state.apply(:create("g{i / 8}"))
   }
 
   for i in 0..if is_spread_out { crowd } else { 0 } {
@@ -154,6 +154,7 @@ test "no update has to go through all the pipelines, values or groups" (
   }
 
   // The slowest pipeline is the one whose change moves the watermark.
+  var steps = 0
   for slowest, (kind, position, time) in drawn {
     pipeline: Name = "p{if position % 2 == 0 { slowest } else { position }}"
     update: Update = match kind {
@@ -161,10 +162,12 @@ test "no update has to go through all the pipelines, values or groups" (
       :progress => :change("main", :progress(pipeline, time))
       :remove => :change("main", :remove(pipeline))
       :write => write_at(crowd + time)
-      :create => :create("g{position}")
-      :drop => :drop("g{position}")
+      :create => :create("g{position / 4}")
+      :drop => :drop("g{position / 4}")
     }
 
-    expect steps_to_apply(edit state, [update]) < 4 * crowd
+    steps += steps_to_apply(edit state, [update])
   }
+
+  expect steps < drawn.size * crowd
 }

@@ -34,6 +34,19 @@ fn main() {
 
   server = start_server(port, memory_limit: memory_limit)
   check_join(port)
+
+  // A drop's memory is free as soon as it's answered.
+  reload = "DROP g005\nCREATE g005\nIN g005 PIPELINES\n"
+  expect_reply(port, "a drop and what follows it", reload, "OK\nOK none\nOK 0\n")
+  expect_written(port, 130_000, i => "IN g005 WRITE e{i} f 5 v\n")
+
+  // The watermark follows the slowest of many pipelines, after a crash too.
+  server = restart(server, port)
+  report_progress(port)
+  _ = exec.stop(server, :kill, 10s)
+  server = start_server(port, memory_limit: memory_limit)
+  reports = "IN risk PROGRESS p3 30000\nIN risk PROGRESS p1 30000\n"
+  expect_reply(port, "reports after a crash", reports, "OK 1003\nOK 1004\n")
   shut_down(server)
 }
 
@@ -67,6 +80,20 @@ fn set_up(port: net.Port) {
 // Each entity gets 129 values, newest first.
 fn backfill_line(group: Str, i: Int) -> Text {
   "IN {group} WRITE user{i / 129} score {129 - i % 129} 0.5\n"
+}
+
+fn report_progress(port: net.Port) {
+  reports = List.filled_by(9_997, i => "IN risk PROGRESS p{i + 1} {1_001 + i}\n").join("")
+  expect_reply(port, "a round of reports", reports, "OK 150\n".repeat(9_997))
+  for (request, watermark) in [
+    ("PROGRESS p 20000", 1_001),
+    ("REMOVE p1", 1_002),
+    ("PROGRESS p2 900", 1_002),
+    ("PROGRESS p2 30000", 1_003),
+    ("REGISTER p1", 1_003),
+  ] {
+    expect_reply(port, request, "IN risk {request}\n", "OK {watermark}\n")
+  }
 }
 
 fn check_large_read(port: net.Port) {
