@@ -9,9 +9,14 @@ pub fn start_server(
   limits: List<exec.ResourceLimit> = [],
   folder: Str = "data",
   memory_limit: Setting = "200M",
+  has_token: Bool = false,
 ) -> exec.Child {
-  server =
-    launch(port, ["--data", folder] + flags, memory_limit, exec.Start { error: :inherit, limits })
+  tokens = exec.EnvVar { name: "TOKENS", value: "ann:0123456789abcdef0123456789abcdef" }
+  server = launch(port, ["--data", folder] + flags, memory_limit, exec.Start {
+    error: :inherit,
+    settings: if has_token { [tokens] } else { [] },
+    limits,
+  })
 
   if not is_listening(server) { panic("the server didn't start") }
   server
@@ -116,4 +121,21 @@ pub fn fill(port: net.Port, line: fn(Int) -> Text, most: Int = 5_000_000) -> Int
 pub fn expect_written(port: net.Port, count: Int, line: fn(Int) -> Text) {
   fitted = write_until_full(port, count, line)
   if fitted < count { panic("only {fitted} of {count} writes fitted") }
+}
+
+pub const sign_in_line = "AUTH 0123456789abcdef0123456789abcdef\n"
+
+pub fn sign_in(port: net.Port) -> net.Conn {
+  client = net.connect("127.0.0.1", port)
+  if ask(client, sign_in_line) != "OK\n" { panic("a client couldn't sign in") }
+  client
+}
+
+// Opens 5,000 connections that each send these bytes, and leaves them open.
+pub fn crowd(port: net.Port, sent: Str) -> List<net.Conn> {
+  List.filled_by(5_000, _ => {
+    stranger = net.connect("127.0.0.1", port)
+    _ = Net.write(stranger, sent)
+    stranger
+  })
 }

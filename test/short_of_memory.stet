@@ -3,7 +3,7 @@
 import exec
 import net
 import settings
-import ./harness { expect_reply, expect_written, fill, shut_down, start_server }
+import ./harness { ask, expect_reply, expect_written, fill, shut_down, sign_in, start_server }
 
 const memory_limit: Setting = "150M"
 
@@ -39,6 +39,11 @@ fn main() {
   reload = "DROP g005\nCREATE g005\nIN g005 PIPELINES\n"
   expect_reply(port, "a drop and what follows it", reload, "OK\nOK none\nOK 0\n")
   expect_written(port, 130_000, i => "IN g005 WRITE e{i} f 5 v\n")
+
+  // Strangers don't stop those who sign in.
+  shut_down(server)
+  server = start_server(port, memory_limit: memory_limit, has_token: true)
+  for sent in ["", "AUTH " + "x".repeat(16_000)] { write_among_strangers(port, sent) }
 
   // The watermark follows the slowest of many pipelines, after a crash too.
   server = restart(server, port)
@@ -80,6 +85,17 @@ fn set_up(port: net.Port) {
 // Each entity gets 129 values, newest first.
 fn backfill_line(group: Str, i: Int) -> Text {
   "IN {group} WRITE user{i / 129} score {129 - i % 129} 0.5\n"
+}
+
+fn write_among_strangers(port: net.Port, sent: Str) {
+  early = sign_in(port)
+  strangers = harness.crowd(port, sent)
+  if ask(early, "IN g005 WRITE ann f 5 v\n") != "OK none\n"
+      or ask(sign_in(port), "IN g005 WRITE bob f 5 v\n") != "OK none\n" {
+    panic("strangers stopped a write")
+  }
+
+  _ = take strangers
 }
 
 fn report_progress(port: net.Port) {

@@ -1,0 +1,43 @@
+// Sends a crowd of connections that don't sign in to the built server, when its memory is nearly
+// full.
+import net
+import settings
+import ./harness { ask, crowd, shut_down, sign_in, start_server }
+
+const large_value = "v".repeat(60_000)
+
+fn main() {
+  port = settings.port("PORT") else panic("PORT isn't set")
+  check_crowd(port, "silent", "")
+}
+
+fn check_crowd(port: net.Port, folder: Str, sent: Str) {
+  Log.line("the strangers are {folder}")
+  server = start_server(port, ["--new"], folder: folder, memory_limit: "50M", has_token: true)
+  leave_room_for(port, 50)
+  early = sign_in(port)
+  strangers = crowd(port, sent)
+  write(early, "early", 15)
+  write(sign_in(port), "late", 15)
+  _ = take strangers
+  shut_down(server)
+}
+
+// Fills the memory, apart from the room for some large values.
+fn leave_room_for(port: net.Port, count: Int) {
+  client = sign_in(port)
+  _ = ask(client, "CREATE spare\n")
+  for i in 0..count { _ = ask(client, "IN spare WRITE e f {i} {large_value}\n") }
+
+  var time = 0
+  while ask(client, "WRITE filler f {time} {large_value}\n") == "OK none\n" { time += 1 }
+  if ask(sign_in(port), "DROP spare\n") != "OK\n" { panic("wrong reply to a drop") }
+}
+
+fn write(client: net.Conn, entity: Str, count: Int) {
+  for time in 0..count {
+    if ask(client, "WRITE {entity} f {time} {large_value}\n") != "OK none\n" {
+      panic("strangers stopped a write")
+    }
+  }
+}
