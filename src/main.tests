@@ -1610,6 +1610,46 @@ test "a stranger learns nothing of what's stored, or of how close a guess was" w
   })
 }
 
+type Conduct = silent | unfinished | denied | signs_in | leaves
+
+test "only 300 strangers are kept, the latest, and they never take a signed-in client's place"
+    with scenarios {
+  conducts: List<Conduct> = each(
+    [Conduct.silent],
+    [Conduct.silent, :signs_in, :unfinished, :denied],
+    [Conduct.leaves, :unfinished, :signs_in, :denied, :leaves],
+  )
+  with_server(() => {
+    start(["TOKENS=ann:{token}"])
+    expect ask("AUTH {token}") == "OK"
+    var waiting = List<Text>(), signed_in: List<Text> = ["client"]
+    for i in 0..700 {
+      name = "visitor {i}"
+      conduct = conducts[i % conducts.size]
+      _ = write_bytes(
+        name,
+        match conduct {
+          :silent | :leaves => ""
+          :unfinished => "AUTH {token}"
+          :denied => "hello\n"
+          :signs_in => "AUTH {token}\n"
+        },
+        1ms,
+      )
+      match conduct {
+        :silent | :unfinished => waiting.push(name)
+        :signs_in => signed_in.push(name)
+        :denied | :leaves => close(name)
+      }
+    }
+
+    // The last visitor may have taken a place for a moment.
+    kept = waiting.filter(name => not write_bytes(name, "", 1ms).is_closed())
+    expect min(waiting.size, 299) <= kept.size <= 300 and waiting.ends_with(kept)
+    for name in signed_in { expect send(name, "WATERMARK\n").ends_with("OK none\n") }
+  })
+}
+
 test "each token works until it's taken out, and none is logged or saved" with scenarios {
   other_token = "fedcba9876543210fedcba9876543210"
   scenarios.run(main, autostart: false, () => {

@@ -2,13 +2,24 @@
 // full.
 import net
 import settings
+import tasks
 import ./harness { ask, crowd, shut_down, sign_in, start_server }
 
 const large_value = "v".repeat(60_000)
 
 fn main() {
   port = settings.port("PORT") else panic("PORT isn't set")
-  check_crowd(port, "silent", "")
+  long_token = "AUTH " + "x".repeat(16_000)
+  for (folder, sent) in [
+    ("silent", ""),
+    ("unfinished", long_token),
+    ("denied", "hello\n"),
+    ("talkative", "{long_token}\n{large_value}"),
+    ("endless", large_value),
+    ("browsers", "GET / HTTP/1.1\r\nHost: a\r\n\r\n"),
+  ] {
+    check_crowd(port, folder, sent)
+  }
 }
 
 fn check_crowd(port: net.Port, folder: Str, sent: Str) {
@@ -19,8 +30,18 @@ fn check_crowd(port: net.Port, folder: Str, sent: Str) {
   strangers = crowd(port, sent)
   write(early, "early", 15)
   write(sign_in(port), "late", 15)
+  sign_in_together(port)
   _ = take strangers
   shut_down(server)
+}
+
+// They all connect before any of them sends its token.
+fn sign_in_together(port: net.Port) {
+  clients = List.filled_by(200, _ => net.connect("127.0.0.1", port))
+  _ = tasks.sleep(200ms)
+  if not clients.all(client => ask(client, harness.sign_in_line) == "OK\n") {
+    panic("a client was kept out")
+  }
 }
 
 // Fills the memory, apart from the room for some large values.
