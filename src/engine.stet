@@ -8,7 +8,7 @@ import server/listener
 import server/wal
 import ./clock { Unit }
 import ./compaction { Compaction }
-import ./memory { room_for_reads }
+import ./memory
 import ./protocol { Reply, Request }
 import ./records
 import ./state { State, Update }
@@ -179,7 +179,7 @@ fn Core.make(edit self, update: Update) -> Reply {
   }
 
   // A full server still takes progress, so that what it holds can be read, and drops.
-  if update is :change(_, :write(_, _)) and not config.has_memory_for_growth(room_for_reads) {
+  if update is :change(_, :write(_, _)) and not memory.has_room_for_write() {
     return :failed(:full)
   }
 

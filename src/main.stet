@@ -12,6 +12,7 @@ import ./access { Access }
 import ./clock { Unit }
 import ./data_folder
 import ./engine { Core, Engine }
+import ./lobby { Lobby, Strangers }
 import ./memory
 import ./repack { repack }
 import ./state { State }
@@ -63,8 +64,8 @@ fn main() {
   }
 
   if memory.is_worth_repacking(state) { state = repack(state, options.data.path()) }
-  memory.check_room_to_answer()
-  with wal.Wal = edit log {
+  memory.check_room_to_answer(who_may_connect)
+  with wal.Wal = edit log, Lobby = Strangers.new() {
     with Engine = Core.new(state, options.clock) {
       tasks.cancel_when(
         () => serve(options.listen, who_may_connect),
@@ -81,7 +82,7 @@ fn serve(address: net.Address, who_may_connect: Access) {
   has_listened = listener.serve(
     address.host,
     address.port,
-    talk.options,
+    talk.options(who_may_connect),
     port => Console.line("listening on {address.line_with_port(port)}"),
     connection => talk.handle_connection(edit connection, who_may_connect),
     talk.send_goodbye,

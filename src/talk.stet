@@ -5,18 +5,24 @@ import server/auth_throttle
 import server/listener
 import ./access { Access }
 import ./engine { Engine }
+import ./lobby
 import ./protocol { failure_text, Join, max_line_size, Query, Reply }
 import ./terms { Cell, Name }
 
 const max_batch_size = 1_024
 const chunk_size = 64 << 10
 
-pub const options: listener.Options = listener.Options {
-  idle_timeout: 10m,
-  request_read_timeout: 60s,
-  shutdown_timeout: 4s,
-  files_per_connection: 0,
-  limits: tasks.Limits { cpu: :per_slice(10s), memory: 16 * max_line_size },
+pub fn options(access: Access) -> listener.Options {
+  listener.Options {
+    idle_timeout: 10m,
+    request_read_timeout: 60s,
+    shutdown_timeout: 4s,
+    files_per_connection: 0,
+    limits: tasks.Limits { cpu: :per_slice(10s), memory: 16 * max_line_size },
+
+    // Any number of strangers could wait in that line, before the lobby had seen them.
+    queues_new_callers: access is :open,
+  }
 }
 
 pub fn handle_connection(edit connection: listener.Connection, access: Access) {
@@ -54,7 +60,8 @@ pub fn handle_connection(edit connection: listener.Connection, access: Access) {
   }
 
   // Nor is a line dropped unheard: after the sign-in, only run_next takes any input.
-  claim never uses Net.read except [listener.Connection.read_line]
+  claim never uses Net.read except [listener.Connection.read_line, wait_for_close]
+  claim before wait_for_close(_) { Access.admit returned false }
   claim never uses listener.Connection.skip except [listener.Connection.read_line]
   claim never uses listener.Connection.read_line except [Access.admit, run_next]
 
@@ -63,9 +70,17 @@ pub fn handle_connection(edit connection: listener.Connection, access: Access) {
     listener.Connection.send,
     listener.Connection.flush,
     listener.Connection.read_line,
+    send_goodbye,
   ]
 
-  if not access.admit(edit connection) { return connection.send(failure_text(:denied)) }
+  claim before send_goodbye(_, _) { Engine.run never called }
+
+  is_admitted = match access {
+    :open => access.admit(edit connection)
+    :by_token(_) => lobby.hold(() => greet(edit connection, access))
+  }
+
+  if not is_admitted { return }
   loop {
     connection.mark_idle()  // A shutdown doesn't wait for a connection that is between requests.
     replies = run_batch(edit connection)
@@ -75,6 +90,31 @@ pub fn handle_connection(edit connection: listener.Connection, access: Access) {
     send_replies(edit connection, replies)
     if replies.last() is some(reply) and reply.ends_connection() { return }
   }
+}
+
+// Returns whether a stranger has signed in, and otherwise closes its connection. That isn't left to
+// the listener, which would keep any number of them open for a while.
+fn greet(edit connection: listener.Connection, access: Access) -> Bool {
+  {
+    if access.admit(edit connection) { return true }
+    connection.send(failure_text(:denied))
+    connection.flush()
+    wait_for_close(connection.socket)
+  } catch reason {
+    send_goodbye(connection.socket, reason)
+  }
+
+  Net.close(connection.socket)
+  false
+}
+
+// Gives a client time to read its last reply, which it may lose if we close with input unread.
+fn wait_for_close(socket: net.Conn) {
+  Net.shutdown(socket)
+  tasks.limit_waits(2s, () => {
+    var ignored = List<u8>()
+    while Net.read(socket, edit ignored, 2_048) is :ok(_) and tasks.yield_now() { ignored.clear() }
+  })
 }
 
 // Waits for a request, and runs it and those that arrived with it, so that they share one sync.
