@@ -71,6 +71,9 @@ fn main() {
         () => serve(options.listen, who_may_connect),
         () => wal.run_writer(engine.write_checkpoint, engine.is_record),
       )
+
+      // The log is closed. Returning would free each value first, which takes seconds for each GB.
+      tasks.quit(0)
     }
   }
 }
