@@ -513,6 +513,29 @@ test "nobody hears of a drop before it's on disk" with scenarios {
   })
 }
 
+test "groups that are freed in many parts are dropped at once, among other requests"
+    with scenarios {
+  ending = each(Ending.all)
+  with_server(() => {
+    value = "v".repeat(60_000)
+    for name in ["a", "b"] {
+      _ = ask("CREATE {name}")
+      _ = ask(List.filled_by(20, i => "IN {name} WRITE e{i} f 1 {value}").join("\n"))
+    }
+
+    replies = tasks.all(
+      () => send("first", "DROP a\nCREATE a\nIN a WRITE e0 f 1 new\n"),
+      () => send("second", "DROP b\n"),
+      () => send("third", "CREATE c\nDROP c\nWATERMARK\n"),
+    )
+    expect replies == ("OK\nOK none\nOK none\n", "OK\n", "OK none\nOK\nOK none\n")
+
+    restart(ending)
+    expect ask("GROUPS\nIN a REGISTER p\nIN a PROGRESS p 1\nIN a READ 1 e0,e1 f")
+      == "OK 2\na none\nmain none\nOK none\nOK 1\nOK 2\ne0 f 1 new\ne1 f none"
+  })
+}
+
 test "a drop that can't be logged isn't made" with scenarios {
   with_server(() => {
     _ = ask("CREATE risk\nIN risk REGISTER p")

@@ -280,7 +280,10 @@ fn reload_when_full(port: net.Port) {
     if fill_group(port, "g002") < fitted * 9 / 10 { panic("a dropped group kept its memory") }
   }
 
-  expect_reply(port, "a drop when full", "DROP g002\n", "OK\n")
+  // The lines that are sent with a drop have its memory too.
+  large_writes = List.filled_by(500, i => "IN g002 WRITE e{i} f 5 {largest_value}\n").join("")
+  requests = "DROP g002\nCREATE g002\n{large_writes}DROP g002\n"
+  expect_reply(port, "a drop when full", requests, "OK\n" + "OK none\n".repeat(501) + "OK\n")
   for round in 0..100_000 / round_size {
     writes = round_of_writes("g003", round)
     expect_reply(port, "writes after a drop", writes, "OK none\n".repeat(round_size))
