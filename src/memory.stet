@@ -17,13 +17,13 @@ const room_to_answer = 1 << 20
 pub fn has_room_for_write() -> Bool { config.has_memory_for_growth(room_for_reads - Lobby.size()) }
 
 // Whether a state that has just been loaded takes clearly more memory than writes are allowed,
-// which is 70% of the limit, though it might fit in that.
+// though what it holds could have been accepted under this limit, of which that's at most 70%.
 pub fn is_worth_repacking(state: State) -> Bool {
   limit = runtime.read(:memory_limit) else return false
   held = runtime.read(:memory_long_lived) else return false
   held > limit / 100 * 73 - room_for_reads
     and bytes.memory_size(state) is some(least)
-    and least < limit / 100 * 70 - room_for_reads
+    and least < limit / 100 * 70
 }
 
 // The runtime doesn't limit the loading of the log, but it would then stop every request.
