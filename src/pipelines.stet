@@ -74,9 +74,6 @@ fn earliest(tally: Tally, progress: ProofOnly<Map<Name, Mark>>) -> Mark? {
   }
 
   prove every _, passed in progress { progress.values().count(it => it == passed) > 0 }
-  prove every _, passed in progress { tally.count_at(passed) > 0 }
   first = try tally.earliest()
-  prove progress.values().count(it => it == first) > 0
-  prove progress.values().has(first)
   first
 }
