@@ -31,6 +31,7 @@ Each group has its own pipelines, values and watermark, and a rule that speaks o
 - Creating a group that exists is logged, as registering again is, so it fails too if the disk is full.
 - A group can be dropped exactly when it isn't `main` and its watermark is still `none`. Any other keeps its memory and its place among the 1,000 for good, and no group is ever renamed.
 - Dropping a group is logged, so it fails if the disk is full. Its values stay in the log until the next compaction, and a start before then loads them and drops them again.
+- Until a drop has its `OK`, other clients may find its group gone and still get `ERR full`. A shutdown answers it without waiting for the memory.
 - Groups have no share each of the pipelines or the memory, so one can use up what another needs.
 - `--clock` judges only a report as it arrives, and never what's saved. So if the clock is set back, a report that it once accepted may be refused when it's sent again.
 - The clock counts whole microseconds, so in `ns` its last three digits are 0.
@@ -47,4 +48,8 @@ Each group has its own pipelines, values and watermark, and a rule that speaks o
 - A request has a minute to arrive, and a last line that has no newline isn't run.
 - While the disk can't be synced, reads get `ERR unconfirmed` too, rather than an answer that a power failure could undo.
 - A client that reads none of a reply for a minute is cut off, or sooner if memory is short.
+- A connection that's closed to make room for another that hasn't signed in gets no reply. One that was denied keeps its place among the 300 until it closes, for 2 s at most.
+- Once many connections have been waiting to sign in, values may take a little more memory than before, up to 4 MB, until the next start.
+- With `TOKENS` set, a start needs 4 MB more to spare, for those connections.
+- If the disk has no room for a start to pack the values again, it goes on without, and exits with 2 if there's then no room to answer.
 - An empty `TOKENS` is a bad setting, so the server doesn't start, even on a loopback address.

@@ -30,10 +30,12 @@ That's the first start. Leave out `--new` on every later one. Then send it lines
 - **If the first start fails before it's listening,** it may have made its log already, so try without `--new`. If it's then said to be blank, with exit 4, remove `changes.0` and `changes.1` and use `--new` again.
 - **`--clock UNIT` refuses progress from the future.** It says that times count `s`, `ms`, `us` or `ns` from the start of 1970, UTC, and a report that's more than five minutes ahead of the server's clock then gets `ERR future W`. Without it, any time is accepted, so a report in the wrong unit can make ordinary writes late for good. The option isn't saved, so give it on every start. It doesn't undo a report that was already accepted, and a write may still have a future time.
 - **To serve other machines,** set `TOKENS=name:token,name:token`, with a long random token for each client. Without it, the server only starts on a loopback address. Any token may do anything, and there's no TLS, so keep it on a private network.
-- **All values are kept in memory,** at about 270 bytes for each feature of each entity, and 45 for each further short value. `STET_MEMORY=8G` sets the limit. Near 70% of it, writes get `ERR full` in every group, while progress, `CREATE` and `DROP` go on, and so do reads that fit in what's left.
-- **Clients have no share of memory each.** When it's full, large reads that overlap may have their connections reset, and clients that leave large replies unread can keep others waiting. With `STET_MEMORY=150M` and full, 8 of 40 clients that each sent a 1 MB read at once were reset, and 22 if they were slow to take their replies. After a reset, wait a little, reconnect and send the read again, which gets the same answer. If it keeps happening, split the read up, send fewer at once or raise the limit.
-- **The data folder** holds the log, which needs room for a second copy while it's compacted, and more if writes pour in meanwhile. Ten million short values take 540 MB there, and about 4 s to load.
-- **SIGTERM** shuts it down within about 4 s, or later if the disk is slow, since it waits for the last sync. It exits with 2 for a bad setting or a refused folder, 3 if the data is in use, and 4 if it's damaged.
+- **Connections that haven't signed in take at most about 16 MB together,** or 4 MB if they're silent, and that never counts against writes. Only the latest 300 are kept, and each one beyond that closes the oldest, so send `AUTH` as soon as you've connected.
+- **All values are kept in memory,** at about 240 bytes for each feature of each entity, and 50 for each further short value, in any order. That's up to 70 if many histories grow side by side, as when 85 million values of 2 million entities took 6.3 GB. `STET_MEMORY=8G` sets the limit. Near 70% of it, writes get `ERR full` in every group, while progress, `CREATE` and `DROP` go on, and so do reads that fit in what's left.
+- **A restart with the same limit leaves about as much room as there was.** If loading the log leaves much less, as it can after many values were overwritten, the server packs them again before it listens. That takes a few times as long, and room in the data folder for a temporary copy. If the data takes over about 84% of the limit, as after that's lowered, it exits with 2 and says to raise `STET_MEMORY`, having lost nothing. Nothing limits the loading itself, so in a container that's too small it may be killed first.
+- **Clients have no share of memory each.** When it's full, large reads that overlap may have their connections reset, and clients that leave large replies unread can keep others waiting. With `STET_MEMORY=150M` and full, 40 clients that each sent a 1 MB read at once were all answered, but 22 were reset if they were slow to take their replies. After a reset, wait a little, reconnect and send the read again, which gets the same answer. If it keeps happening, split the read up, send fewer at once or raise the limit.
+- **The data folder** holds the log, which needs room for a second copy while it's compacted, and more if writes pour in meanwhile. Ten million short values take 530 MB there, and about 4 s to load. A report adds about as much to that as a write, however many pipelines there are, so nine million from 10,000 pipelines added 2 s.
+- **SIGTERM** shuts it down within about 4 s however much it holds, or later if the disk is slow, since it waits for the last sync. It exits with 2 for a bad setting, a refused folder or too little memory, 3 if the data is in use, and 4 if it's damaged.
 - **Stop it before you copy the data folder.** Unless it was shut down cleanly, a log that has lost its end looks like a write that a crash cut off. The server then starts without those changes, so answers may differ. Even after a clean shutdown, a log that's cut to exactly its first line, and whose other file is lost or damaged too, passes for an empty one.
 
 ## Backfilling a new feature
@@ -88,8 +90,8 @@ If a backfill goes wrong, drop its group and start over. **Stop its pipelines' p
     ERR cannot_drop
 
 - **A group can only be dropped while its watermark is `none`.** After that, reads of it may have been answered, and they have to get the same answers forever. So check a load before you report its progress. If its programs report as they go, first register one more pipeline, which holds the watermark at `none` until you remove it.
-- **Its memory is free at once** for other writes. If it was loaded alongside values that stay, much larger or smaller ones may only be able to use part of it until a restart. Its values stay on disk until the log is next compacted, and a start before then needs the memory to load them.
-- **Other clients wait while it's freed,** which took 0.3 s for 1.6 million features of entities, and 6 s for 44 million short values in 2 GB. Past 10 s, the drop is still made, but its connection is reset instead of answered. Past 40 s, the server exits, and makes the drop as it starts again.
+- **Its memory is free for other writes once it has its `OK`.** If it was loaded alongside values that stay, much larger or smaller ones may only be able to use part of it until a restart. Its values stay on disk until the log is next compacted, and a start before then needs the memory to load them.
+- **A large drop takes a while to answer,** and so do the lines that follow it on its connection. That was 6 s for 12 million features of entities, and 28 s for 85 million short values in 6 GB. The group is gone from the start, and other clients are served meanwhile. They waited for 0.15 s at most.
 - Once `DROP` has been used, a version of the server from before it may refuse the data as damaged.
 
 ## The protocol
@@ -136,7 +138,7 @@ After `unconfirmed` or a lost connection, send the unanswered requests again, in
 
 ## What's proved
 These hold for every input. They assume that Stet's log and listener do what they say, and that one request runs at a time. They leave out three things:
-- **Time and memory.** A request may still panic, never finish, or be cut off for using too much of either, as a very large `DROP` is. A compaction may never finish or be given up, and nothing proves that a start fits in memory.
+- **Time and memory.** A request may still panic, never finish, or be cut off for using too much of either. A compaction may never finish or be given up, and nothing proves that a start fits in memory.
 - **Most of the text.** The proofs are about requests that have been parsed, and what the server decides to reply. Parsing, a read's rows, the names of most errors, and sending each reply once and in order are only tested.
 - **Restarts as a whole.** Logging, replaying and compacting are each proved. That the server puts them together properly, and so gives the same answers after a restart or a crash, is only tested.
 
@@ -168,6 +170,7 @@ That proof uses a plain list in place of the log's files. Swapping the files, pi
 
 **Starting:**
 - The server asks for a new log only if it was given `--new`, and has looked for the log's files and found none. Without the flag, it writes nothing to the folder until it has found a log there. Recognizing a log's files is only tested, and another program could change the folder between that look and the opening.
+- It doesn't listen unless the runtime has said that it has some memory to spare. That this is enough to answer is only tested.
 
 **Signing in:**
 - With `TOKENS` set, a client has no request run until the library has accepted its token, and until then it's sent only `ERR denied` or `ERR busy`. So no reply can tell it anything of what's stored. How long a reply takes isn't covered.
@@ -184,11 +187,15 @@ That proof uses a plain list in place of the log's files. Swapping the files, pi
 - The exit codes, and that it won't start on a log that's in use, holds a rejected record, or had a record changed or cut off after a clean shutdown.
 - That it won't start on a log whose files are missing or blank, that `--new` leaves any log as it was, and that a first start's log outlasts a crash or a power failure once it's listening.
 - That any token the server starts with is accepted, and that no token is logged or saved.
+- That only 300 connections are kept that haven't signed in, and that no crowd of them stops a write or keeps out 200 clients that connect at once.
+- That no change takes a search of all the pipelines, values or groups, and that a dropped group is freed in small parts.
+- That a restart leaves as much room, whatever order the values came in, that packing them again changes no answer, and that under any limit the server either answers or exits with 2.
 - The largest requests, 200 pipelines at once, 10,000 registered, 1,000 groups, full memory, a drop that frees it, and too many connections, which test/run.stet tries on the built server.
+- That a drop of gigabytes holds up nobody for a second, and that a shutdown with as much takes under 4 s. Those scripts are in slow/, and take up to ten minutes each, so `stet test` leaves them out. Run one from an empty folder, with the built server's path in `PROGRAM` and a free port in `PORT`.
 
 ## What's checked as it runs
 - On every start, each change in the log is checked against the rules again, and the server won't start if one breaks them.
 - Each row's time is checked against the watermark again as it's looked up. If that fails, which would take a bug, it panics.
 
 ## The code
-In src/, `state` holds the groups and the limits that they share. `group` has the rules within one, with `pipelines` for the watermark and `history` for one feature's values. `clock` says which times are in the future. `engine` shares the state and logs its changes, in the form that `records` gives them, and `compaction` shortens the log, with its proof in src/proofs/. `data_folder` opens or creates the log. `talk` serves a connection, using `access` and `protocol`. `terms` has the ranges of names, times and values.
+In src/, `state` holds the groups and the limits that they share. `group` has the rules within one, with `pipelines` and `tally` for the watermark, and `history` and `block` for one feature's values. `clock` says which times are in the future. `engine` shares the state and logs its changes, in the form that `records` gives them, and `compaction` shortens the log, with its proof in src/proofs/. `trash` frees dropped groups. `data_folder` opens or creates the log. `memory` says what there's room for, and `repack` makes more at a start. `talk` serves a connection, using `access`, `lobby` and `protocol`. `terms` has the ranges of names, times and values.
