@@ -30,7 +30,7 @@ That's the first start. Leave out `--new` on every later one. Then send it lines
 - **If the first start fails before it's listening,** it may have made its log already, so try without `--new`. If it's then said to be blank, with exit 4, remove `changes.0` and `changes.1` and use `--new` again.
 - **`--clock UNIT` refuses progress from the future.** It says that times count `s`, `ms`, `us` or `ns` from the start of 1970, UTC, and a report that's more than five minutes ahead of the server's clock then gets `ERR future W`. Without it, any time is accepted, so a report in the wrong unit can make ordinary writes late for good. The option isn't saved, so give it on every start. It doesn't undo a report that was already accepted, and a write may still have a future time.
 - **To serve other machines,** set `TOKENS=name:token,name:token`, with a long random token for each client. Without it, the server only starts on a loopback address. Any token may do anything, and there's no TLS, so keep it on a private network.
-- **Connections that haven't signed in take at most about 16 MB together,** or 4 MB if they're silent, and that never counts against writes. Only the latest 300 are kept, and each one beyond that closes the oldest, so send `AUTH` as soon as you've connected.
+- **Connections that haven't signed in take at most about 16 MB together,** or 4 MB if they're silent, besides the system's own buffers. That never counts against writes. Only the latest 300 are kept, and each one beyond that closes the oldest, so send `AUTH` as soon as you've connected.
 - **All values are kept in memory,** at about 240 bytes for each feature of each entity, and 50 for each further short value, in any order. That's up to 70 if many histories grow side by side, as when 85 million values of 2 million entities took 6.3 GB. `STET_MEMORY=8G` sets the limit. Near 70% of it, writes get `ERR full` in every group, while progress, `CREATE` and `DROP` go on, and so do reads that fit in what's left.
 - **A restart with the same limit leaves about as much room as there was.** If loading the log leaves much less, as it can after many values were overwritten, the server packs them again before it listens. That takes a few times as long, and room in the data folder for a temporary copy. If the data takes over about 84% of the limit, as after that's lowered, it exits with 2 and says to raise `STET_MEMORY`, having lost nothing. Nothing limits the loading itself, so in a container that's too small it may be killed first.
 - **Clients have no share of memory each.** When it's full, large reads that overlap may have their connections reset, and clients that leave large replies unread can keep others waiting. With `STET_MEMORY=150M` and full, 40 clients that each sent a 1 MB read at once were all answered, but 22 were reset if they were slow to take their replies. After a reset, wait a little, reconnect and send the read again, which gets the same answer. If it keeps happening, split the read up, send fewer at once or raise the limit.
@@ -91,7 +91,7 @@ If a backfill goes wrong, drop its group and start over. **Stop its pipelines' p
 
 - **A group can only be dropped while its watermark is `none`.** After that, reads of it may have been answered, and they have to get the same answers forever. So check a load before you report its progress. If its programs report as they go, first register one more pipeline, which holds the watermark at `none` until you remove it.
 - **Its memory is free for other writes once it has its `OK`.** If it was loaded alongside values that stay, much larger or smaller ones may only be able to use part of it until a restart. Its values stay on disk until the log is next compacted, and a start before then needs the memory to load them.
-- **A large drop takes a while to answer,** and so do the lines that follow it on its connection. That was 6 s for 12 million features of entities, and 28 s for 85 million short values in 6 GB. The group is gone from the start, and other clients are served meanwhile. They waited for 0.15 s at most.
+- **A large drop takes a while to answer,** and so do the lines that follow it on its connection. That was 6 s for 12 million features of entities, and 28 s for 85 million short values in 6 GB. The group is gone at once, and other clients are served meanwhile. They waited for 0.15 s at most.
 - Once `DROP` has been used, a version of the server from before it may refuse the data as damaged.
 
 ## The protocol
