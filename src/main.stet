@@ -52,7 +52,7 @@ Options is cli.Cli { clock as "--clock UNIT" }
 
 // The exit code is 2 for a bad setting, too little memory, or a folder that doesn't suit --new or
 // its absence. It's 3 if the data is in use, 4 if it's damaged, and 1 for any other failure.
-fn main() {
+pub fn main() {
   system.private_file_modes()  // so that this machine's other users can't read what it saves
   options = cli.read<Options>("snapshots")
   who_may_connect = access.from_settings(options.listen)

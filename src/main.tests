@@ -12,28 +12,11 @@ import server/scenarios {
 import server/wal
 import ./model { GroupId, GroupsModel, GroupStep, Model, Step }
 import ./records
+import ./scenes/helpers {
+  ask, ClockTick, compact, Ending, expect_closed, files_in, restart, send, start_on, stop,
+  stop_clock_before, try_line, with_machine, with_machine_in_2027, with_server,
+}
 import ./terms { Cell, Time, Value, Version }
-
-// A later `start([])`, or a simulated restart, uses the same arguments again.
-fn start_on(folder: Str, flags: List<Text> = []) {
-  start(["--listen", "127.0.0.1:8090", "--data", folder] + flags)
-}
-
-fn with_server(scenario: fn()) {
-  scenarios.run(main, autostart: false, () => {
-    start_on("data", ["--new"])
-    start_on("data")
-    scenario()
-  })
-}
-
-// Sends text on the named connection, which stays open, and returns what arrives within a second.
-fn send(connection: Str, text: Str) -> Text {
-  write_bytes(connection, text, 1s).bytes().utf8_lossy()
-}
-
-// Sends one request, and returns its reply without the last newline.
-fn ask(request: Str) -> Text { send("client", "{request}\n").trim_suffix("\n") }
 
 // ## The watermark
 
@@ -150,23 +133,8 @@ test "a long reply arrives whole, while another client writes" with scenarios {
 
 // ## Progress from the future
 
-const start_of_2027 = Moment.from_seconds(1_798_761_600)
-
-// A scene can stop its own clock, but not on an exact microsecond.
-type StoppedClock {}
-
-StoppedClock is Clock {
-  fn now(self) -> Moment { start_of_2027 }
-  fn monotonic(self) -> MonotonicTime { Clock.monotonic() }
-  fn monotonic_micros(self) -> Int { Clock.monotonic_micros() }
-}
-
-fn main_at_start_of_2027() -> u8 {
-  with Clock = StoppedClock {} { main() }
-}
-
 test "--clock refuses progress over five minutes ahead, and judges nothing else" with scenarios {
-  scenarios.run(main_at_start_of_2027, autostart: false, () => {
+  with_machine_in_2027(() => {
     start_on("data", ["--new"])
     _ = ask("REGISTER p\nWRITE ann plan 100 gold\nPROGRESS p 150")
     restart(:shutdown, ["--clock", "ms"])
@@ -192,7 +160,7 @@ test "--clock refuses progress over five minutes ahead, and judges nothing else"
 
 test "it refuses a first report too, and one that wouldn't move the watermark" with scenarios {
   (unit, latest) = each(("us", 1_798_761_900_000_000), ("ns", 1_798_761_900_000_000_000))
-  scenarios.run(main_at_start_of_2027, autostart: false, () => {
+  with_machine_in_2027(() => {
     start_on("other", ["--new", "--clock", unit])
     expect ask("REGISTER a\nREGISTER b") == "OK none\nOK none"
     expect ask("PROGRESS a {latest + 1}\nPROGRESS a {latest}") == "ERR future none\nOK none"
@@ -212,14 +180,6 @@ test "any other unit is a bad setting, and begins no log" with scenarios {
 }
 
 // ## Groups
-
-// Sends lines on a new connection, and expects just this reply before it's closed.
-fn expect_closed(lines: Str, reply: Str) {
-  received = write_bytes("doomed", "{lines}\n", 1s)
-  expect received.bytes().utf8_lossy() == "{reply}\n"
-  expect received.is_closed()
-  close("doomed")
-}
 
 test "the same names in two groups are unrelated, and IN covers only its own line" with scenarios {
   with_server(() => {
@@ -318,7 +278,7 @@ test "a long join arrives whole, while another client backfills" with scenarios 
 }
 
 test "a new feature is backfilled in its own group, and joined with main" with scenarios {
-  scenarios.run(main_at_start_of_2027, autostart: false, () => {
+  with_machine_in_2027(() => {
     latest = Int.max_value()
     start_on("data", ["--new"])
     _ = ask("REGISTER p\nWRITE ann plan 100 gold\nWRITE ann plan 1900000000000 silver")
@@ -547,22 +507,6 @@ test "a drop that can't be logged isn't made" with scenarios {
 
 // ## Restarts and disk failures
 
-type Ending = shutdown | crash | power_failure
-
-fn stop(ending: Ending) {
-  match ending {
-    :shutdown => send_sigterm()
-    :crash => kill()
-    :power_failure => power_loss()
-  }
-}
-
-fn restart(ending: Ending, flags: List<Text> = []) {
-  stop(ending)
-  close("client")
-  start_on("data", flags)
-}
-
 test "values, ties, progress and the watermark survive a restart" with scenarios {
   ending = each(Ending.all)
   with_server(() => {
@@ -696,9 +640,6 @@ test "compacting the log drops what's obsolete, and changes no answer" with scen
     expect ask(reads) == List.filled_by(300, i => "OK 1\nbob n {11 + i} {i}").join("\n")
   })
 }
-
-// The log compacts itself within about an hour of any change.
-fn compact() { wait(61m, jumps: 10) }
 
 test "a compaction keeps the oddest values at the oddest times, in every cell" with scenarios {
   times = [-Int.max_value(), -(1 << 32), -3, -2, -1, 0, 1, 1 << 32, Int.max_value()]
@@ -895,14 +836,6 @@ test "whatever fails then, the group is either gone or whole" with scenarios {
 
 // ## The first start
 
-// Returns each file in a folder, or none if there's no such folder.
-fn files_in(folder: Str) -> Map<Text, List<u8>>? {
-  scenarios.main_host().edit_disk(disk => {
-    if not disk.is_folder(folder) { return none }
-    disk.files.filter((path, _) => path.starts_with("{folder}/"))
-  })
-}
-
 // Expects a start to exit with 2, naming the folder and --new, and to change nothing.
 fn expect_refused(folder: Str, flags: Str = "") {
   before = files_in(folder)
@@ -913,7 +846,7 @@ fn expect_refused(folder: Str, flags: Str = "") {
 }
 
 test "only the first start takes --new, and it has to" with scenarios {
-  scenarios.run(main, autostart: false, () => {
+  with_machine(() => {
     expect_refused("fresh")
     expect files_in("fresh") is none
     scenarios.main_host().run_function(() => io.make_folders("fresh"))
@@ -948,7 +881,7 @@ test "only the first start takes --new, and it has to" with scenarios {
 
 test "once a first start is listening, a start without --new works" with scenarios {
   (folder, ending) = (each("data", "deep/in/fresh"), each(Ending.all))
-  scenarios.run(main, autostart: false, () => {
+  with_machine(() => {
     start_on(folder, ["--new"])
     stop(ending)
     start_on(folder)
@@ -957,7 +890,7 @@ test "once a first start is listening, a start without --new works" with scenari
 }
 
 test "that holds whatever fails during the first start" with scenarios {
-  scenarios.run(main, autostart: false, () => {
+  with_machine(() => {
     since = checkpoint()
     simulate(() => start_on("fresh", ["--new"]))
 
@@ -1197,21 +1130,9 @@ test "it gets them after a compaction too" (before: List<Step>, after: List<Step
   })
 }
 
-type ClockTick = Int where -3 <= it <= 5  // This and the next tick stand for themselves.
-
 // Drawn steps seldom land on the limit, so these report just past it, and then at it.
 fn reports_around(limit: ClockTick) -> List<Step> {
   [:register(0), :progress(0, limit + 1), :progress(0, limit)]
-}
-
-// Stops the server's clock halfway through the second that's five minutes before a tick, and
-// returns that second.
-fn stop_clock_before(tick: ClockTick) -> Int {
-  seconds = tick - 300
-  server = scenarios.main_host()
-  server.set_clock_speed(0)
-  server.move_clock(Duration.from_ms(seconds * 1_000 + 500 - checkpoint().at))
-  seconds
 }
 
 // The clock jumps either way, the server may restart, and then a client takes some steps.
@@ -1255,16 +1176,6 @@ const closing_steps: List<Step> = [
   :remove(1),
   :progress(0, 7),
 ] + List.filled_by(12, i => Step.read(i - 4))
-
-// Returns none if the client can't tell what became of its request.
-fn try_line(connection: Str, line: Str) -> Text? {
-  // A simulation may cancel this client's own write, and write_bytes then abandons the whole test.
-  reply = tasks.uncanceled(forever, () => write_bytes(connection, line, 60s))
-  text = reply.bytes().utf8_lossy()
-  if not reply.is_closed() and text != "" { return text }
-  close(connection)
-  if text is "" | "ERR unconfirmed\n" { none } else { text }
-}
 
 const timing: Timing = Timing { gaps: [0s, 0s, 1ms, 150ms] }
 
@@ -1675,7 +1586,7 @@ test "only 300 strangers are kept, the latest, and they never take a signed-in c
 
 test "each token works until it's taken out, and none is logged or saved" with scenarios {
   other_token = "fedcba9876543210fedcba9876543210"
-  scenarios.run(main, autostart: false, () => {
+  with_machine(() => {
     since = checkpoint()
     start([
       "TOKENS=ann:{token},bob:{other_token}",
@@ -1705,7 +1616,7 @@ type TokenPadding = Size where it <= 20_000
 test "any token that the server starts with signs in" (word: Text, padding: TokenPadding)
     with scenarios {
   drawn = "t{word}{"t".repeat(padding)}t"
-  scenarios.run(main, autostart: false, () => {
+  with_machine(() => {
     since = checkpoint()
     setting = "TOKENS=\{{json.encode(drawn)}:\"ann\"}"
     start_on("data", [setting, "--new"])
@@ -1731,7 +1642,7 @@ test "a bad TOKENS doesn't leave the server open" with scenarios {
     ("TOKENS=ann:", "127.0.0.1:8090"),
     ("TOKENS=", "0.0.0.0:8090"),  // In a scene, this unsets it.
   )
-  scenarios.run(main, autostart: false, () => {
+  with_machine(() => {
     since = checkpoint()
     start([setting, "--listen", address, "--data", "data", "--new"])
     expect since.exit_codes() == [2]
@@ -1740,7 +1651,7 @@ test "a bad TOKENS doesn't leave the server open" with scenarios {
 
 test "without TOKENS, it won't listen where other machines can connect" with scenarios {
   address = each("0.0.0.0:8090", ":8090", "[::]:8090", "10.1.2.3:8090")
-  scenarios.run(main, autostart: false, () => {
+  with_machine(() => {
     since = checkpoint()
     start(["--listen", address, "--data", "data", "--new"])
     expect since.exit_codes() == [2]
