@@ -230,25 +230,6 @@ test "every group is saved, even one that's empty or has no pipelines left" with
   })
 }
 
-test "nobody hears of a group before it's on disk" with scenarios {
-  (request, reply) = each(
-    ("GROUPS\n", "OK 2\nmain none\nrisk none\n"),
-    ("CREATE risk\n", "OK none\n"),
-    ("IN risk WATERMARK\n", "OK none\n"),
-    ("JOIN 1 ann risk score\n", "ERR early none risk\n"),
-  )
-  with_server(() => {
-    set_disk_fault(:slow(5s))
-    expect send("pipeline", "CREATE risk\n") == ""
-    expect send("client", request) == ""
-
-    set_disk_fault(:ok)
-    wait(10s)
-    expect send("pipeline", "") == "OK none\n"
-    expect send("client", "") == reply
-  })
-}
-
 test "an early join names its slowest group, or the first of a tie" with scenarios {
   with_server(() => {
     _ = ask("CREATE a\nCREATE b\nCREATE idle\nREGISTER p\nIN a REGISTER p\nIN b REGISTER p")
@@ -453,26 +434,6 @@ test "what was dropped never comes back, and a compaction takes it off the disk"
   })
 }
 
-test "nobody hears of a drop before it's on disk" with scenarios {
-  (request, reply) = each(
-    ("GROUPS\n", "OK 1\nmain none\n"),
-    ("DROP risk\n", "ERR unknown_group\n"),
-    ("IN risk WATERMARK\n", "ERR unknown_group\n"),
-    ("JOIN 1 ann risk score\n", "ERR unknown_group\n"),
-  )
-  with_server(() => {
-    _ = ask("CREATE risk")
-    set_disk_fault(:slow(5s))
-    expect send("operator", "DROP risk\n") == ""
-    expect send("client", request) == ""
-
-    set_disk_fault(:ok)
-    wait(10s)
-    expect send("operator", "") == "OK\n"
-    expect send("client", "") == reply
-  })
-}
-
 test "groups that are freed in many parts are dropped at once, among other requests"
     with scenarios {
   ending = each(Ending.all)
@@ -523,6 +484,19 @@ test "values, ties, progress and the watermark survive a restart" with scenarios
   })
 }
 
+// One client makes a change on a slow disk, and another then sends a request that would show it.
+// Neither may hear anything until the disk has caught up.
+fn expect_silence_until_saved(change: Str, change_reply: Str, request: Str, reply: Str) {
+  set_disk_fault(:slow(5s))
+  expect send("changer", change) == ""
+  expect send("client", request) == ""
+
+  set_disk_fault(:ok)
+  wait(10s)
+  expect send("changer", "") == change_reply
+  expect send("client", "") == reply
+}
+
 test "nobody hears of a watermark before it's on disk" with scenarios {
   (request, reply) = each(
     ("READ 10 ann plan\n", "OK 1\nann plan none\n"),
@@ -537,14 +511,7 @@ test "nobody hears of a watermark before it's on disk" with scenarios {
   )
   with_server(() => {
     _ = ask("REGISTER p")
-    set_disk_fault(:slow(5s))
-    expect send("pipeline", "PROGRESS p 10\n") == ""
-    expect send("client", request) == ""
-
-    set_disk_fault(:ok)
-    wait(10s)
-    expect send("pipeline", "") == "OK 10\n"
-    expect send("client", "") == reply
+    expect_silence_until_saved("PROGRESS p 10\n", "OK 10\n", request, reply)
   })
 }
 
@@ -558,14 +525,30 @@ test "nobody hears that a pipeline has joined or left before that's on disk" wit
   )
   with_server(() => {
     _ = ask("REGISTER p")
-    set_disk_fault(:slow(5s))
-    expect send("pipeline", change) == ""
-    expect send("client", request) == ""
+    expect_silence_until_saved(change, "OK none\n", request, reply)
+  })
+}
 
-    set_disk_fault(:ok)
-    wait(10s)
-    expect send("pipeline", "") == "OK none\n"
-    expect send("client", "") == reply
+test "nobody hears of a group before it's on disk" with scenarios {
+  (request, reply) = each(
+    ("GROUPS\n", "OK 2\nmain none\nrisk none\n"),
+    ("CREATE risk\n", "OK none\n"),
+    ("IN risk WATERMARK\n", "OK none\n"),
+    ("JOIN 1 ann risk score\n", "ERR early none risk\n"),
+  )
+  with_server(() => expect_silence_until_saved("CREATE risk\n", "OK none\n", request, reply))
+}
+
+test "nobody hears of a drop before it's on disk" with scenarios {
+  (request, reply) = each(
+    ("GROUPS\n", "OK 1\nmain none\n"),
+    ("DROP risk\n", "ERR unknown_group\n"),
+    ("IN risk WATERMARK\n", "ERR unknown_group\n"),
+    ("JOIN 1 ann risk score\n", "ERR unknown_group\n"),
+  )
+  with_server(() => {
+    _ = ask("CREATE risk")
+    expect_silence_until_saved("DROP risk\n", "OK\n", request, reply)
   })
 }
 
@@ -573,9 +556,7 @@ test "on a full disk reads go on, and a failed write stops the progress behind i
   with_server(() => {
     _ = ask("REGISTER p\nWRITE ann plan 5 free\nPROGRESS p 10")
     set_disk_fault(:full)
-    reply = write_bytes("pipeline", "WRITE ann plan 15 gold\nWATERMARK\nPROGRESS p 20\n", 1s)
-    expect reply.bytes() == "ERR full\n"
-    expect reply.is_closed()
+    expect_closed("WRITE ann plan 15 gold\nWATERMARK\nPROGRESS p 20", "ERR full")
     expect ask("READ 10 ann plan") == "OK 1\nann plan 5 free"
 
     set_disk_fault(:ok)
@@ -607,9 +588,7 @@ test "a change that can't be synced isn't confirmed" with scenarios {
   with_server(() => {
     _ = ask("REGISTER p")
     set_disk_fault(:error)
-    reply = write_bytes("pipeline", "PROGRESS p 10\n", 5s)
-    expect reply.bytes() == "ERR unconfirmed\n"
-    expect reply.is_closed()
+    expect_closed("PROGRESS p 10", "ERR unconfirmed", timeout: 5s)
 
     set_disk_fault(:ok)
     wait(5s)
@@ -1414,18 +1393,14 @@ test "so does a reload, whatever fails" with scenarios {
 
 test "a bad line closes the connection, and the lines after it aren't run" with scenarios {
   with_server(() => {
-    reply = write_bytes("stranger", "WATERMARK\nHELLO\nREGISTER clicks\n", 1s)
-    expect reply.bytes() == "OK none\nERR bad_request\n"
-    expect reply.is_closed()
+    expect_closed("WATERMARK\nHELLO\nREGISTER clicks", "OK none\nERR bad_request")
     expect ask("PIPELINES") == "OK 0"
   })
 }
 
 test "a line that's too long closes the connection, after the earlier replies" with scenarios {
   with_server(() => {
-    reply = write_bytes("pipeline", "REGISTER p\n{"x".repeat((1 << 20) + 1)}\nREMOVE p\n", 1s)
-    expect reply.bytes() == "OK none\nERR too_long\n"
-    expect reply.is_closed()
+    expect_closed("REGISTER p\n{"x".repeat((1 << 20) + 1)}\nREMOVE p", "OK none\nERR too_long")
     expect ask("PIPELINES") == "OK 1\np none"
   })
 }
@@ -1506,9 +1481,7 @@ test "with TOKENS set, nothing is run before a client signs in" with scenarios {
   )
   with_server(() => {
     start(["TOKENS=ann:{token}"])
-    reply = write_bytes("stranger", "{first_line}\nREGISTER p\n", 5s)
-    expect reply.bytes() == "ERR denied\n"
-    expect reply.is_closed()
+    expect_closed("{first_line}\nREGISTER p", "ERR denied", timeout: 5s)
     expect ask("AUTH {token}\nPIPELINES") == "OK\nOK 0"
   })
 }
@@ -1537,9 +1510,7 @@ test "a stranger learns nothing of what's stored, or of how close a guess was" w
     _ = ask("AUTH {token}\nREGISTER p\nWRITE ann plan 5 free\nPROGRESS p 10")
 
     // Neither another client's sign-in nor a second try lets it in.
-    reply = write_bytes("stranger", "{first_line}\nAUTH {token}\nREAD 10 ann plan\n", 5s)
-    expect reply.bytes() == "ERR denied\n"
-    expect reply.is_closed()
+    expect_closed("{first_line}\nAUTH {token}\nREAD 10 ann plan", "ERR denied", timeout: 5s)
     expect ask("PIPELINES") == "OK 1\np 10"
   })
 }

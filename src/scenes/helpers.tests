@@ -52,8 +52,8 @@ pub fn send(connection: Str, text: Str) -> Text {
 pub fn ask(request: Str) -> Text { send("client", "{request}\n").trim_suffix("\n") }
 
 // Sends lines on a new connection, and expects just this reply before it's closed.
-pub fn expect_closed(lines: Str, reply: Str) {
-  received = write_bytes("doomed", "{lines}\n", 1s)
+pub fn expect_closed(lines: Str, reply: Str, timeout: Duration = 1s) {
+  received = write_bytes("doomed", "{lines}\n", timeout)
   expect received.bytes().utf8_lossy() == "{reply}\n"
   expect received.is_closed()
   close("doomed")
