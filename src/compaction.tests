@@ -47,9 +47,8 @@ test "a compaction and the changes made during it rebuild the state" (
   during: List<List<Step>>,
 ) {
   var state = State.new()
-  opening = ([Step.register(0)] + before).map(step => GroupStep.plain(step))
-  _ = run_updates(edit state, updates_in(opening))
-  expect_rebuilt(state, during.map(steps => updates_in(steps.map(step => GroupStep.plain(step)))))
+  _ = run_updates(edit state, updates_in(model.plain([Step.register(0)] + before)))
+  expect_rebuilt(state, during.map(steps => updates_in(model.plain(steps))))
 }
 
 test "they do with several groups, which may be created or dropped meanwhile" (

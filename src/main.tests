@@ -10,7 +10,7 @@ import server/scenarios {
   write_bytes_until, write_file,
 }
 import server/wal
-import ./model { GroupId, GroupsModel, GroupStep, Model, Step }
+import ./model { GroupId, GroupsModel, GroupStep, Model, plain, Step }
 import ./records
 import ./scenes/helpers {
   ask, ClockTick, compact, Ending, expect_closed, files_in, restart, send, start_on, stop,
@@ -1158,65 +1158,88 @@ const closing_steps: List<Step> = [
 
 const timing: Timing = Timing { gaps: [0s, 0s, 1ms, 150ms] }
 
-fn run_client(name: Str, steps: [Step]) -> List<Call<Step, Text>> {
+fn run_client(name: Str, steps: [GroupStep]) -> List<Call<GroupStep, Text>> {
   steps.map(
     step => concurrency_check.call_or_unknown(step, timing, it => try_line(name, it.line()))
   )
 }
 
-fn run_clients(scripts: [List<Step>]) -> List<List<Call<Step, Text>>> {
+fn run_clients(scripts: [List<GroupStep>]) -> List<List<Call<GroupStep, Text>>> {
   tasks.map_index(scripts.size, i => run_client("racer {i}", scripts[i]))
 }
 
 // These two replies promise that nothing was done.
 fn is_disk_failure(reply: Str) -> Bool { reply is "ERR full\n" | "ERR unavailable\n" }
 
-fn fits(edit model: Model, call: Call<Step, Text>) -> Bool {
+fn fits(edit groups: GroupsModel, call: Call<GroupStep, Text>) -> Bool {
   if call.result is some(reply) and is_disk_failure(reply) { return true }
-  model.run(call.request) == call.result
+  groups.run(call.request) == call.result
 }
 
-fn expect_some_order(take calls: List<List<Call<Step, Text>>>, clock: Int? = none) {
-  expect concurrency_check.find_violation(Model { clock }, concurrency_check.merge(calls), fits)
-    is none
+fn expect_some_order(take calls: List<List<Call<GroupStep, Text>>>, clock: Int? = none) {
+  empty = GroupsModel { groups: Map.of_pairs([(GroupId.main, Model { clock })]) }
+  expect concurrency_check.find_violation(empty, concurrency_check.merge(calls), fits) is none
+}
+
+// One client takes the opening steps, then a client for each script runs at once, and then one
+// takes the closing steps.
+data Race { opening: List<GroupStep>, scripts: List<List<GroupStep>>, closing: List<GroupStep> }
+
+// Nothing fails, so every request has to be answered.
+fn Race.expect_order_on_slow_disk(self, clock: Int? = none) {
+  opening = run_client("opener", @opening)
+  set_disk_fault(:slow(20ms))
+  racing = run_clients(@scripts)
+  calls = [opening] + racing + [run_client("closer", @closing)]
+  expect calls.all(
+    made => made.all(call => call.result is some(reply) and not is_disk_failure(reply))
+  )
+  expect_some_order(calls, clock)
+}
+
+// Anything may fail during the scripts. A client then asks the questions, and what it's told has to
+// outlast one more power failure.
+fn Race.expect_order_whatever_fails(self, questions: [GroupStep]) {
+  opening = run_client("opener", @opening)
+  racing = simulate(() => run_clients(@scripts))
+  told = run_client("reader", questions)
+  power_loss()
+  start_on("data")
+  closing = run_client("closer", @closing)
+  expect closing.all(call => call.result is not none)
+  expect_some_order([opening] + racing + [told, closing])
 }
 
 test "overlapping requests fit some one-at-a-time order" (scripts: [[Step; 4]; 3], tick: ClockTick)
     with scenarios {
   has_option = each(false, true)
+  reporters: List<List<GroupStep>> = if has_option { [plain(reports_around(tick))] } else { [] }
+  race = Race {
+    opening: plain([:register(0)]),
+    scripts: scripts.map(script => plain(script)) + reporters,
+    closing: plain(closing_steps),
+  }
+
   with_server(() => {
     clock: Int? = if has_option { stop_clock_before(tick) } else { none }
     if has_option { start_on("data", ["--clock", "s"]) }
-    opening = run_client("opener", [:register(0)])
-    set_disk_fault(:slow(20ms))
-    reporters: List<List<Step>> = if has_option { [reports_around(tick)] } else { [] }
-    racing = run_clients(scripts.map(script => copy script[..]) + reporters)
-    calls = [opening] + racing + [run_client("closer", closing_steps)]
-    expect calls.all(
-      made => made.all(call => call.result is some(reply) and not is_disk_failure(reply))
-    )
-    expect_some_order(calls, clock)
+    race.expect_order_on_slow_disk(clock)
   })
 }
 
 test "they still do if the server crashes, the power fails or the disk does" with scenarios {
-  with_server(() => {
-    opening =
-      run_client("opener", [:register(0), :register(1), :write(0, 0, 1, 10), :progress(1, 4)])
-    racing = simulate(() => run_clients([
-      [:write(0, 0, 2, 20), :progress(0, 2), :remove(0)],
-      [:write(0, 0, 2, 21), :write(0, 1, 4, 40)],
-      [:read(2), :read(2), :read(4)],
-      [:pipelines, :progress(0, 1), :pipelines],
-    ]))
+  race = Race {
+    opening: plain([:register(0), :register(1), :write(0, 0, 1, 10), :progress(1, 4)]),
+    scripts: [
+      plain([:write(0, 0, 2, 20), :progress(0, 2), :remove(0)]),
+      plain([:write(0, 0, 2, 21), :write(0, 1, 4, 40)]),
+      plain([:read(2), :read(2), :read(4)]),
+      plain([:pipelines, :progress(0, 1), :pipelines]),
+    ],
+    closing: plain(closing_steps),
+  }
 
-    // What a client has been told has to outlast one more power failure.
-    middle = run_client("client", [:watermark, :pipelines, :read(2)])
-    restart(:power_failure)
-    closing = run_client("closer", closing_steps)
-    expect closing.all(call => call.result is not none)
-    expect_some_order([opening] + racing + [middle, closing])
-  })
+  with_server(() => race.expect_order_whatever_fails(plain([:watermark, :pipelines, :read(2)])))
 }
 
 // ## Groups against the model
@@ -1285,29 +1308,6 @@ test "they get them from a start that's short of memory, and so packs its data" 
   })
 }
 
-fn run_group_client(name: Str, steps: [GroupStep]) -> List<Call<GroupStep, Text>> {
-  steps.map(
-    step => concurrency_check.call_or_unknown(step, timing, it => try_line(name, it.line()))
-  )
-}
-
-fn run_group_clients(scripts: [List<GroupStep>]) -> List<List<Call<GroupStep, Text>>> {
-  tasks.map_index(scripts.size, i => run_group_client("racer {i}", scripts[i]))
-}
-
-fn fits_groups(edit groups: GroupsModel, call: Call<GroupStep, Text>) -> Bool {
-  if call.result is some(reply) and is_disk_failure(reply) { return true }
-  groups.run(call.request) == call.result
-}
-
-fn expect_some_group_order(take calls: List<List<Call<GroupStep, Text>>>) {
-  expect concurrency_check.find_violation(
-    GroupsModel {},
-    concurrency_check.merge(calls),
-    fits_groups,
-  ) is none
-}
-
 // A backfill, and the training job that's waiting for it.
 const backfill_scripts: List<List<GroupStep>> = [
   [
@@ -1322,30 +1322,24 @@ const backfill_scripts: List<List<GroupStep>> = [
 test "overlapping requests fit some one-at-a-time order across groups" (
   scripts: [[GroupStep; 4]; 2],
 ) with scenarios {
-  with_server(() => {
-    opening = run_group_client("opener", model.opening_group_steps)
-    set_disk_fault(:slow(20ms))
-    racing = run_group_clients(scripts.map(script => copy script[..]) + backfill_scripts)
-    calls = [opening] + racing + [run_group_client("closer", closing_group_steps())]
-    expect calls.all(
-      made => made.all(call => call.result is some(reply) and not is_disk_failure(reply))
-    )
-    expect_some_group_order(calls)
-  })
+  race = Race {
+    opening: model.opening_group_steps,
+    scripts: scripts.map(script => copy script[..]) + backfill_scripts,
+    closing: closing_group_steps(),
+  }
+
+  with_server(() => race.expect_order_on_slow_disk())
 }
 
 test "a backfill fits one too, whatever fails" with scenarios {
-  with_server(() => {
-    opening = run_group_client("opener", model.opening_group_steps)
-    rival: List<GroupStep> = [:inside(:geo, :write(0, 1, -4, 11)), :create(:geo), :groups]
-    racing = simulate(() => run_group_clients(backfill_scripts + [rival]))
-    middle = run_group_client("reader", [:groups, :join(-4, :geo, :main, none)])
-    power_loss()
-    start_on("data")
-    closing = run_group_client("closer", closing_group_steps())
-    expect closing.all(call => call.result is not none)
-    expect_some_group_order([opening] + racing + [middle, closing])
-  })
+  rival: List<GroupStep> = [:inside(:geo, :write(0, 1, -4, 11)), :create(:geo), :groups]
+  race = Race {
+    opening: model.opening_group_steps,
+    scripts: backfill_scripts + [rival],
+    closing: closing_group_steps(),
+  }
+
+  with_server(() => race.expect_order_whatever_fails([:groups, :join(-4, :geo, :main, none)]))
 }
 
 // A first load of Geo, which hasn't reported any progress.
@@ -1364,29 +1358,23 @@ const reload_scripts: List<List<GroupStep>> = [
 
 test "a drop fits one as it races with a report that would seal its group" (script: [GroupStep; 3])
     with scenarios {
-  with_server(() => {
-    opening = run_group_client("opener", model.opening_group_steps + botched_steps)
-    set_disk_fault(:slow(20ms))
-    racing = run_group_clients([copy script[..]] + reload_scripts)
-    calls = [opening] + racing + [run_group_client("closer", closing_group_steps())]
-    expect calls.all(
-      made => made.all(call => call.result is some(reply) and not is_disk_failure(reply))
-    )
-    expect_some_group_order(calls)
-  })
+  race = Race {
+    opening: model.opening_group_steps + botched_steps,
+    scripts: [copy script[..]] + reload_scripts,
+    closing: closing_group_steps(),
+  }
+
+  with_server(() => race.expect_order_on_slow_disk())
 }
 
 test "so does a reload, whatever fails" with scenarios {
-  with_server(() => {
-    opening = run_group_client("opener", model.opening_group_steps + botched_steps)
-    racing = simulate(() => run_group_clients(reload_scripts))
-    middle = run_group_client("reader", [:groups, :inside(:geo, :pipelines)])
-    power_loss()
-    start_on("data")
-    closing = run_group_client("closer", closing_group_steps())
-    expect closing.all(call => call.result is not none)
-    expect_some_group_order([opening] + racing + [middle, closing])
-  })
+  race = Race {
+    opening: model.opening_group_steps + botched_steps,
+    scripts: reload_scripts,
+    closing: closing_group_steps(),
+  }
+
+  with_server(() => race.expect_order_whatever_fails([:groups, :inside(:geo, :pipelines)]))
 }
 
 // ## Connections

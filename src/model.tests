@@ -151,6 +151,9 @@ pub type GroupStep =
   | join(time: Tick, first: GroupId, second: GroupId?, third: GroupId?)
   | groups
 
+// The same steps, as a client that knows of no groups sends them.
+pub fn plain(steps: [Step]) -> List<GroupStep> { steps.map(step => GroupStep.plain(step)) }
+
 // The pairs of a join differ in their features, so that a mix-up shows.
 fn pairs_of(first: GroupId, second: GroupId?, third: GroupId?) -> List<(GroupId, List<Id>)> {
   var pairs: List<(GroupId, List<Id>)> = [(first, [0, 1])]
