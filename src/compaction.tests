@@ -51,7 +51,7 @@ test "a compaction and the changes made during it rebuild the state" (
   expect_rebuilt(state, during.map(steps => updates_in(model.plain(steps))))
 }
 
-test "they do with several groups, which may be created or dropped meanwhile" (
+test "a compaction rebuilds several groups, which may be created or dropped during it" (
   before: List<GroupStep>,
   during: [[GroupStep; 3]; 12],
 ) {

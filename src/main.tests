@@ -158,7 +158,7 @@ test "--clock refuses progress over five minutes ahead, and judges nothing else"
   })
 }
 
-test "it refuses a first report too, and one that wouldn't move the watermark" with scenarios {
+test "--clock judges a first report, and one that wouldn't move the watermark" with scenarios {
   (unit, latest) = each(("us", 1_798_761_900_000_000), ("ns", 1_798_761_900_000_000_000))
   with_machine_in_2027(() => {
     start_on("other", ["--new", "--clock", unit])
@@ -168,7 +168,7 @@ test "it refuses a first report too, and one that wouldn't move the watermark" w
   })
 }
 
-test "any other unit is a bad setting, and begins no log" with scenarios {
+test "an unknown unit for --clock is a bad setting, and begins no log" with scenarios {
   unit = each("days", "m", "MS", "''", "")
   with_server(() => {
     send_sigterm()
@@ -770,7 +770,7 @@ test "a compaction goes on past a group that's dropped during it" with scenarios
   })
 }
 
-test "it's given up if a restart wouldn't have room for that group too, and is made later"
+test "a compaction is put off if a restart would lack room for a group dropped during it"
     with scenarios {
   is_dropped_meanwhile = each(false, true)
   with_server(() => {
@@ -794,7 +794,7 @@ test "it's given up if a restart wouldn't have room for that group too, and is m
 }
 
 // The compaction leaves out the group's values, so it mustn't outlast a drop that's lost.
-test "whatever fails then, the group is either gone or whole" with scenarios {
+test "a group that's dropped during a compaction is gone or whole, whatever fails" with scenarios {
   set_time_limit(120s)
   with_server(() => {
     stall_compaction()
@@ -868,7 +868,7 @@ test "once a first start is listening, a start without --new works" with scenari
   })
 }
 
-test "that holds whatever fails during the first start" with scenarios {
+test "a first start that gets to listen leaves a log that opens, whatever fails" with scenarios {
   with_machine(() => {
     since = checkpoint()
     simulate(() => start_on("fresh", ["--new"]))
@@ -910,7 +910,7 @@ test "--new leaves any log as it is, even a damaged one" (
 
 // ## Refusing to start
 
-test "it won't start on a mistyped folder, or on the empty one that a missing mount leaves"
+test "the server won't start on a mistyped folder, or the empty one that a missing mount leaves"
     with scenarios {
   folder = each("dtaa", "mount")
   with_server(() => {
@@ -946,7 +946,7 @@ fn reduce_file(path: Str, remains: Remains) {
   }
 }
 
-test "whatever is left of the log, it gives the same answer or doesn't start" (
+test "whatever is left of the log, the server gives the same answer or doesn't start" (
   earlier_ending: Ending?,
   ending: Ending,
   first: Remains,
@@ -980,7 +980,7 @@ test "whatever is left of the log, it gives the same answer or doesn't start" (
   })
 }
 
-test "it won't start on the most that the library would begin a new log over" with scenarios {
+test "the server won't start on a blank log, which the library would begin again" with scenarios {
   (path, contents) = each(
     ("data/changes.0", "\u{0}".repeat(16)),
     ("data/changes.1", "\u{0}".repeat(16)),
@@ -1009,7 +1009,7 @@ fn write_record(time: Time, value: Value) -> List<u8> {
   records.encode(:change("main", :write(cell, Version { time, value })))
 }
 
-test "it won't start if a logged change breaks the rules, or can't be read" with scenarios {
+test "the server won't start if a logged change breaks the rules, or can't be read" with scenarios {
   bad_record = each(
     write_record(10, "late"),
     records.encode(:change("main", :progress("unknown", 20))),
@@ -1042,7 +1042,7 @@ test "it won't start if a logged change breaks the rules, or can't be read" with
 
 type Damage = changed_byte | cut_short
 
-test "it won't start on a damaged log, and does once that's restored" with scenarios {
+test "the server won't start on a damaged log, and does once that's restored" with scenarios {
   damage = each(Damage.all)
   with_server(() => {
     _ = ask("REGISTER p\nWRITE ann plan 5 free")
@@ -1095,7 +1095,10 @@ test "one client gets the model's replies, before and after a restart" (
   })
 }
 
-test "it gets them after a compaction too" (before: List<Step>, after: List<Step>) with scenarios {
+test "one client gets the model's replies, before and after a compaction" (
+  before: List<Step>,
+  after: List<Step>,
+) with scenarios {
   with_server(() => {
     var model = Model {}
     _ = ask("REGISTER departed\nREMOVE departed")
@@ -1117,8 +1120,9 @@ fn reports_around(limit: ClockTick) -> List<Step> {
 // The clock jumps either way, the server may restart, and then a client takes some steps.
 data Round { clock: ClockTick, ending: Ending?, gives_option: Bool, steps: [Step; 4] }
 
-test "it gets them whatever the clock does, and as --clock comes and goes" (rounds: [Round; 4])
-    with scenarios {
+test "one client gets the model's replies as the clock jumps, and --clock comes and goes" (
+  rounds: [Round; 4],
+) with scenarios {
   with_server(() => {
     var model = Model {}, has_option = true
     start_on("data", ["--clock", "s"])
@@ -1227,7 +1231,7 @@ test "overlapping requests fit some one-at-a-time order" (scripts: [[Step; 4]; 3
   })
 }
 
-test "they still do if the server crashes, the power fails or the disk does" with scenarios {
+test "overlapping requests fit some one-at-a-time order, whatever fails" with scenarios {
   race = Race {
     opening: plain([:register(0), :register(1), :write(0, 0, 1, 10), :progress(1, 4)]),
     scripts: [
@@ -1284,7 +1288,7 @@ test "groups get the model's replies, across a compaction and a restart" (
   })
 }
 
-test "they get them from a start that's short of memory, and so packs its data" (
+test "groups get the model's replies after a start that's short of memory packs its data" (
   before: [GroupStep; 20],
   ending: Ending,
   has_disk_room: Bool,
@@ -1331,7 +1335,7 @@ test "overlapping requests fit some one-at-a-time order across groups" (
   with_server(() => race.expect_order_on_slow_disk())
 }
 
-test "a backfill fits one too, whatever fails" with scenarios {
+test "a backfill and its readers fit some one-at-a-time order, whatever fails" with scenarios {
   rival: List<GroupStep> = [:inside(:geo, :write(0, 1, -4, 11)), :create(:geo), :groups]
   race = Race {
     opening: model.opening_group_steps,
@@ -1356,8 +1360,9 @@ const reload_scripts: List<List<GroupStep>> = [
   [GroupStep.join(-4, :main, :geo, none), :groups, :join(-4, :main, :geo, none)],
 ]
 
-test "a drop fits one as it races with a report that would seal its group" (script: [GroupStep; 3])
-    with scenarios {
+test "a drop and a report that would seal its group fit some one-at-a-time order" (
+  script: [GroupStep; 3],
+) with scenarios {
   race = Race {
     opening: model.opening_group_steps + botched_steps,
     scripts: [copy script[..]] + reload_scripts,
@@ -1367,7 +1372,7 @@ test "a drop fits one as it races with a report that would seal its group" (scri
   with_server(() => race.expect_order_on_slow_disk())
 }
 
-test "so does a reload, whatever fails" with scenarios {
+test "dropping and reloading a group fits some one-at-a-time order, whatever fails" with scenarios {
   race = Race {
     opening: model.opening_group_steps + botched_steps,
     scripts: reload_scripts,

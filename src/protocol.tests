@@ -55,7 +55,7 @@ test "IN takes each request that belongs to a group, and IN main is the same as 
   expect parse("IN risk {request}") is some(parsed) and parsed != parse(request)
 }
 
-test "IN takes no other" {
+test "IN takes no request that doesn't belong to a group" {
   request = each(
     "",
     "IN main WATERMARK",
@@ -69,7 +69,7 @@ test "IN takes no other" {
   expect parse("IN {each("main", "risk")} {request}") is none
 }
 
-test "a group's name is like any other" {
+test "a group's name has the same limits as any other name" {
   expect parse("CREATE {"n".repeat(256)}") is not none
   expect parse("DROP {"n".repeat(256)}") == :update(:drop("n".repeat(256)))
   expect parse("IN IN WATERMARK") == :watermark("IN")
