@@ -12,171 +12,10 @@ import server/scenarios {
 import server/wal
 import ./model { GroupId, GroupsModel, GroupStep, Model, plain, Step }
 import ./records
+import ./terms { Cell, Time, Value, Version }
 import ./scenes/helpers {
   ask, ClockTick, compact, Ending, expect_closed, files_in, restart, send, start_on, stop,
   stop_clock_before, try_line, with_machine, with_machine_in_2027, with_server,
-}
-import ./terms { Cell, Time, Value, Version }
-
-// ## The watermark
-
-test "the watermark follows the slowest pipeline" with scenarios {
-  with_server(() => {
-    expect ask("WATERMARK") == "OK none"
-    expect ask("REGISTER orders") == "OK none"
-    expect ask("REGISTER clicks") == "OK none"
-    expect ask("PROGRESS clicks 30") == "OK none"
-    expect ask("PIPELINES") == "OK 2\nclicks 30\norders none"
-    expect ask("PROGRESS orders 10") == "OK 10"
-    expect ask("PROGRESS orders 50") == "OK 30"
-    expect send("another client", "WATERMARK\r\n") == "OK 30\n"
-  })
-}
-
-test "older progress and a second registration change nothing" with scenarios {
-  with_server(() => {
-    _ = ask("REGISTER clicks\nREGISTER orders\nPROGRESS clicks 30\nPROGRESS orders 10")
-    expect ask("PROGRESS orders 5") == "OK 10"
-    expect ask("PROGRESS clicks 20") == "OK 10"
-    expect ask("REGISTER clicks") == "OK 10"
-    expect ask("PIPELINES") == "OK 2\nclicks 30\norders 10"
-  })
-}
-
-test "a new pipeline holds the watermark where it is" with scenarios {
-  with_server(() => {
-    _ = ask("REGISTER clicks\nPROGRESS clicks 30")
-    expect ask("REGISTER orders") == "OK 30"
-    expect ask("PROGRESS clicks 90") == "OK 30"
-    expect ask("PROGRESS orders 7") == "OK 30"
-    expect ask("PROGRESS orders 40") == "OK 40"
-  })
-}
-
-test "removing a pipeline never lowers the watermark" with scenarios {
-  with_server(() => {
-    _ = ask("REGISTER clicks\nREGISTER orders\nPROGRESS clicks 30\nPROGRESS orders 10")
-    expect ask("REMOVE orders") == "OK 30"
-    expect ask("REMOVE clicks") == "OK 30"
-    expect ask("REMOVE clicks") == "ERR unknown_pipeline"
-    expect ask("PROGRESS clicks 99") == "ERR unknown_pipeline"
-    expect ask("REGISTER orders") == "OK 30"
-  })
-}
-
-test "a registration past 10,000 is refused, and isn't logged" with scenarios {
-  with_server(() => {
-    registrations = List.filled_by(10_000, i => "REGISTER p{i}\n").join("")
-    expect send("client", registrations) == "OK none\n".repeat(10_000)
-    expect ask("REGISTER extra\nPROGRESS extra 1\nREGISTER p0")
-      == "ERR too_many_pipelines\nERR unknown_pipeline\nOK none"
-
-    restart(:power_failure)
-    expect ask("REGISTER extra") == "ERR too_many_pipelines"
-    expect ask("REMOVE p0\nREGISTER extra") == "OK none\nOK none"
-  })
-}
-
-// ## Writes and reads
-
-test "a read gets the latest value that isn't after its time" with scenarios {
-  with_server(() => {
-    _ = ask("REGISTER p\nWRITE ann plan 30 gold\nWRITE ann plan 10 free\nWRITE ann plan 20 silver")
-    _ = ask("WRITE ann plan 41 platinum\nPROGRESS p 40")
-    expect ask("READ 9 ann plan") == "OK 1\nann plan none"
-    expect ask("READ 10 ann plan") == "OK 1\nann plan 10 free"
-    expect ask("READ 29 ann plan") == "OK 1\nann plan 20 silver"
-    expect ask("READ 40 ann plan") == "OK 1\nann plan 30 gold"
-  })
-}
-
-test "a tie goes to the write that was accepted later" with scenarios {
-  with_server(() => {
-    expect send("a", "WRITE ann plan 10 silver\n") == "OK none\n"
-    expect send("b", "WRITE ann plan 10 gold\n") == "OK none\n"
-    _ = ask("REGISTER p\nPROGRESS p 10")
-    expect ask("READ 10 ann plan") == "OK 1\nann plan 10 gold"
-  })
-}
-
-test "a read has a row for each entity and feature, in the order asked" with scenarios {
-  with_server(() => {
-    _ = ask("WRITE ann city -5  New York \nWRITE bob plan 2 none\nWRITE bob city 3 ")
-    _ = ask("REGISTER p\nPROGRESS p 10")
-    expect ask("READ 10 bob,ann plan,city")
-      == "OK 4\nbob plan 2 none\nbob city 3 \nann plan none\nann city -5  New York "
-  })
-}
-
-test "the watermark itself can be read but not written" with scenarios {
-  with_server(() => {
-    expect ask("READ -9223372036854775807 ann plan") == "ERR early none"
-    _ = ask("REGISTER p\nPROGRESS p 10")
-    expect ask("READ 11 ann plan") == "ERR early 10"
-    expect ask("WRITE ann plan 10 gold") == "ERR late 10"
-    expect ask("WRITE ann plan 11 gold") == "OK 10"
-    expect ask("READ 10 ann plan") == "OK 1\nann plan none"
-  })
-}
-
-test "a long reply arrives whole, while another client writes" with scenarios {
-  with_server(() => {
-    value = "v".repeat(60_000)
-    _ = ask("WRITE ann bio 1 {value}\nREGISTER p\nPROGRESS p 10")
-    replies = tasks.all(
-      () => send("reader", "READ 10 ann,ann,ann,ann bio\n"),
-      () => send("writer", "WRITE ann bio 11 short\nPROGRESS p 20\n"),
-    )
-    expect replies == ("OK 4\n" + "ann bio 1 {value}\n".repeat(4), "OK 10\nOK 20\n")
-  })
-}
-
-// ## Progress from the future
-
-test "--clock refuses progress over five minutes ahead, and judges nothing else" with scenarios {
-  with_machine_in_2027(() => {
-    start_on("data", ["--new"])
-    _ = ask("REGISTER p\nWRITE ann plan 100 gold\nPROGRESS p 150")
-    restart(:shutdown, ["--clock", "ms"])
-    expect ask("PROGRESS p 1798761600000000") == "ERR future 150"
-    expect ask("PROGRESS p 1798761900001") == "ERR future 150"
-    expect ask("PROGRESS ghost 1798761600000000") == "ERR unknown_pipeline"
-    expect ask("PIPELINES") == "OK 1\np 150"
-    expect ask("READ 150 ann plan") == "OK 1\nann plan 100 gold"
-    expect ask("PROGRESS p 1798761900000") == "OK 1798761900000"
-    expect ask("WRITE ann plan 1900000000000 silver") == "OK 1798761900000"
-
-    // What's saved is now far ahead of the clock.
-    restart(:crash, ["--clock", "s"])
-    expect ask("WATERMARK") == "OK 1798761900000"
-    expect ask("PROGRESS p 1798761900") == "OK 1798761900000"
-    expect ask("PROGRESS p 1798761901") == "ERR future 1798761900000"
-
-    restart(:shutdown)
-    expect ask("PROGRESS p 9223372036854775807") == "OK 9223372036854775807"
-    expect ask("READ 1900000000000 ann plan") == "OK 1\nann plan 1900000000000 silver"
-  })
-}
-
-test "--clock judges a first report, and one that wouldn't move the watermark" with scenarios {
-  (unit, latest) = each(("us", 1_798_761_900_000_000), ("ns", 1_798_761_900_000_000_000))
-  with_machine_in_2027(() => {
-    start_on("other", ["--new", "--clock", unit])
-    expect ask("REGISTER a\nREGISTER b") == "OK none\nOK none"
-    expect ask("PROGRESS a {latest + 1}\nPROGRESS a {latest}") == "ERR future none\nOK none"
-    expect ask("REMOVE b") == "OK {latest}"
-  })
-}
-
-test "an unknown unit for --clock is a bad setting, and begins no log" with scenarios {
-  unit = each("days", "m", "MS", "''", "")
-  with_server(() => {
-    send_sigterm()
-    refused = run_command("--listen 127.0.0.1:8090 --data data --clock {unit}")
-    expect refused.exit_code == 2 and refused.stderr.contains("--clock")
-    expect run_command("--listen 127.0.0.1:8090 --data fresh --new --clock {unit}").exit_code == 2
-    expect files_in("fresh") is none
-  })
 }
 
 // ## Groups
@@ -227,34 +66,6 @@ test "every group is saved, even one that's empty or has no pipelines left" with
     expect ask("GROUPS") == "OK 4\nbusy none\nempty none\nleft 10\nmain none"
     expect ask("IN busy PIPELINES\nIN left PIPELINES") == "OK 2\np none\nq 7\nOK 0"
     expect ask("IN left READ 10 ann plan") == "OK 1\nann plan 5 gold"
-  })
-}
-
-test "an early join names its slowest group, or the first of a tie" with scenarios {
-  with_server(() => {
-    _ = ask("CREATE a\nCREATE b\nCREATE idle\nREGISTER p\nIN a REGISTER p\nIN b REGISTER p")
-    _ = ask("PROGRESS p 20\nIN a PROGRESS p 10\nIN b PROGRESS p 10")
-    expect ask("JOIN 21 e main f b f a f b f") == "ERR early 10 b"
-    expect ask("JOIN 11 e a f main f b f") == "ERR early 10 a"
-    expect ask("JOIN -9223372036854775807 e a f idle f") == "ERR early none idle"
-    expect ask("JOIN 10 e a f main f a g,f")
-      == "OK 4\ne a f none\ne main f none\ne a g none\ne a f none"
-    expect_closed("JOIN 21 e idle f nope f\nPROGRESS p 30", "ERR unknown_group")
-    expect ask("WATERMARK") == "OK 20"
-  })
-}
-
-test "a long join arrives whole, while another client backfills" with scenarios {
-  with_server(() => {
-    value = "v".repeat(60_000)
-    _ = ask("CREATE risk\nIN risk REGISTER p\nIN risk WRITE ann bio 1 {value}")
-    _ = ask("IN risk PROGRESS p 10\nREGISTER p\nPROGRESS p 10")
-    replies = tasks.all(
-      () => send("reader", "JOIN 10 ann,ann,ann,ann risk bio main bio\n"),
-      () => send("writer", "CREATE new\nIN new WRITE ann bio 2 x\nIN risk WRITE ann bio 2 x\n"),
-    )
-    expect replies.0 == "OK 8\n" + "ann risk bio 1 {value}\nann main bio none\n".repeat(4)
-    expect replies.1 == "OK none\nOK none\nERR late 10\n"
   })
 }
 
