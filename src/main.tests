@@ -1,21 +1,16 @@
 // These tests run the real main on a simulated network and clock.
-import concurrency_check { Call, Timing }
 import io
 import json
-import runtime
-import tasks
 import server/scenarios {
   checkpoint, close, count_files_containing, kill, power_loss, read_file, read_file_bytes,
   remove_file, run_command, send_sigterm, set_disk_fault, start, wait, write_bytes,
   write_bytes_until, write_file,
 }
 import server/wal
-import ./model { GroupId, GroupsModel, GroupStep, Model, plain, Step }
 import ./records
 import ./terms { Cell, Time, Value, Version }
 import ./scenes/helpers {
-  ask, ClockTick, compact, Ending, expect_closed, files_in, restart, send, start_on, stop,
-  stop_clock_before, try_line, with_machine, with_server,
+  ask, Ending, expect_closed, files_in, restart, send, start_on, stop, with_machine, with_server,
 }
 
 // ## The first start
@@ -283,308 +278,6 @@ test "a second server can't take the data or the port of the first" with scenari
     restart(:power_failure)
     expect ask("WATERMARK") == "OK 20"
   })
-}
-
-// ## Against the model
-
-test "one client gets the model's replies, before and after a restart" (
-  before: List<Step>,
-  ending: Ending,
-  after: List<Step>,
-) with scenarios {
-  with_server(() => {
-    var model = Model {}
-    expect_models_replies(edit model, [Step.register(0)] + before)
-    restart(ending)
-    expect_models_replies(edit model, after + closing_steps)
-  })
-}
-
-test "one client gets the model's replies, before and after a compaction" (
-  before: List<Step>,
-  after: List<Step>,
-) with scenarios {
-  with_server(() => {
-    var model = Model {}
-    _ = ask("REGISTER departed\nREMOVE departed")
-    expect_models_replies(edit model, [Step.register(0)] + before)
-    compact()
-    expect count_files_containing("departed") == 0
-    close("client")  // It has been idle for too long.
-    expect_models_replies(edit model, after + [Step.pipelines])
-    restart(:power_failure)
-    expect_models_replies(edit model, closing_steps)
-  })
-}
-
-// Drawn steps seldom land on the limit, so these report just past it, and then at it.
-fn reports_around(limit: ClockTick) -> List<Step> {
-  [:register(0), :progress(0, limit + 1), :progress(0, limit)]
-}
-
-// The clock jumps either way, the server may restart, and then a client takes some steps.
-data Round { clock: ClockTick, ending: Ending?, gives_option: Bool, steps: [Step; 4] }
-
-test "one client gets the model's replies as the clock jumps, and --clock comes and goes" (
-  rounds: [Round; 4],
-) with scenarios {
-  with_server(() => {
-    var model = Model {}, has_option = true
-    start_on("data", ["--clock", "s"])
-    expect_models_replies(edit model, [Step.register(0)])
-    for round in rounds {
-      now = stop_clock_before(round.clock)
-      if round.ending is some(ending) {
-        has_option = round.gives_option
-        restart(ending, if has_option { ["--clock", "s"] } else { [] })
-      }
-
-      model.clock = if has_option { now } else { none }
-      expect_models_replies(edit model, round.steps)
-      expect_models_replies(edit model, reports_around(round.clock))
-    }
-
-    restart(:power_failure)
-    model.clock = none
-    expect_models_replies(edit model, closing_steps)
-  })
-}
-
-fn expect_models_replies(edit model: Model, steps: [Step]) {
-  var expected = ""
-  for step in steps { expected.add(model.run(step)) }
-  expect send("client", steps.map(step => step.line()).join("")) == expected
-}
-
-// These seal and read every time, so that no accepted write goes unseen.
-const closing_steps: List<Step> = [
-  Step.watermark,
-  :pipelines,
-  :register(0),
-  :remove(1),
-  :progress(0, 7),
-] + List.filled_by(12, i => Step.read(i - 4))
-
-const timing: Timing = Timing { gaps: [0s, 0s, 1ms, 150ms] }
-
-fn run_client(name: Str, steps: [GroupStep]) -> List<Call<GroupStep, Text>> {
-  steps.map(
-    step => concurrency_check.call_or_unknown(step, timing, it => try_line(name, it.line()))
-  )
-}
-
-fn run_clients(scripts: [List<GroupStep>]) -> List<List<Call<GroupStep, Text>>> {
-  tasks.map_index(scripts.size, i => run_client("racer {i}", scripts[i]))
-}
-
-// These two replies promise that nothing was done.
-fn is_disk_failure(reply: Str) -> Bool { reply is "ERR full\n" | "ERR unavailable\n" }
-
-fn fits(edit groups: GroupsModel, call: Call<GroupStep, Text>) -> Bool {
-  if call.result is some(reply) and is_disk_failure(reply) { return true }
-  groups.run(call.request) == call.result
-}
-
-fn expect_some_order(take calls: List<List<Call<GroupStep, Text>>>, clock: Int? = none) {
-  empty = GroupsModel { groups: Map.of_pairs([(GroupId.main, Model { clock })]) }
-  expect concurrency_check.find_violation(empty, concurrency_check.merge(calls), fits) is none
-}
-
-// One client takes the opening steps, then a client for each script runs at once, and then one
-// takes the closing steps.
-data Race { opening: List<GroupStep>, scripts: List<List<GroupStep>>, closing: List<GroupStep> }
-
-// Nothing fails, so every request has to be answered.
-fn Race.expect_order_on_slow_disk(self, clock: Int? = none) {
-  opening = run_client("opener", @opening)
-  set_disk_fault(:slow(20ms))
-  racing = run_clients(@scripts)
-  calls = [opening] + racing + [run_client("closer", @closing)]
-  expect calls.all(
-    made => made.all(call => call.result is some(reply) and not is_disk_failure(reply))
-  )
-  expect_some_order(calls, clock)
-}
-
-// Anything may fail during the scripts. A client then asks the questions, and what it's told has to
-// outlast one more power failure.
-fn Race.expect_order_whatever_fails(self, questions: [GroupStep]) {
-  opening = run_client("opener", @opening)
-  racing = simulate(() => run_clients(@scripts))
-  told = run_client("reader", questions)
-  power_loss()
-  start_on("data")
-  closing = run_client("closer", @closing)
-  expect closing.all(call => call.result is not none)
-  expect_some_order([opening] + racing + [told, closing])
-}
-
-test "overlapping requests fit some one-at-a-time order" (scripts: [[Step; 4]; 3], tick: ClockTick)
-    with scenarios {
-  has_option = each(false, true)
-  reporters: List<List<GroupStep>> = if has_option { [plain(reports_around(tick))] } else { [] }
-  race = Race {
-    opening: plain([:register(0)]),
-    scripts: scripts.map(script => plain(script)) + reporters,
-    closing: plain(closing_steps),
-  }
-
-  with_server(() => {
-    clock: Int? = if has_option { stop_clock_before(tick) } else { none }
-    if has_option { start_on("data", ["--clock", "s"]) }
-    race.expect_order_on_slow_disk(clock)
-  })
-}
-
-test "overlapping requests fit some one-at-a-time order, whatever fails" with scenarios {
-  race = Race {
-    opening: plain([:register(0), :register(1), :write(0, 0, 1, 10), :progress(1, 4)]),
-    scripts: [
-      plain([:write(0, 0, 2, 20), :progress(0, 2), :remove(0)]),
-      plain([:write(0, 0, 2, 21), :write(0, 1, 4, 40)]),
-      plain([:read(2), :read(2), :read(4)]),
-      plain([:pipelines, :progress(0, 1), :pipelines]),
-    ],
-    closing: plain(closing_steps),
-  }
-
-  with_server(() => race.expect_order_whatever_fails(plain([:watermark, :pipelines, :read(2)])))
-}
-
-// ## Groups against the model
-
-// An unknown group or a refused drop closes the connection, so these go one at a time.
-fn expect_group_replies(edit groups: GroupsModel, steps: [GroupStep]) {
-  for step in steps { expect try_line("client", step.line()) == groups.run(step) }
-}
-
-// These seal and join every time in every group.
-fn closing_group_steps() -> List<GroupStep> {
-  var steps: List<GroupStep> = [:groups]
-  for group in GroupId.all {
-    steps.push(:create(group))
-    for step in [Step.pipelines, :register(0), :remove(1), :progress(0, 7)] {
-      steps.push(:inside(group, step))
-    }
-  }
-
-  steps
-    + List.filled_by(12, i => GroupStep.join(i - 4, :geo, :risk, :main))
-    + List.filled_by(12, i => GroupStep.join(i - 4, :risk, none, none))
-}
-
-test "groups get the model's replies, across a compaction and a restart" (
-  before: [GroupStep; 20],
-  is_compacted: Bool,
-  ending: Ending,
-  after: [GroupStep; 10],
-) with scenarios {
-  with_server(() => {
-    var groups = GroupsModel {}
-    _ = ask("REGISTER departed\nREMOVE departed")
-    expect_group_replies(edit groups, model.opening_group_steps + before + [:groups])
-    if is_compacted {
-      compact()
-      expect count_files_containing("departed") == 0
-    }
-
-    restart(ending)
-    expect_group_replies(edit groups, after + closing_group_steps())
-  })
-}
-
-test "groups get the model's replies after a start that's short of memory packs its data" (
-  before: [GroupStep; 20],
-  ending: Ending,
-  has_disk_room: Bool,
-) with scenarios {
-  with_server(() => {
-    var groups = GroupsModel {}
-    expect_group_replies(edit groups, model.opening_group_steps + before + [:groups])
-    stop(ending)
-    close("client")
-    since = checkpoint()
-    runtime.simulate_memory_shortage(true)
-    if not has_disk_room { set_disk_fault(:full) }
-    start_on("data")
-    expect since.was_logged("being packed")
-    expect since.was_logged("couldn't be packed") != has_disk_room
-
-    runtime.simulate_memory_shortage(false)
-    set_disk_fault(:ok)
-    wait(1m)
-    expect_group_replies(edit groups, closing_group_steps())
-  })
-}
-
-// A backfill, and the training job that's waiting for it.
-const backfill_scripts: List<List<GroupStep>> = [
-  [
-    GroupStep.create(:geo),
-    :inside(:geo, :register(0)),
-    :inside(:geo, :write(0, 1, -4, 10)),
-    :inside(:geo, :progress(0, 2)),
-  ],
-  [GroupStep.join(-4, :main, :geo, none), :groups, :join(-4, :main, :geo, none)],
-]
-
-test "overlapping requests fit some one-at-a-time order across groups" (
-  scripts: [[GroupStep; 4]; 2],
-) with scenarios {
-  race = Race {
-    opening: model.opening_group_steps,
-    scripts: scripts.map(script => copy script[..]) + backfill_scripts,
-    closing: closing_group_steps(),
-  }
-
-  with_server(() => race.expect_order_on_slow_disk())
-}
-
-test "a backfill and its readers fit some one-at-a-time order, whatever fails" with scenarios {
-  rival: List<GroupStep> = [:inside(:geo, :write(0, 1, -4, 11)), :create(:geo), :groups]
-  race = Race {
-    opening: model.opening_group_steps,
-    scripts: backfill_scripts + [rival],
-    closing: closing_group_steps(),
-  }
-
-  with_server(() => race.expect_order_whatever_fails([:groups, :join(-4, :geo, :main, none)]))
-}
-
-// A first load of Geo, which hasn't reported any progress.
-const botched_steps: List<GroupStep> = [
-  GroupStep.create(:geo),
-  :inside(:geo, :register(0)),
-  :inside(:geo, :write(0, 1, -4, 10)),
-]
-
-// An operator starts it again, while its pipeline is still running and a training job is waiting.
-const reload_scripts: List<List<GroupStep>> = [
-  [GroupStep.drop(:geo), :create(:geo), :inside(:geo, :write(0, 0, -4, 11))],
-  [GroupStep.inside(:geo, :write(1, 1, -4, 12)), :inside(:geo, :progress(0, 2))],
-  [GroupStep.join(-4, :main, :geo, none), :groups, :join(-4, :main, :geo, none)],
-]
-
-test "a drop and a report that would seal its group fit some one-at-a-time order" (
-  script: [GroupStep; 3],
-) with scenarios {
-  race = Race {
-    opening: model.opening_group_steps + botched_steps,
-    scripts: [copy script[..]] + reload_scripts,
-    closing: closing_group_steps(),
-  }
-
-  with_server(() => race.expect_order_on_slow_disk())
-}
-
-test "dropping and reloading a group fits some one-at-a-time order, whatever fails" with scenarios {
-  race = Race {
-    opening: model.opening_group_steps + botched_steps,
-    scripts: reload_scripts,
-    closing: closing_group_steps(),
-  }
-
-  with_server(() => race.expect_order_whatever_fails([:groups, :inside(:geo, :pipelines)]))
 }
 
 // ## Connections

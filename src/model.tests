@@ -233,6 +233,8 @@ fn GroupsModel.join(self, time: Tick, pairs: [(GroupId, List<Id>)]) -> Text {
   "OK {rows.size}\n{rows.join("")}"
 }
 
+// ## Steps that tests share
+
 // Drawn steps seldom start a group by themselves. These leave `Geo` to them.
 pub const opening_group_steps: List<GroupStep> = [
   GroupStep.create(:risk),
@@ -240,3 +242,34 @@ pub const opening_group_steps: List<GroupStep> = [
   :inside(:risk, :register(0)),
   :plain(:progress(0, -4)),
 ]
+
+// These seal and read every time, so that no accepted write goes unseen.
+pub const closing_steps: List<Step> = [
+  Step.watermark,
+  :pipelines,
+  :register(0),
+  :remove(1),
+  :progress(0, 7),
+] + List.filled_by(12, i => Step.read(i - 4))
+
+// These seal and join every time in every group.
+pub fn closing_group_steps() -> List<GroupStep> {
+  var steps: List<GroupStep> = [:groups]
+  for group in GroupId.all {
+    steps.push(:create(group))
+    for step in [Step.pipelines, :register(0), :remove(1), :progress(0, 7)] {
+      steps.push(:inside(group, step))
+    }
+  }
+
+  steps
+    + List.filled_by(12, i => GroupStep.join(i - 4, :geo, :risk, :main))
+    + List.filled_by(12, i => GroupStep.join(i - 4, :risk, none, none))
+}
+
+pub type ClockTick = Int where -3 <= it <= 5  // This and the next tick stand for themselves.
+
+// Drawn steps seldom land on the limit, so these report just past it, and then at it.
+pub fn reports_around(limit: ClockTick) -> List<Step> {
+  [:register(0), :progress(0, limit + 1), :progress(0, limit)]
+}

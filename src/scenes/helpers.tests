@@ -5,6 +5,7 @@ import server/scenarios {
   checkpoint, close, kill, power_loss, send_sigterm, start, wait, write_bytes,
 }
 import /src/main
+import /src/model { ClockTick }
 
 // ## Starting and stopping
 
@@ -103,8 +104,6 @@ fn main_at_start_of_2027() -> u8 {
 pub fn with_machine_in_2027(scene: fn()) {
   scenarios.run(main_at_start_of_2027, autostart: false, scene)
 }
-
-pub type ClockTick = Int where -3 <= it <= 5  // This and the next tick stand for themselves.
 
 // Stops the server's clock halfway through the second that's five minutes before a tick, and
 // returns that second.
