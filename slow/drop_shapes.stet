@@ -10,7 +10,7 @@ fn main() {
   for shape in Shape.all {
     Log.line("filling the memory with {shape}")
     server = start_server(port, ["--new"], folder: shape.name, memory_limit: "4G")
-    loads.fill_group(port, (count, drawn) => match shape {
+    loads.load_large_group(port, (count, drawn) => match shape {
       :one_value_each => "user{count} score 1 0.5"
       :one_long_history => "ann score {count} 0.5"
       :largest_values =>

@@ -7,7 +7,7 @@ import ./loads
 fn main() {
   port = settings.port("PORT") else panic("PORT isn't set")
   server = start_server(port, ["--new"], memory_limit: "8G")
-  loads.fill_group(port, loads.score)
+  loads.load_large_group(port, loads.score)
   began = Clock.monotonic()
   ending = exec.stop(server, :term, 2m)
   took = Clock.monotonic() - began

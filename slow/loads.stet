@@ -2,33 +2,21 @@
 import net
 import random
 import tasks
-import /test/harness { ask, exchange, expect_reply }
-
-const connection_count = 4
-const lines_each = 20_000
+import /test/harness { ask, exchange, expect_reply, fill, Pace }
 
 // Gives `main` one value, and then writes to the group `g` on four connections until the memory is
 // full. `line` is given a count that rises, and a random number below two million.
-pub fn fill_group(port: net.Port, line: fn(Int, Int) -> Text) {
+pub fn load_large_group(port: net.Port, line: fn(Int, Int) -> Text) {
   _ = exchange(port, ["REGISTER p\nWRITE ann plan 100 gold\nPROGRESS p 150\n"])
   expect_reply(port, "CREATE", "CREATE g\n", "OK none\n")
-  var count = 0, rng = random.new(1)
-  loop {
-    replies = exchange(port, List.filled_by(connection_count, _ => {
-      var script = ""
-      for _ in 0..lines_each {
-        count += 1
-        script.add("IN g WRITE {line(count, rng.below(2_000_000))}\n")
-      }
-
-      script
-    }))
-
-    if replies.any(reply => reply.ends_with("ERR full\n")) { break }
-    if replies.any(reply => reply != "OK none\n".repeat(lines_each)) { panic("a write failed") }
-  }
-
-  Log.line("about {count} values fitted")
+  var rng = random.new(1)
+  fitted = fill(
+    port,
+    i => "IN g WRITE {line(i + 1, rng.below(2_000_000))}\n",
+    most: 1_000_000_000,
+    pace: Pace { connection_count: 4, lines_each: 20_000 },
+  )
+  Log.line("{fitted} values fitted")
 }
 
 // Two million entities, each of which gets a new score now and then.

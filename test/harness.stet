@@ -96,24 +96,49 @@ pub fn ask(client: net.Conn, request: Str) -> Text {
   reply.utf8_lossy()
 }
 
-const lines_per_round = 10_000
+// A load is sent in rounds, and in each round this many connections send this many lines at once.
+pub data Pace { connection_count: Size = 1, lines_each: Size = 10_000 }
 
-// Sends line(0), line(1) and so on, and returns how many got `OK none` before one got `ERR full`,
-// or `count` if none did.
-pub fn write_until_full(port: net.Port, count: Int, line: fn(Int) -> Text) -> Int {
-  for first in 0..count by lines_per_round {
-    size = min(lines_per_round, count - first)
-    reply = exchange(port, [List.filled_by(size, i => line(first + i)).join("")])[0]
-    if reply.replace("OK none\n", "") == "ERR full\n" { return first + reply.count("OK none\n") }
-    if reply != "OK none\n".repeat(size) { panic("wrong reply while filling memory") }
+// Sends line(0), line(1) and so on, until one gets `ERR full` or `count` have been sent, and
+// returns how many got the reply `accepted`.
+fn write_until_full(
+  port: net.Port,
+  count: Int,
+  line: fn(Int) -> Text,
+  accepted: Str = "OK none\n",
+  pace: Pace = Pace {},
+) -> Int {
+  var fitted = 0
+  while fitted < count {
+    round_size = min(pace.connection_count * pace.lines_each, count - fitted)
+    lines = List.filled_by(round_size, i => line(fitted + i))
+    scripts = lines.chunks(pace.lines_each).map(chunk => chunk.join(""))
+    var is_full = false
+    for i, reply in exchange(port, scripts) {
+      fitted += reply.count(accepted)
+      if reply.replace(accepted, "") == "ERR full\n" {
+        is_full = true
+      } else if reply != accepted.repeat(scripts[i].count("\n")) {
+        panic("wrong reply while filling memory")
+      }
+    }
+
+    if is_full { break }
   }
 
-  count
+  fitted
 }
 
-// Does the same, with more lines than fit.
-pub fn fill(port: net.Port, line: fn(Int) -> Text, most: Int = 5_000_000) -> Int {
-  fitted = write_until_full(port, most, line)
+// Writes until the memory is full, which has to take fewer than `most` lines, and returns how many
+// fitted.
+pub fn fill(
+  port: net.Port,
+  line: fn(Int) -> Text,
+  most: Int = 5_000_000,
+  accepted: Str = "OK none\n",
+  pace: Pace = Pace {},
+) -> ignorable Int {
+  fitted = write_until_full(port, most, line, accepted, pace)
   if fitted == most { panic("the server took more than its memory limit") }
   fitted
 }

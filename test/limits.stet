@@ -14,7 +14,7 @@ fn main() {
   first = start_server(port, ["--new"], memory_limit: megabytes(filled_at))
   _ = exchange(port, ["REGISTER p\nWRITE ann plan 100 gold\nPROGRESS p 150\nCREATE full\n"])
   expect_written(port, filled_at, i => "CREATE g{i + 1}\n")
-  _ = fill(port, i => "IN full WRITE e{i / 20} f {i} v\n")
+  fill(port, i => "IN full WRITE e{i / 20} f {i} v\n")
   shut_down(first)
 
   for limit in List.filled_by(41 - lowest_limit, i => 40 - i) + [filled_at] {

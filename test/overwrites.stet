@@ -24,7 +24,7 @@ fn main() {
   // has them in between the odd ones.
   compact(port)
   expect_written(port, entity_count / 2, i => "WRITE e{2 * i} f 1 short\n")
-  _ = fill(port, i => "WRITE larger f {-i} {value}{value}\n")
+  fill(port, i => "WRITE larger f {-i} {value}{value}\n")
   expect_reply(port, "DROP", "DROP spare\n", "OK\n")
   _ = exchange(port, ["REGISTER p\nREGISTER q\nPROGRESS p 1\nPROGRESS q 7\n"])
   check_answers(port)

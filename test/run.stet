@@ -5,7 +5,9 @@
 import exec
 import net
 import settings
-import ./harness { ask, exchange, expect_reply, shut_down, start_server }
+import ./harness {
+  ask, exchange, expect_reply, expect_written, fill, Pace, shut_down, start_server,
+}
 
 const pipeline_count = 200
 const writes_each = 2_000
@@ -23,7 +25,7 @@ fn main() {
 
   second = start_server(port)
   check_answers(port)
-  fill_memory(port)
+  fill(port, filler_line, most: 4_800, accepted: "OK {later}\n", pace: Pace { lines_each: 16 })
   check_answers(port)
   create_most_groups(port)
   register_most_pipelines(port)
@@ -89,16 +91,8 @@ fn backfill(port: net.Port) {
   expect_reply(port, "a backfill", requests, "OK none\n".repeat(1_002) + "OK 9\nOK 9\n")
 }
 
-fn fill_memory(port: net.Port) {
-  accepted = "OK {later}\n"
-  for round in 0..300 {
-    writes = List.filled_by(16, i => "WRITE filler-{round} f{i} {later + 1} {largest_value}\n")
-    reply = exchange(port, [writes.join("")])[0]
-    if reply.replace(accepted, "") == "ERR full\n" { return }
-    if reply != accepted.repeat(16) { panic("wrong reply while filling memory") }
-  }
-
-  panic("the server took more than its memory limit")
+fn filler_line(i: Int) -> Text {
+  "WRITE filler-{i / 16} f{i % 16} {later + 1} {largest_value}\n"
 }
 
 fn check_answers(port: net.Port) {
@@ -177,11 +171,7 @@ fn create_most_groups(port: net.Port) {
   requests = List.filled_by(998, i => "CREATE {long_group_name(i)}\n").join("")
   expect_reply(port, "the most groups", requests, "OK none\n".repeat(998))
   check_most_groups(port)
-
-  writes = List.filled_by(64, i => "IN g WRITE filler f{i} 10 {largest_value}\n").join("")
-  if exchange(port, [writes])[0].replace("OK 9\n", "") != "ERR full\n" {
-    panic("a group took more than the memory limit")
-  }
+  fill(port, i => "IN g WRITE filler f{i} 10 {largest_value}\n", most: 64, accepted: "OK 9\n")
 }
 
 fn check_most_groups(port: net.Port) {
@@ -235,25 +225,7 @@ fn fill_connections(port: net.Port) {
   }
 }
 
-const round_size = 20_000
-
-fn round_of_writes(group: Str, round: Int) -> Text {
-  List.filled_by(round_size, i => "IN {group} WRITE e{round * round_size + i} f 5 v\n").join("")
-}
-
-// Writes a value for one new entity after another, and returns how many fitted.
-fn fill_group(port: net.Port, group: Str) -> Int {
-  for round in 0..100 {
-    reply = exchange(port, [round_of_writes(group, round)])[0]
-    if reply.replace("OK none\n", "") == "ERR full\n" {
-      return round * round_size + reply.count("OK none\n")
-    }
-
-    if reply != "OK none\n".repeat(round_size) { panic("wrong reply while filling a group") }
-  }
-
-  panic("a group took more than the memory limit")
-}
+fn new_entity_line(group: Str, i: Int) -> Text { "IN {group} WRITE e{i} f 5 v\n" }
 
 fn reload_when_full(port: net.Port) {
   first = start_server(port, ["--new"], folder: "reloaded", memory_limit: "150M")
@@ -274,20 +246,18 @@ fn reload_when_full(port: net.Port) {
   check_join(port)
 
   // Nearly all of its memory can be used again, as often as it's dropped.
-  fitted = fill_group(port, "g002")
+  fitted = fill(port, i => new_entity_line("g002", i), most: 2_000_000)
   for _ in 0..2 {
     expect_reply(port, "a drop when full", "DROP g002\nCREATE g002\n", "OK\nOK none\n")
-    if fill_group(port, "g002") < fitted * 9 / 10 { panic("a dropped group kept its memory") }
+    refitted = fill(port, i => new_entity_line("g002", i), most: 2_000_000)
+    if refitted < fitted * 9 / 10 { panic("a dropped group kept its memory") }
   }
 
   // The lines that are sent with a drop have its memory too.
   large_writes = List.filled_by(500, i => "IN g002 WRITE e{i} f 5 {largest_value}\n").join("")
   requests = "DROP g002\nCREATE g002\n{large_writes}DROP g002\n"
   expect_reply(port, "a drop when full", requests, "OK\n" + "OK none\n".repeat(501) + "OK\n")
-  for round in 0..100_000 / round_size {
-    writes = round_of_writes("g003", round)
-    expect_reply(port, "writes after a drop", writes, "OK none\n".repeat(round_size))
-  }
+  expect_written(port, 100_000, i => new_entity_line("g003", i))
 
   _ = exec.stop(first, :kill, 10s)
   second = start_server(port, folder: "reloaded", memory_limit: "150M")
