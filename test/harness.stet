@@ -148,6 +148,19 @@ pub fn expect_written(port: net.Port, count: Int, line: fn(Int) -> Text) {
   if fitted < count { panic("only {fitted} of {count} writes fitted") }
 }
 
+pub const large_value = "v".repeat(60_000)
+
+// Holds back the room for `count` large values while `load` fills the memory, and then frees it.
+pub fn leave_room_for<E>(client: net.Conn, count: Int, load: fn() fails E) {
+  writes = List.filled_by(count, i => "IN spare WRITE e{i} f 1 {large_value}\n")
+  if not (["CREATE spare\n"] + writes).all(request => ask(client, request) == "OK none\n") {
+    panic("there was no room to hold back")
+  }
+
+  load()
+  if ask(client, "DROP spare\n") != "OK\n" { panic("wrong reply to a drop") }
+}
+
 pub const sign_in_line = "AUTH 0123456789abcdef0123456789abcdef\n"
 
 pub fn sign_in(port: net.Port) -> net.Conn {

@@ -3,29 +3,19 @@
 import io
 import net
 import settings
-import ./harness { exchange, expect_reply, expect_written, fill, shut_down, start_server }
+import ./harness {
+  exchange, expect_reply, expect_written, fill, large_value, leave_room_for, shut_down,
+  start_server,
+}
 
 const memory_limit: Setting = "150M"
 const entity_count = 80_000
 const value = "v".repeat(600)
-const large_value = "v".repeat(60_000)
 
 fn main() {
   port = settings.port("PORT") else panic("PORT isn't set")
   first = start_server(port, ["--new"], memory_limit: memory_limit)
-  expect_written(port, 1, _ => "CREATE spare\n")
-  expect_written(port, 100, i => "IN spare WRITE e{i} f 1 {large_value}\n")
-  expect_written(port, entity_count, i => "WRITE e{i} f 1 \n")
-  for remainder in [0, 1] {
-    expect_written(port, entity_count / 2, i => "WRITE e{2 * i + remainder} f 1 {value}\n")
-  }
-
-  // The even ones came together, so what they free can be used for anything. But the compacted log
-  // has them in between the odd ones.
-  compact(port)
-  expect_written(port, entity_count / 2, i => "WRITE e{2 * i} f 1 short\n")
-  fill(port, i => "WRITE larger f {-i} {value}{value}\n")
-  expect_reply(port, "DROP", "DROP spare\n", "OK\n")
+  leave_room_for(net.connect("127.0.0.1", port), 100, () => overwrite_and_fill(port))
   _ = exchange(port, ["REGISTER p\nREGISTER q\nPROGRESS p 1\nPROGRESS q 7\n"])
   check_answers(port)
   shut_down(first)
@@ -36,6 +26,19 @@ fn main() {
   expect_reply(port, "writes after the restart", writes, "OK 1\n".repeat(60))
   shut_down(second)
   if io.list_names("data").size != 3 { panic("it left a file behind") }
+}
+
+fn overwrite_and_fill(port: net.Port) {
+  expect_written(port, entity_count, i => "WRITE e{i} f 1 \n")
+  for remainder in [0, 1] {
+    expect_written(port, entity_count / 2, i => "WRITE e{2 * i + remainder} f 1 {value}\n")
+  }
+
+  // The even ones came together, so what they free can be used for anything. But the compacted log
+  // has them in between the odd ones.
+  compact(port)
+  expect_written(port, entity_count / 2, i => "WRITE e{2 * i} f 1 short\n")
+  fill(port, i => "WRITE larger f {-i} {value}{value}\n")
 }
 
 // Adds to the log until it's compacted.

@@ -4,12 +4,13 @@ import net
 import random
 import settings
 import tasks
-import ./harness { expect_reply, expect_written, fill, shut_down, start_server }
+import ./harness {
+  expect_reply, expect_written, fill, large_value, leave_room_for, shut_down, start_server,
+}
 
 const memory_limit: Setting = "80M"
 
-// Room is counted in these. The runtime measures its memory in steps of up to 2 MB.
-const large_value = "v".repeat(60_000)
+// Room is counted in large values. The runtime measures its memory in steps of up to 2 MB.
 const tolerance = 40
 
 type Order = oldest_first | newest_first | shuffled
@@ -49,10 +50,7 @@ fn main() {
 
 fn check_restarts(port: net.Port, folder: Str, shape: Shape) {
   var server = start_server(port, ["--new"], folder: folder, memory_limit: memory_limit)
-  expect_written(port, 1, _ => "CREATE spare\n")
-  expect_written(port, 100, spare_line)
-  load(port, shape)
-  expect_reply(port, "DROP", "DROP spare\n", "OK\n")
+  leave_room_for(net.connect("127.0.0.1", port), 100, () => load(port, shape))
   before = room(port)
 
   for is_compacted in [false, true] {
@@ -87,12 +85,10 @@ fn load(port: net.Port, shape: Shape) -> ignorable Int {
   })
 }
 
-fn spare_line(i: Int) -> Text { "IN spare WRITE e{i} f 1 {large_value}\n" }
-
 // Returns how many large values would fit.
 fn room(port: net.Port) -> Int {
-  expect_written(port, 1, _ => "CREATE spare\n")
-  fitted = fill(port, spare_line, most: 700)
-  expect_reply(port, "DROP", "DROP spare\n", "OK\n")
+  expect_reply(port, "CREATE", "CREATE gauge\n", "OK none\n")
+  fitted = fill(port, i => "IN gauge WRITE e{i} f 1 {large_value}\n", most: 700)
+  expect_reply(port, "DROP", "DROP gauge\n", "OK\n")
   fitted
 }

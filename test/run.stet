@@ -8,6 +8,7 @@ import settings
 import ./harness {
   ask, exchange, expect_reply, expect_written, fill, Pace, shut_down, start_server,
 }
+import ./sample
 
 const pipeline_count = 200
 const writes_each = 2_000
@@ -164,11 +165,11 @@ fn check_most_pairs(port: net.Port) {
   expect_reply(port, "an early join", "JOIN 10 e1 {pairs}\n", "ERR early 9 g\n")
 }
 
-fn long_group_name(i: Int) -> Text { i.zero_pad(256) }
+fn long_name(i: Int) -> Text { i.zero_pad(256) }
 
 // The memory is full by now, which stops a write to any group, but not the making of one.
 fn create_most_groups(port: net.Port) {
-  requests = List.filled_by(998, i => "CREATE {long_group_name(i)}\n").join("")
+  requests = List.filled_by(998, i => "CREATE {long_name(i)}\n").join("")
   expect_reply(port, "the most groups", requests, "OK none\n".repeat(998))
   check_most_groups(port)
   fill(port, i => "IN g WRITE filler f{i} 10 {largest_value}\n", most: 64, accepted: "OK 9\n")
@@ -176,12 +177,10 @@ fn create_most_groups(port: net.Port) {
 
 fn check_most_groups(port: net.Port) {
   expect_reply(port, "a group too many", "CREATE extra\n", "ERR too_many_groups\n")
-  empty = List.filled_by(998, i => "{long_group_name(i)} none\n").join("")
+  empty = List.filled_by(998, i => "{long_name(i)} none\n").join("")
   listing = "OK 1000\n{empty}g 9\nmain {later}\n"
   expect_reply(port, "the longest list of groups", "GROUPS\n".repeat(100), listing.repeat(100))
 }
-
-fn long_pipeline_name(i: Int) -> Text { i.zero_pad(256) }
 
 // The memory is full by now, which mustn't stop a pipeline from joining or leaving.
 fn register_most_pipelines(port: net.Port) {
@@ -189,7 +188,7 @@ fn register_most_pipelines(port: net.Port) {
   expect_reply(port, "REMOVE", removals, "OK {later}\n".repeat(pipeline_count))
 
   for thousand in 0..10 {
-    requests = List.filled_by(1_000, i => "REGISTER {long_pipeline_name(thousand * 1_000 + i)}\n")
+    requests = List.filled_by(1_000, i => "REGISTER {long_name(thousand * 1_000 + i)}\n")
     expect_reply(port, "the most pipelines", requests.join(""), "OK {later}\n".repeat(1_000))
   }
 
@@ -199,7 +198,7 @@ fn register_most_pipelines(port: net.Port) {
 }
 
 fn check_longest_listing(port: net.Port) {
-  listing = "OK 10000\n" + List.filled_by(10_000, i => "{long_pipeline_name(i)} {later}\n").join("")
+  listing = "OK 10000\n" + List.filled_by(10_000, i => "{long_name(i)} {later}\n").join("")
   expect_reply(port, "the longest listing", "PIPELINES\n".repeat(8), listing.repeat(8))
 }
 
@@ -215,7 +214,7 @@ fn fill_connections(port: net.Port) {
   }
 
   if clients.size < few_files / 4 { panic("the server was busy too soon") }
-  removal = "REMOVE {long_pipeline_name(0)}\n"
+  removal = "REMOVE {long_name(0)}\n"
   if ask(net.connect("127.0.0.1", port), removal) != "ERR busy\n" { panic("a client got in") }
 
   // Those that got in are still served, and the request that was turned away wasn't run.
@@ -229,21 +228,9 @@ fn new_entity_line(group: Str, i: Int) -> Text { "IN {group} WRITE e{i} f 5 v\n"
 
 fn reload_when_full(port: net.Port) {
   first = start_server(port, ["--new"], folder: "reloaded", memory_limit: "150M")
-  _ = exchange(port, [
-    """
-      REGISTER p
-      WRITE ann plan 100 gold
-      PROGRESS p 150
-      CREATE churn
-      IN churn REGISTER loader
-      IN churn WRITE ann left 110 no
-      IN churn PROGRESS loader 120
-      CREATE g002
-      CREATE g003
-
-      """,
-  ])
-  check_join(port)
+  sample.load(port)
+  expect_reply(port, "CREATE", "CREATE g002\nCREATE g003\n", "OK none\nOK none\n")
+  sample.check_join(port)
 
   // Nearly all of its memory can be used again, as often as it's dropped.
   fitted = fill(port, i => new_entity_line("g002", i), most: 2_000_000)
@@ -262,12 +249,7 @@ fn reload_when_full(port: net.Port) {
   _ = exec.stop(first, :kill, 10s)
   second = start_server(port, folder: "reloaded", memory_limit: "150M")
   expect_reply(port, "GROUPS after a drop", "GROUPS\n", "OK 3\nchurn 120\ng003 none\nmain 150\n")
-  check_join(port)
+  sample.check_join(port)
   expect_reply(port, "a write after that restart", "WRITE bob plan 200 free\n", "OK 150\n")
   shut_down(second)
-}
-
-fn check_join(port: net.Port) {
-  rows = "ann churn left 110 no\nann main plan 100 gold\nbob churn left none\nbob main plan none\n"
-  expect_reply(port, "a join", "JOIN 120 ann,bob churn left main plan\n", "OK 4\n{rows}")
 }

@@ -4,6 +4,7 @@ import exec
 import net
 import settings
 import ./harness { ask, expect_reply, expect_written, fill, shut_down, sign_in, start_server }
+import ./sample
 
 const memory_limit: Setting = "150M"
 
@@ -17,7 +18,7 @@ fn main() {
   check_large_read(port)
   server = restart(server, port)
   check_large_read(port)
-  check_join(port)
+  sample.check_join(port)
   expect_reply(port, "a drop after a restart", "DROP g004\n", "OK\n")
 
   // Most of it leaves room for more, after a restart too.
@@ -33,7 +34,7 @@ fn main() {
   }
 
   server = start_server(port, memory_limit: memory_limit)
-  check_join(port)
+  sample.check_join(port)
 
   // A drop's memory is free as soon as it's answered.
   reload = "DROP g005\nCREATE g005\nIN g005 PIPELINES\n"
@@ -62,21 +63,9 @@ fn restart(take server: exec.Child, port: net.Port) -> exec.Child {
 
 // Leaves 998 groups, and the pipelines p and p1 to p9997 in `risk`, all at 150.
 fn set_up(port: net.Port) {
-  _ = harness.exchange(port, [
-    """
-      REGISTER p
-      WRITE ann plan 100 gold
-      PROGRESS p 150
-      CREATE churn
-      IN churn REGISTER loader
-      IN churn WRITE ann left 110 no
-      IN churn PROGRESS loader 120
-      CREATE risk
-      IN risk REGISTER p
-      IN risk PROGRESS p 150
-
-      """,
-  ])
+  sample.load(port)
+  risk = "CREATE risk\nIN risk REGISTER p\nIN risk PROGRESS p 150\n"
+  expect_reply(port, "setting up risk", risk, "OK none\nOK none\nOK 150\n")
   expect_written(port, 995, i => "CREATE g{(i + 4).zero_pad(3)}\n")
   registrations = List.filled_by(9_997, i => "IN risk REGISTER p{i + 1}\n").join("")
   expect_reply(port, "REGISTER", registrations, "OK 150\n".repeat(9_997))
@@ -115,9 +104,4 @@ fn report_progress(port: net.Port) {
 fn check_large_read(port: net.Port) {
   request = "READ 150 {List.filled(250_000, "ann").join(",")} plan\n"
   expect_reply(port, "a large read", request, "OK 250000\n" + "ann plan 100 gold\n".repeat(250_000))
-}
-
-fn check_join(port: net.Port) {
-  rows = "ann churn left 110 no\nann main plan 100 gold\nbob churn left none\nbob main plan none\n"
-  expect_reply(port, "a join", "JOIN 120 ann,bob churn left main plan\n", "OK 4\n{rows}")
 }

@@ -3,9 +3,7 @@
 import net
 import settings
 import tasks
-import ./harness { ask, crowd, shut_down, sign_in, start_server }
-
-const large_value = "v".repeat(60_000)
+import ./harness { ask, crowd, large_value, leave_room_for, shut_down, sign_in, start_server }
 
 fn main() {
   port = settings.port("PORT") else panic("PORT isn't set")
@@ -25,7 +23,12 @@ fn main() {
 fn check_crowd(port: net.Port, folder: Str, sent: Str) {
   Log.line("the strangers are {folder}")
   server = start_server(port, ["--new"], folder: folder, memory_limit: "50M", has_token: true)
-  leave_room_for(port, 50)
+  leave_room_for(sign_in(port), 50, () => {
+    filler = sign_in(port)
+    var time = 0
+    while ask(filler, "WRITE filler f {time} {large_value}\n") == "OK none\n" { time += 1 }
+  })
+
   early = sign_in(port)
   strangers = crowd(port, sent)
   write(early, "early", 15)
@@ -42,17 +45,6 @@ fn sign_in_together(port: net.Port) {
   if not clients.all(client => ask(client, harness.sign_in_line) == "OK\n") {
     panic("a client was kept out")
   }
-}
-
-// Fills the memory, apart from the room for some large values.
-fn leave_room_for(port: net.Port, count: Int) {
-  client = sign_in(port)
-  _ = ask(client, "CREATE spare\n")
-  for i in 0..count { _ = ask(client, "IN spare WRITE e f {i} {large_value}\n") }
-
-  var time = 0
-  while ask(client, "WRITE filler f {time} {large_value}\n") == "OK none\n" { time += 1 }
-  if ask(sign_in(port), "DROP spare\n") != "OK\n" { panic("wrong reply to a drop") }
 }
 
 fn write(client: net.Conn, entity: Str, count: Int) {
