@@ -190,7 +190,7 @@ That proof uses a plain list in place of the log's files. Swapping the files, pi
 - That only 300 connections are kept that haven't signed in, and that no crowd of them stops a write or keeps out 200 clients that connect at once.
 - That no change takes a search of all the pipelines, values or groups, and that a dropped group is freed in small parts.
 - That a restart leaves as much room, whatever order the values came in, that packing them again changes no answer, and that under any limit the server either answers or exits with 2.
-- The largest requests, 200 pipelines at once, 10,000 registered, 1,000 groups, full memory, a drop that frees it, and too many connections, which test/run.stet tries on the built server.
+- The largest requests, 200 pipelines at once, 10,000 registered, 1,000 groups, full memory, a drop that frees it, and too many connections, which the scripts in test/ try on the built server.
 - That a drop of gigabytes holds up nobody for a second, and that a shutdown with as much takes under 4 s. Those scripts are in slow/, and take up to ten minutes each, so `stet test` leaves them out. Run one from an empty folder, with the built server's path in `PROGRAM` and a free port in `PORT`.
 
 ## What's checked as it runs

@@ -1,12 +1,11 @@
 // Drops groups that have filled the memory in the most different ways. It takes about ten minutes.
-import settings
 import /test/harness { shut_down, start_server }
 import ./loads
 
 type Shape = one_value_each | one_long_history | largest_values
 
 fn main() {
-  port = settings.port("PORT") else panic("PORT isn't set")
+  port = harness.given_port()
   for shape in Shape.all {
     Log.line("filling the memory with {shape}")
     server = start_server(port, ["--new"], folder: shape.name, memory_limit: "4G")

@@ -1,11 +1,10 @@
 // Shuts down a server that has filled a limit of 8 GB. It takes about ten minutes.
 import exec
-import settings
 import /test/harness { start_server }
 import ./loads
 
 fn main() {
-  port = settings.port("PORT") else panic("PORT isn't set")
+  port = harness.given_port()
   server = start_server(port, ["--new"], memory_limit: "8G")
   loads.load_large_group(port, loads.score)
   began = Clock.monotonic()

@@ -2,6 +2,11 @@
 import conns { Conns }
 import exec
 import net
+import settings
+
+// ## Starting and stopping
+
+pub fn given_port() -> net.Port { settings.port("PORT") else panic("PORT isn't set") }
 
 pub fn start_server(
   port: net.Port,
@@ -58,6 +63,8 @@ pub fn shut_down(server: exec.Child) {
   if exec.stop(server, :term, 10s) is not :exited(0) { panic("the server didn't stop cleanly") }
 }
 
+// ## Talking to the server
+
 // Sends each script on a connection of its own, all at once, and returns what each got back.
 pub fn exchange(port: net.Port, scripts: [Text]) -> List<Text> {
   var clients = Conns<Int>.new(conns.Limits {
@@ -95,6 +102,8 @@ pub fn ask(client: net.Conn, request: Str) -> Text {
   while not reply.ends_with("\n") and Net.read(client, edit reply, 100) is :ok(_) {}
   reply.utf8_lossy()
 }
+
+// ## Filling its memory
 
 // A load is sent in rounds, and in each round this many connections send this many lines at once.
 pub data Pace { connection_count: Size = 1, lines_each: Size = 10_000 }
@@ -149,6 +158,7 @@ pub fn expect_written(port: net.Port, count: Int, line: fn(Int) -> Text) {
 }
 
 pub const large_value = "v".repeat(60_000)
+pub const largest_value = "v".repeat(65_536)
 
 // Holds back the room for `count` large values while `load` fills the memory, and then frees it.
 pub fn leave_room_for<E>(client: net.Conn, count: Int, load: fn() fails E) {
@@ -160,6 +170,8 @@ pub fn leave_room_for<E>(client: net.Conn, count: Int, load: fn() fails E) {
   load()
   if ask(client, "DROP spare\n") != "OK\n" { panic("wrong reply to a drop") }
 }
+
+// ## Signing in
 
 pub const sign_in_line = "AUTH 0123456789abcdef0123456789abcdef\n"
 

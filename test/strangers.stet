@@ -1,12 +1,11 @@
 // Sends a crowd of connections that don't sign in to the built server, when its memory is nearly
 // full.
 import net
-import settings
 import tasks
 import ./harness { ask, crowd, large_value, leave_room_for, shut_down, sign_in, start_server }
 
 fn main() {
-  port = settings.port("PORT") else panic("PORT isn't set")
+  port = harness.given_port()
   long_token = "AUTH " + "x".repeat(16_000)
   for (folder, sent) in [
     ("silent", ""),

@@ -3,7 +3,7 @@ import tasks
 import server/scenarios { count_files_containing, set_disk_fault }
 import ./helpers { ask, compact, Ending, expect_closed, restart, send, with_server }
 
-// Scenes have no memory limit, so test/run.stet tries a drop when memory is full.
+// Scenes have no memory limit, so test/drop_when_full.stet tries a drop on a full server.
 test "a botched backfill is dropped and loaded again, with every place taken" with scenarios {
   with_server(() => {
     latest = Int.max_value()

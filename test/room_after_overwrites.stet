@@ -2,7 +2,6 @@
 // that wrote it had none.
 import io
 import net
-import settings
 import ./harness {
   exchange, expect_reply, expect_written, fill, large_value, leave_room_for, shut_down,
   start_server,
@@ -13,7 +12,7 @@ const entity_count = 80_000
 const value = "v".repeat(600)
 
 fn main() {
-  port = settings.port("PORT") else panic("PORT isn't set")
+  port = harness.given_port()
   first = start_server(port, ["--new"], memory_limit: memory_limit)
   leave_room_for(net.connect("127.0.0.1", port), 100, () => overwrite_and_fill(port))
   _ = exchange(port, ["REGISTER p\nREGISTER q\nPROGRESS p 1\nPROGRESS q 7\n"])

@@ -2,7 +2,6 @@
 // has to answer if it says that it's listening, and otherwise say what's wrong and lose nothing.
 import exec
 import net
-import settings
 import system
 import ./harness { exchange, expect_reply, expect_written, fill, shut_down, start_server }
 
@@ -15,7 +14,7 @@ const lowest_ample_limit = 36
 const later_limits: List<Int> = List.filled_by(41 - lowest_limit, i => 40 - i) + [first_limit]
 
 fn main() {
-  port = settings.port("PORT") else panic("PORT isn't set")
+  port = harness.given_port()
   first = start_server(port, ["--new"], memory_limit: megabytes(first_limit))
   _ = exchange(port, ["REGISTER p\nWRITE ann plan 100 gold\nPROGRESS p 150\nCREATE full\n"])
 

@@ -1,15 +1,14 @@
-// Takes one folder through a hard day on the built server, with little memory and nearly every
-// place for a group or a pipeline taken. Each step goes on from the one before.
+// Takes one folder through each of the built server's jobs in turn, with little memory and nearly
+// every place for a group or a pipeline taken. Each step goes on from the one before.
 import exec
 import net
-import settings
 import ./harness { ask, expect_reply, expect_written, fill, shut_down, sign_in, start_server }
 import ./sample
 
 const memory_limit: Setting = "150M"
 
 fn main() {
-  port = settings.port("PORT") else panic("PORT isn't set")
+  port = harness.given_port()
   var server = start_server(port, ["--new"], memory_limit: memory_limit)
   set_up(port)
 

@@ -2,7 +2,6 @@
 // about as much room as there was, from the log as it was written and from a compacted one.
 import net
 import random
-import settings
 import tasks
 import ./harness {
   expect_reply, expect_written, fill, large_value, leave_room_for, shut_down, start_server,
@@ -19,7 +18,7 @@ type Order = oldest_first | newest_first | shuffled
 data Shape { order: Order, length: Int, width: Int, value_size: Int }
 
 fn main() {
-  port = settings.port("PORT") else panic("PORT isn't set")
+  port = harness.given_port()
   var rng = random.new(1)
   var shapes = List.filled_by(9, i => {
     // Lists tend to waste the most when they're a little longer than a power of two.

@@ -1,21 +1,16 @@
 // Tries the built server on real sockets: many pipelines at once, the largest requests, and the
 // same answers after it's killed, after it's shut down and when its memory is full. Then it tries
-// the most groups and pipelines, and too many connections. Last, it drops a group that has filled
-// the memory.
+// the most groups and pipelines, and too many connections.
 import exec
 import net
-import settings
-import ./harness {
-  ask, exchange, expect_reply, expect_written, fill, Pace, shut_down, start_server,
-}
-import ./sample
+import ./harness { ask, exchange, expect_reply, fill, largest_value, Pace, shut_down, start_server }
 
 const pipeline_count = 200
 const writes_each = 2_000
 const few_files = 128
 
 fn main() {
-  port = settings.port("PORT") else panic("PORT isn't set")
+  port = harness.given_port()
   first = start_server(port, ["--new", "--clock", "ms"])
   run_pipelines(port)
   report_future(port)
@@ -43,8 +38,6 @@ fn main() {
   check_most_groups(port)
   fill_connections(port)
   shut_down(fourth)
-
-  reload_when_full(port)
 }
 
 // Each pipeline backfills one entity, newest first, and then reports that it's done. That's enough
@@ -76,7 +69,6 @@ fn report_future(port: net.Port) {
 }
 
 const longest_name = "n".repeat(256)
-const largest_value = "v".repeat(65_536)
 const later = writes_each + 1
 
 fn write_largest_value(port: net.Port) {
@@ -222,34 +214,4 @@ fn fill_connections(port: net.Port) {
   if not clients.all(client => ask(client, "WATERMARK\n") == "OK {later}\n") {
     panic("a client lost its place")
   }
-}
-
-fn new_entity_line(group: Str, i: Int) -> Text { "IN {group} WRITE e{i} f 5 v\n" }
-
-fn reload_when_full(port: net.Port) {
-  first = start_server(port, ["--new"], folder: "reloaded", memory_limit: "150M")
-  sample.load(port)
-  expect_reply(port, "CREATE", "CREATE g002\nCREATE g003\n", "OK none\nOK none\n")
-  sample.check_join(port)
-
-  // Nearly all of its memory can be used again, as often as it's dropped.
-  fitted = fill(port, i => new_entity_line("g002", i), most: 2_000_000)
-  for _ in 0..2 {
-    expect_reply(port, "a drop when full", "DROP g002\nCREATE g002\n", "OK\nOK none\n")
-    refitted = fill(port, i => new_entity_line("g002", i), most: 2_000_000)
-    if refitted < fitted * 9 / 10 { panic("a dropped group kept its memory") }
-  }
-
-  // The lines that are sent with a drop have its memory too.
-  large_writes = List.filled_by(500, i => "IN g002 WRITE e{i} f 5 {largest_value}\n").join("")
-  requests = "DROP g002\nCREATE g002\n{large_writes}DROP g002\n"
-  expect_reply(port, "a drop when full", requests, "OK\n" + "OK none\n".repeat(501) + "OK\n")
-  expect_written(port, 100_000, i => new_entity_line("g003", i))
-
-  _ = exec.stop(first, :kill, 10s)
-  second = start_server(port, folder: "reloaded", memory_limit: "150M")
-  expect_reply(port, "GROUPS after a drop", "GROUPS\n", "OK 3\nchurn 120\ng003 none\nmain 150\n")
-  sample.check_join(port)
-  expect_reply(port, "a write after that restart", "WRITE bob plan 200 free\n", "OK 150\n")
-  shut_down(second)
 }
