@@ -2,6 +2,7 @@
 // every place for a group or a pipeline taken. Each step goes on from the one before.
 import exec
 import net
+import tasks
 import ./harness { ask, expect_reply, expect_written, fill, shut_down, sign_in, start_server }
 import ./sample
 
@@ -52,6 +53,23 @@ fn main() {
   server = start_server(port, memory_limit: memory_limit)
   reports = "IN risk PROGRESS p3 30000\nIN risk PROGRESS p1 30000\n"
   expect_reply(port, "reports after a crash", reports, "OK 1003\nOK 1004\n")
+
+  check_forgotten_progress(port)
+  check_lookalike_names(port)
+  check_order_around_drop(port)
+  drop_held_back_load(port)
+
+  // A long history is filled in from behind, and outlasts a crash.
+  write_long_history(port)
+  _ = exec.stop(server, :kill, 10s)
+  server = start_server(port, memory_limit: memory_limit)
+  check_long_history(port)
+
+  // A shutdown doesn't run an unfinished line.
+  shut_down(server)
+  shut_down_among_strangers(start_server(port, memory_limit: memory_limit, has_token: true), port)
+  server = start_server(port, memory_limit: memory_limit)
+  expect_replies(port, [("IN g008 WATERMARK", "OK 400")])
   shut_down(server)
 }
 
@@ -89,18 +107,131 @@ fn write_among_strangers(port: net.Port, sent: Str) {
 fn report_progress(port: net.Port) {
   reports = List.filled_by(9_997, i => "IN risk PROGRESS p{i + 1} {1_001 + i}\n").join("")
   expect_reply(port, "a round of reports", reports, "OK 150\n".repeat(9_997))
-  for (request, watermark) in [
-    ("PROGRESS p 20000", 1_001),
-    ("REMOVE p1", 1_002),
-    ("PROGRESS p2 900", 1_002),
-    ("PROGRESS p2 30000", 1_003),
-    ("REGISTER p1", 1_003),
-  ] {
-    expect_reply(port, request, "IN risk {request}\n", "OK {watermark}\n")
-  }
+  expect_replies(port, [
+    ("IN risk PROGRESS p 20000", "OK 1001"),
+    ("IN risk REMOVE p1", "OK 1002"),
+    ("IN risk PROGRESS p2 900", "OK 1002"),
+    ("IN risk PROGRESS p2 30000", "OK 1003"),
+    ("IN risk REGISTER p1", "OK 1003"),
+  ])
 }
 
 fn check_large_read(port: net.Port) {
   request = "READ 150 {List.filled(250_000, "ann").join(",")} plan\n"
   expect_reply(port, "a large read", request, "OK 250000\n" + "ann plan 100 gold\n".repeat(250_000))
+}
+
+// Sends each request on a new connection. The requests and replies leave out their last newlines.
+fn expect_replies(port: net.Port, dialog: [(Text, Text)]) {
+  for (request, reply) in dialog { expect_reply(port, request, "{request}\n", "{reply}\n") }
+}
+
+// A write may be behind a pipeline's progress, and a removed pipeline's progress is forgotten.
+fn check_forgotten_progress(port: net.Port) {
+  expect_replies(port, [
+    ("IN risk WRITE cy score 1005 0.3", "OK 1004"),
+    ("IN risk REMOVE p", "OK 1004"),
+    ("IN risk REGISTER p", "OK 1004"),
+    ("IN risk PROGRESS p4 30000", "OK 1004"),
+    ("IN risk READ 1005 cy score", "ERR early 1004"),
+    ("IN risk PROGRESS p 1006", "OK 1005"),
+    ("IN risk READ 1005 cy score", "OK 1\ncy score 1005 0.3"),
+  ])
+}
+
+// Names are compared byte for byte.
+fn check_lookalike_names(port: net.Port) {
+  (composed, decomposed) = ("\u{e9}", "e\u{301}")
+  rows = "{composed} left 130 yes\n{decomposed} left none\nAnn left 130 yes\nann left 110 no"
+  expect_replies(port, [
+    ("IN churn WRITE {composed} left 130 yes", "OK 120"),
+    ("IN churn WRITE Ann left 130 yes", "OK 120"),
+    ("IN churn PROGRESS Loader 130", "ERR unknown_pipeline"),
+    ("IN churn PROGRESS loader 130", "OK 130"),
+    ("IN churn READ 130 {composed},{decomposed},Ann,ann left", "OK 4\n{rows}"),
+  ])
+}
+
+// Replies of every kind keep their order, and the line after an unknown group isn't run.
+fn check_order_around_drop(port: net.Port) {
+  dialog = [
+    ("IN churn WRITE cy left 140 none", "OK 130\n"),
+    ("IN churn PROGRESS loader 140", "OK 140\n"),
+    ("JOIN 140 cy churn left risk score", "OK 2\ncy churn left 140 none\ncy risk score none\n"),
+    ("DROP g007", "OK\n"),
+    ("IN churn PIPELINES", "OK 1\nloader 140\n"),
+    ("IN churn READ 140 cy left", "OK 1\ncy left 140 none\n"),
+    ("IN g007 WATERMARK", "ERR unknown_group\n"),
+    ("IN churn PROGRESS loader 999", ""),
+  ]
+
+  client = net.connect("127.0.0.1", port)
+  _ = Net.write(client, dialog.map(pair => "{pair.0}\r\n").join(""))
+  if read_until_closed(client) != dialog.map(pair => pair.1).join("") {
+    panic("wrong replies around a drop")
+  }
+
+  expect_replies(port, [("IN churn WATERMARK", "OK 140")])
+}
+
+// A load that reported as it went can be dropped, if another pipeline held it back.
+fn drop_held_back_load(port: net.Port) {
+  expect_replies(port, [
+    ("IN risk REMOVE p9996", "OK 1005"),
+    ("IN risk REMOVE p9997", "OK 1005"),
+    ("IN g008 REGISTER hold", "OK none"),
+    ("IN g008 REGISTER loader", "OK none"),
+    ("IN g008 PROGRESS loader 5000", "OK none"),
+    ("DROP g008", "OK"),
+    ("CREATE g008", "OK none"),
+    ("IN g008 REGISTER loader", "OK none"),
+    ("IN g008 PROGRESS loader 0", "OK 0"),
+  ])
+}
+
+fn write_long_history(port: net.Port) {
+  writes = List.filled_by(200, i => "IN g008 WRITE ann n {2 + 2 * i} first\n")
+    + List.filled_by(133, i => "IN g008 WRITE ann n {399 - 3 * i} second\n")
+  expect_reply(port, "a long history", writes.join(""), "OK 0\n".repeat(writes.size))
+}
+
+fn check_long_history(port: net.Port) {
+  expect_replies(port, [
+    ("IN g008 PROGRESS loader 400", "OK 400"),
+    ("IN g008 READ 1 ann n", "OK 1\nann n none"),
+    ("IN g008 READ 113 ann n", "OK 1\nann n 112 first"),
+    ("IN g008 READ 115 ann n", "OK 1\nann n 114 second"),
+  ])
+
+  var requests = "", replies = "", latest = ""
+  for time in 2..=400 {
+    if time % 2 == 0 { latest = "{time} first" }
+    if time % 3 == 0 { latest = "{time} second" }
+    requests.add("IN g008 READ {time} ann n\n")
+    replies.add("OK 1\nann n {latest}\n")
+  }
+
+  expect_reply(port, "a read of each time", requests, replies)
+}
+
+// Of 301 strangers, the first is turned out. The second signs in, and is partway through a line
+// when the server is shut down.
+fn shut_down_among_strangers(server: exec.Child, port: net.Port) {
+  clients = List.filled_by(301, _ => net.connect("127.0.0.1", port))
+  if read_until_closed(clients[0]) != "" { panic("a stranger that was turned out got a reply") }
+  if ask(clients[1], harness.sign_in_line) != "OK\n" { panic("a client couldn't sign in") }
+  _ = Net.write(clients[1], "IN g008 PROGRESS loader 900")
+  if exec.stop(server, :term, 5s) is not :exited(0) { panic("the server didn't stop in time") }
+  _ = take clients
+}
+
+fn read_until_closed(client: net.Conn) -> Text {
+  var received = List<u8>()
+  loop {
+    match tasks.limit_waits(30s, () => Net.read(client, edit received, 1_000)) {
+      :ok(_) => {}
+      :closed => return received.utf8_lossy()
+      else => panic("the server didn't close a connection")
+    }
+  }
 }
