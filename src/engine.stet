@@ -297,8 +297,7 @@ pub fn write_checkpoint(checkpoint: wal.Checkpoint) -> Bool {
 
     // A part may list values that have taken the memory of a group that was dropped meanwhile. A
     // restart would load them before it replays that drop, so there has to be room for both.
-    freed = Engine.freed_in_compaction()
-    if freed > 0 and not config.has_memory_for_growth(freed) { return false }
+    if not memory.has_room_to_reload(Engine.freed_in_compaction()) { return false }
     if not checkpoint.yield_now() { return false }
   }
 }

@@ -4,18 +4,19 @@ must only panic explicitly
 
 import tasks
 
-// That's enough for 200 clients that connect at once, and some others meanwhile. With the longest
-// lines, so many take about 16 MB, which fits beside a full server's values under any limit.
+// That's enough for 200 clients that connect at once, and some others meanwhile.
 const max_strangers = 300
 
-// A connection leaves this much memory with the runtime, which keeps it for a later one.
-const size_each = 14 << 10
-
-pub const max_size = max_strangers * size_each
+// Strangers take memory in two ways. Their lines take about 12 MB at most, but that goes when they
+// do, and fits beside a full server's values under any limit. And the runtime keeps a little of
+// each connection for a later one. That comes to 4 MB at most, and it lasts, so memory.stet counts
+// it.
+const kept_bytes_each = 14 << 10
+pub const max_kept_bytes = max_strangers * kept_bytes_each
 
 const turned_out = tasks.Notify.new()
 
-pub shared port Lobby = Strangers { enter, leave, size }
+pub shared port Lobby = Strangers { enter, leave, kept_bytes }
 
 // Each has a number, and the earliest is first.
 pub type Strangers { numbers: List<Size> = [], arrival_count: Size = 0, most_at_once: Size = 0 }
@@ -43,9 +44,9 @@ fn Strangers.leave(edit self, number: Size) {
   if @numbers.find(number) is some(at) { @numbers.remove(at) }
 }
 
-// How much of the memory that lasts is down to strangers, including those that have gone.
-fn Strangers.size(self) -> Size {
-  claim result <= max_size
+// The memory that the runtime has kept from the largest crowd so far, even if that has gone.
+fn Strangers.kept_bytes(self) -> Size {
+  claim result <= max_kept_bytes
 
-  @most_at_once * size_each
+  @most_at_once * kept_bytes_each
 }

@@ -6,6 +6,7 @@ import server/listener
 import ./access { Access }
 import ./engine { Engine }
 import ./lobby
+import ./memory
 import ./protocol { failure_text, Join, max_line_size, Query, Reply }
 import ./terms { Cell, Name }
 
@@ -18,7 +19,7 @@ pub fn options(access: Access) -> listener.Options {
     request_read_timeout: 60s,
     shutdown_timeout: 4s,
     files_per_connection: 0,
-    limits: tasks.Limits { cpu: :per_slice(10s), memory: 16 * max_line_size },
+    limits: tasks.Limits { cpu: :per_slice(10s), memory: memory.max_per_connection },
 
     // Any number of strangers could wait in that line, before the lobby had seen them.
     queues_new_callers: access is :open,
