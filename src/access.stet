@@ -1,11 +1,14 @@
-// Who may use the server. Any client can raise the watermark for good, so a server that other
-// machines can reach has to ask for a token.
+// Who may use the server, and how they sign in. Any client can raise the watermark for good, so a
+// server that other machines can reach has to ask for a token.
 import addr
 import net
 import settings
 import server/auth_throttle
 import server/config
 import server/listener
+import ./closing
+import ./lobby
+import ./protocol { failure_text }
 
 // This is the longest that config.tokens_from_env takes.
 const max_token_size = 16_384
@@ -33,22 +36,44 @@ fn is_loopback(host: Str) -> Bool {
   host == "localhost" or (addr.parse(host) is some(ip) and ip.scope() is :loopback)
 }
 
-// Reads the line `AUTH token` if one is needed, and returns whether the client may go on.
+// Returns whether a new client may go on. If it may not, its connection has been closed.
 pub fn Access.admit(self, edit connection: listener.Connection) -> Bool {
-  claim if succeeds and result and self is :by_token(tokens) {
+  claim if result and self is :by_token(tokens) {
     any auth_throttle.verify_token_text(_, _, checked) returned :valid(_) {
       identical(checked, tokens)
     }
   }
 
-  :by_token(tokens) = self else return true
+  match self {
+    :open => true
+    :by_token(tokens) => lobby.hold(() => sign_in(edit connection, tokens))
+  }
+}
+
+// Answers a stranger's first line. One that doesn't get in is closed here, while it still has its
+// place in the lobby, since the listener would keep any number of them open for a while.
+fn sign_in(edit connection: listener.Connection, tokens: config.Tokens) -> Bool {
+  {
+    if check_token(edit connection, tokens) {
+      connection.send("OK\n")
+      return true
+    }
+
+    connection.send(failure_text(:denied))
+    connection.flush()
+    closing.wait_for_close(connection.socket)
+  } catch reason {
+    closing.send_goodbye(connection.socket, reason)
+  }
+
+  Net.close(connection.socket)
+  false
+}
+
+// Reads a line, and returns whether it's `AUTH` with one of the tokens.
+fn check_token(edit connection: listener.Connection, tokens: config.Tokens) -> Bool {
   connection.mark_idle()
   line = connection.read_line(max_sign_in_size) catch :too_long { return false }
   token = line.utf8()?.strip_prefix("AUTH ") else return false
-  if auth_throttle.verify_token_text(connection.socket, token, tokens) is not :valid(_) {
-    return false
-  }
-
-  connection.send("OK\n")
-  true
+  auth_throttle.verify_token_text(connection.socket, token, tokens) is :valid(_)
 }

@@ -10,6 +10,7 @@ import server/listener
 import server/wal
 import ./access { Access }
 import ./clock { Unit }
+import ./closing
 import ./data_folder
 import ./engine { Core, Engine }
 import ./lobby { Lobby, Strangers }
@@ -88,7 +89,7 @@ fn serve(address: net.Address, who_may_connect: Access) {
     talk.options(who_may_connect),
     port => Console.line("listening on {address.line_with_port(port)}"),
     connection => talk.handle_connection(edit connection, who_may_connect),
-    talk.send_goodbye,
+    closing.send_goodbye,
     background: engine.empty_trash,
   )
   if not has_listened { tasks.quit(1) }

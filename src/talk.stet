@@ -1,11 +1,10 @@
 // Handles one connection: it reads lines, has the engine run them, and sends the replies.
-import net
 import tasks
 import server/auth_throttle
 import server/listener
 import ./access { Access }
+import ./closing { send_goodbye, wait_for_close }
 import ./engine { Engine }
-import ./lobby
 import ./memory
 import ./protocol { failure_text, Join, max_line_size, Query, Reply }
 import ./terms { Cell, Name }
@@ -26,7 +25,7 @@ pub fn options(access: Access) -> listener.Options {
   }
 }
 
-pub fn handle_connection(edit connection: listener.Connection, access: Access) {
+pub fn handle_connection(edit connection: listener.Connection, who_may_connect: Access) {
   // A client that hasn't been let in can't run anything, and all that it hears is fixed text.
   claim before Engine.run(_) { Access.admit returned true }
   claim before listener.Connection.send(_, bytes) {
@@ -58,13 +57,14 @@ pub fn handle_connection(edit connection: listener.Connection, access: Access) {
       and not run_next returned :refused(:cannot_drop)
       and not engine.wait_until_saved returned false
       and not Access.admit returned false
+      and not access.check_token returned false
   }
 
   // Nor is a line dropped unheard: after the sign-in, only run_next takes any input.
   claim never uses Net.read except [listener.Connection.read_line, wait_for_close]
-  claim before wait_for_close(_) { Access.admit returned false }
+  claim before wait_for_close(_) { access.check_token returned false }
   claim never uses listener.Connection.skip except [listener.Connection.read_line]
-  claim never uses listener.Connection.read_line except [Access.admit, run_next]
+  claim never uses listener.Connection.read_line except [access.check_token, run_next]
 
   // Flushing and reading only pass on what was given to `send`.
   claim never uses Net.write except [
@@ -76,12 +76,7 @@ pub fn handle_connection(edit connection: listener.Connection, access: Access) {
 
   claim before send_goodbye(_, _) { Engine.run never called }
 
-  is_admitted = match access {
-    :open => access.admit(edit connection)
-    :by_token(_) => lobby.hold(() => greet(edit connection, access))
-  }
-
-  if not is_admitted { return }
+  if not who_may_connect.admit(edit connection) { return }
   loop {
     connection.mark_idle()  // A shutdown doesn't wait for a connection that is between requests.
     replies = run_batch(edit connection)
@@ -91,31 +86,6 @@ pub fn handle_connection(edit connection: listener.Connection, access: Access) {
     send_replies(edit connection, replies)
     if replies.last() is some(reply) and reply.ends_connection() { return }
   }
-}
-
-// Returns whether a stranger has signed in, and otherwise closes its connection. That isn't left to
-// the listener, which would keep any number of them open for a while.
-fn greet(edit connection: listener.Connection, access: Access) -> Bool {
-  {
-    if access.admit(edit connection) { return true }
-    connection.send(failure_text(:denied))
-    connection.flush()
-    wait_for_close(connection.socket)
-  } catch reason {
-    send_goodbye(connection.socket, reason)
-  }
-
-  Net.close(connection.socket)
-  false
-}
-
-// Gives a client time to read its last reply, which it may lose if we close with input unread.
-fn wait_for_close(socket: net.Conn) {
-  Net.shutdown(socket)
-  tasks.limit_waits(2s, () => {
-    var ignored = List<u8>()
-    while Net.read(socket, edit ignored, 2_048) is :ok(_) and tasks.yield_now() { ignored.clear() }
-  })
 }
 
 // Waits for a request, and runs it and those that arrived with it, so that they share one sync.
@@ -205,15 +175,5 @@ fn send_if_full(edit connection: listener.Connection, edit output: Text) {
   if output.size >= chunk_size {
     connection.send(replace(edit output, ""))
     if not tasks.yield_now() { fail listener.EndReason.aborted }
-  }
-}
-
-// The listener calls this whenever a connection ends, unless handle_connection returned normally.
-pub fn send_goodbye(socket: net.Conn, reason: listener.EndReason) {
-  claim before Net.write(_, bytes) { reason is :full and bytes == "ERR busy\n" }
-
-  match reason {
-    :full => _ = Net.write(socket, failure_text(:busy).bytes)
-    :draining | :idle | :too_long | :stopped(_) | :closed | :aborted => {}
   }
 }
