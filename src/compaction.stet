@@ -23,6 +23,9 @@ import ./pipelines { Pipelines }
 import ./state { main_group, State, Update }
 import ./terms { Cell, Mark, Name, not_started, Time, Value }
 
+// The size of part that the server asks for. With the largest values, that's about 8 MB.
+pub const writes_per_part = 128
+
 pub type Compaction { sections: List<Section>, finished_count: Size = 0 }
 
 // A group's values take many parts, and any other section takes one.

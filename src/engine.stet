@@ -7,15 +7,13 @@ import server/config
 import server/listener
 import server/wal
 import ./clock { Unit }
-import ./compaction { Compaction }
+import ./compaction { Compaction, writes_per_part }
 import ./memory
 import ./protocol { Reply, Request }
 import ./records
 import ./state { State, Update }
 import ./terms { Cell, Mark, Name, Time, Version }
 import ./trash { Trash }
-
-const writes_per_part = 128
 
 const trash_changed = tasks.Notify.new()
 
@@ -239,76 +237,6 @@ fn Core.is_freed(self, number: Size) -> Bool { not @trash.holds(number) }
 fn Core.free_part(edit self) {
   @trash.free_part()
   trash_changed.wake_all()
-}
-
-// Applies a record of the log, and returns false if it's not one that the server could have
-// written.
-pub fn replay(edit state: State, record: [u8]) -> Bool {
-  claim never uses Clock
-  claim every update: Update {
-    if records.holds(record, update) {
-      result == ((old state).refusal(update) is none)
-        and (not result or state.is_after(old state, update))
-    }
-  }
-
-  claim if records.decode(record) is none { not result }
-
-  update = records.decode(record) else return false
-  state.apply(update) catch _ { return false }
-  true
-}
-
-pub fn is_record(record: [u8]) -> Bool {
-  claim every update: Update {
-    if records.holds(record, update) { result }
-  }
-
-  records.decode(record) is not none
-}
-
-// Writes a checkpoint for the log, a part at a time so that clients are served meanwhile. Returns
-// false if it was interrupted or given up, and the old log then stays in use.
-pub fn write_checkpoint(checkpoint: wal.Checkpoint) -> Bool {
-  // The log replays what's written from this moment on, so no other task may run before it begins.
-  claim before Engine.begin_compaction { not wal.Checkpoint.yield_now called }
-  claim Engine.begin_compaction.calls.size == 1
-
-  // It has no other way to wait, and it tells the log nothing but the parts.
-  claim never uses tasks except [wal.Checkpoint.yield_now, config.has_memory_for_growth]
-  claim never uses wal.Wal except [put_part, wal.Checkpoint.yield_now]
-
-  // Each part is put once, before the next is asked for, and it reports success after the last.
-  claim before Engine.next_part(_) {
-    after Engine.next_part(_) returned some(part) { put_part(part: part) returned _ }
-  }
-
-  claim before put_part(_, part) {
-    last Engine.next_part returned some(latest) and latest == part
-  }
-
-  claim before put_part(_, _) { put_part.calls.size == Engine.next_part.calls.size - 1 }
-  claim if result { last Engine.next_part returned none }
-
-  var compaction = Engine.begin_compaction()
-  loop {
-    part = Engine.next_part(edit compaction) else return true
-    put_part(checkpoint, part)
-
-    // A part may list values that have taken the memory of a group that was dropped meanwhile. A
-    // restart would load them before it replays that drop, so there has to be room for both.
-    if not memory.has_room_to_reload(Engine.freed_in_compaction()) { return false }
-    if not checkpoint.yield_now() { return false }
-  }
-}
-
-fn put_part(checkpoint: wal.Checkpoint, part: [Update]) {
-  claim wal.Checkpoint.put.calls.size == part.size
-  claim before wal.Checkpoint.put(_, record) {
-    part.get(wal.Checkpoint.put.calls.size) is some(update) and records.holds(record, update)
-  }
-
-  for update in part { checkpoint.put(records.encode(update)) }
 }
 
 fn Core.freed_in_compaction(self) -> Size { @trash.freed_size }

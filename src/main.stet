@@ -9,12 +9,14 @@ import tasks
 import server/listener
 import server/wal
 import ./access { Access }
+import ./checkpoint { write_checkpoint }
 import ./clock { Unit }
 import ./closing
 import ./data_folder
 import ./engine { Core, Engine }
 import ./lobby { Lobby, Strangers }
 import ./memory
+import ./records
 import ./repack { repack }
 import ./state { State }
 import ./talk
@@ -40,7 +42,7 @@ claim never uses listener.serve except [serve]
 claim never uses wal.write except [engine.Core.make]
 
 // There's no way to the state that avoids the claims of handle_connection.
-claim never uses Engine except [talk.handle_connection, engine.write_checkpoint, engine.empty_trash]
+claim never uses Engine except [talk.handle_connection, write_checkpoint, engine.empty_trash]
 
 data Options {
   listen: net.Address,  // where clients connect
@@ -61,7 +63,7 @@ pub fn main() {
   var log = if options.new {
     data_folder.create_log(options.data.path())
   } else {
-    data_folder.open_log(options.data.path(), record => engine.replay(edit state, record))
+    data_folder.open_log(options.data.path(), record => records.replay(edit state, record))
   }
 
   if memory.is_worth_repacking(state) { state = repack(state, options.data.path()) }
@@ -70,7 +72,7 @@ pub fn main() {
     with Engine = Core.new(state, options.clock) {
       tasks.cancel_when(
         () => serve(options.listen, who_may_connect),
-        () => wal.run_writer(engine.write_checkpoint, engine.is_record),
+        () => wal.run_writer(write_checkpoint, records.is_record),
       )
 
       // The log is closed. Returning would free each value first, which takes seconds for each GB.

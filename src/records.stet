@@ -1,9 +1,9 @@
-// The form that an update has in the log.
+// The form that an update has in the log, and how a start replays it.
 must only panic explicitly
 
 import bytes { Bytes }
 import ./group { Change }
-import ./state { main_group, Update }
+import ./state { main_group, State, Update }
 import ./terms { Cell, Name, Time, Version }
 
 // The first four are changes to `main`, just as they were logged before there were groups.
@@ -68,4 +68,30 @@ pub fn decode(saved: [u8]) -> Update? {
     :in_group(name, change) => :change(name, change)
     :drop(name) => :drop(name)
   }
+}
+
+// Applies a record of the log, and returns false if it's not one that the server could have
+// written.
+pub fn replay(edit state: State, record: [u8]) -> Bool {
+  claim never uses Clock
+  claim every update: Update {
+    if holds(record, update) {
+      result == ((old state).refusal(update) is none)
+        and (not result or state.is_after(old state, update))
+    }
+  }
+
+  claim if decode(record) is none { not result }
+
+  update = decode(record) else return false
+  state.apply(update) catch _ { return false }
+  true
+}
+
+pub fn is_record(record: [u8]) -> Bool {
+  claim every update: Update {
+    if holds(record, update) { result }
+  }
+
+  decode(record) is not none
 }

@@ -5,12 +5,9 @@ import bytes
 import file_changes
 import io
 import server/config
-import ./compaction { Compaction }
-import ./engine
+import ./compaction { Compaction, writes_per_part }
 import ./records
 import ./state { State }
-
-const writes_per_part = 128
 
 // Returns a state with the same contents, or this one if there's no room on the disk.
 pub fn repack(take state: State, folder: Path) -> State {
@@ -26,7 +23,7 @@ pub fn repack(take state: State, folder: Path) -> State {
     part = bytes.try_decode<List<List<u8>>>(file.read_exact(at, size) else [])
       else fail config.exit_error(1, "a temporary file in {folder} was damaged")
     for record in part {
-      if not engine.replay(edit packed, record) { panic("a compaction keeps the rules") }
+      if not records.replay(edit packed, record) { panic("a compaction keeps the rules") }
     }
 
     at += size
