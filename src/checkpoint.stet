@@ -7,6 +7,7 @@ import ./engine { Engine }
 import ./memory
 import ./records
 import ./state { Update }
+import ./trash { Trash }
 
 // Writes a checkpoint for the log, a part at a time so that clients are served meanwhile. Returns
 // false if it was interrupted or given up, and the old log then stays in use.
@@ -32,13 +33,14 @@ pub fn write_checkpoint(checkpoint: wal.Checkpoint) -> Bool {
   claim if result { last Engine.next_part returned none }
 
   var compaction = Engine.begin_compaction()
+  Trash.start_meter()
   loop {
     part = Engine.next_part(edit compaction) else return true
     put_part(checkpoint, part)
 
     // A part may list values that have taken the memory of a group that was dropped meanwhile. A
     // restart would load them before it replays that drop, so there has to be room for both.
-    if not memory.has_room_to_reload(Engine.freed_in_compaction()) { return false }
+    if not memory.has_room_to_reload(Trash.read_meter()) { return false }
     if not checkpoint.yield_now() { return false }
   }
 }

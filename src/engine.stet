@@ -1,10 +1,8 @@
-// The one State that all connections share, and its log. No other task runs during a call of the
-// port, which is what puts overlapping requests in a one-at-a-time order.
+// Runs requests on the one State that all connections share, and logs its changes. No other task
+// runs during a call of the port, which is what puts overlapping requests in a one-at-a-time order.
 must only panic explicitly
 
-import tasks
 import server/config
-import server/listener
 import server/wal
 import ./clock { Unit }
 import ./compaction { Compaction, writes_per_part }
@@ -15,21 +13,10 @@ import ./state { State, Update }
 import ./terms { Cell, Mark, Name, Time, Version }
 import ./trash { Trash }
 
-const trash_changed = tasks.Notify.new()
-
-pub shared port Engine = Core {
-  run,
-  read,
-  has_trash,
-  is_freed,
-  free_part,
-  begin_compaction,
-  next_part,
-  freed_in_compaction,
-}
+pub shared port Engine = Core { run, read, begin_compaction, next_part }
 
 // With no `clock_unit`, a report may have any time.
-pub type Core { state: State, clock_unit: Unit?, trash: Trash = Trash.new() }
+pub type Core { state: State, clock_unit: Unit? }
   claim every method { @clock_unit == old @clock_unit }
 
   // The state changes only by the update that has just been logged, and by every such update. It
@@ -187,8 +174,7 @@ fn Core.make(edit self, update: Update) -> Reply {
 
   dropped = @state.apply(update) catch _ { panic("the update was just checked") }
   group = take dropped else return :ok(@watermark_after(update))
-  trash_changed.wake_all()
-  :dropped(@trash.add(group))
+  :dropped(Trash.add(group))
 }
 
 fn Core.watermark_after(self, update: Update) -> Mark {
@@ -214,39 +200,12 @@ pub fn wait_until_saved() -> Bool {
   wal.wait_synced(wal.last_seq())
 }
 
-// Frees the memory of dropped groups as they come, until it's canceled.
-pub fn empty_trash() {
-  claim never uses Engine except [Engine.has_trash, Engine.free_part]
-
-  while trash_changed.wait_until(() => Engine.has_trash()) and tasks.yield_now() {
-    Engine.free_part()
-  }
-}
-
-// Waits until a dropped group's memory is free, unless the server is shutting down.
-pub fn wait_until_freed(number: Size) {
-  while not trash_changed.wait_until(100ms, () => Engine.is_freed(number)) {
-    if listener.is_draining() or tasks.is_canceled() { return }
-  }
-}
-
-fn Core.has_trash(self) -> Bool { not @trash.is_empty() }
-
-fn Core.is_freed(self, number: Size) -> Bool { not @trash.holds(number) }
-
-fn Core.free_part(edit self) {
-  @trash.free_part()
-  trash_changed.wake_all()
-}
-
-fn Core.freed_in_compaction(self) -> Size { @trash.freed_size }
-
+// This and `next_part` let checkpoint.stet list the state.
 fn Core.begin_compaction(edit self) -> Compaction {
   claim last Compaction.begin(source) returned begun
     and identical(source, @state)
     and identical(begun, result)
 
-  @trash.restart_count()
   Compaction.begin(@state)
 }
 

@@ -20,6 +20,7 @@ import ./records
 import ./repack { repack }
 import ./state { State }
 import ./talk
+import ./trash { DroppedGroups, Trash }
 
 // The log is opened only by way of data_folder's checks, and it's created only if --new was given.
 claim never uses wal.open except [data_folder.create_log]
@@ -42,7 +43,7 @@ claim never uses listener.serve except [serve]
 claim never uses wal.write except [engine.Core.make]
 
 // There's no way to the state that avoids the claims of handle_connection.
-claim never uses Engine except [talk.handle_connection, write_checkpoint, engine.empty_trash]
+claim never uses Engine except [talk.handle_connection, write_checkpoint]
 
 data Options {
   listen: net.Address,  // where clients connect
@@ -68,7 +69,7 @@ pub fn main() {
 
   if memory.is_worth_repacking(state) { state = repack(state, options.data.path()) }
   memory.check_room_to_answer(who_may_connect)
-  with wal.Wal = edit log, Lobby = Strangers.new() {
+  with wal.Wal = edit log, Lobby = Strangers.new(), Trash = DroppedGroups.new() {
     with Engine = Core.new(state, options.clock) {
       tasks.cancel_when(
         () => serve(options.listen, who_may_connect),
@@ -92,7 +93,7 @@ fn serve(address: net.Address, who_may_connect: Access) {
     port => Console.line("listening on {address.line_with_port(port)}"),
     connection => talk.handle_connection(edit connection, who_may_connect),
     closing.send_goodbye,
-    background: engine.empty_trash,
+    background: trash.keep_emptying,
   )
   if not has_listened { tasks.quit(1) }
 }

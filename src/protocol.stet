@@ -4,6 +4,7 @@ must only panic explicitly
 import ./group { Change, Refusal }
 import ./state { main_group, Update }
 import ./terms { Cell, Mark, Name, NameList, NameLists, not_started, Time, Value, Version }
+import ./trash { DropId }
 
 pub const max_line_size = 1 << 20
 pub const max_cells_per_read = 1_000_000
@@ -31,7 +32,7 @@ pub type Request =
 
 pub type Reply =
   | ok(watermark: Mark)
-  | dropped(number: Size)        // The group is gone, but its memory may not be free yet.
+  | dropped(DropId)              // The id isn't sent. It's for asking if the memory is free yet.
   | snapshot(Query)              // The read is allowed. Its rows are looked up as they're sent.
   | joined(Join)                 // So is this.
   | listing(List<(Name, Mark)>)  // pipelines with their progress, or groups with their watermarks

@@ -8,6 +8,7 @@ import ./engine { Engine }
 import ./memory
 import ./protocol { failure_text, Join, max_line_size, Query, Reply }
 import ./terms { Cell, Name }
+import ./trash
 
 const max_batch_size = 1_024
 const chunk_size = 64 << 10
@@ -97,7 +98,7 @@ fn run_batch(edit connection: listener.Connection) -> List<Reply> {
     reply = run_next(edit connection)
 
     // The lines after a drop may need its memory.
-    if reply is :dropped(number) { engine.wait_until_freed(number) }
+    if reply is :dropped(id) { trash.wait_until_freed(id) }
 
     // A listing can be large, so a batch holds only one.
     is_last = reply.ends_connection() or reply is :listing(_)

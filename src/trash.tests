@@ -19,16 +19,16 @@ fn group_of(load: Load) -> Group {
 test "a group of any shape is freed in small parts, which add up to about its size" (load: Load) {
   group = group_of(load)
   whole = size_of(group)
-  var trash = Trash.new(), left = whole
-  number = trash.add(group)
+  var trash = DroppedGroups.new(), left = whole
+  id = trash.add(group)
   loop {
     expect left - size_of(trash) < 1 << 20
     left = size_of(trash)
-    if not trash.holds(number) { break }
+    if not trash.holds(id) { break }
     trash.free_part()
   }
 
-  expect trash.is_empty() and (trash.freed_size - whole).abs() < 1_000 + whole / 4
+  expect trash.is_empty() and (trash.read_meter() - whole).abs() < 1_000 + whole / 4
 }
 
 const large = Load { cell_count: 100, length: 100, value_size: 1_000 }
@@ -36,17 +36,17 @@ const small = Load { cell_count: 10, length: 100, value_size: 1_000 }
 
 test "a small group doesn't wait for a large one, whichever comes first" {
   loads = each([large, small], [small, large])
-  var trash = Trash.new()
-  numbers = loads.map(load => trash.add(group_of(load)))
+  var trash = DroppedGroups.new()
+  ids = loads.map(load => trash.add(group_of(load)))
   for _ in 0..10 { trash.free_part() }
-  for i, load in loads { expect trash.holds(numbers[i]) == (load == large) }
+  for i, load in loads { expect trash.holds(ids[i]) == (load == large) }
 }
 
-test "a new count leaves out the groups that are still being freed" {
-  var trash = Trash.new()
+test "the meter leaves out a group that was dropped before it started" {
+  var trash = DroppedGroups.new()
   _ = trash.add(group_of(large))
-  trash.restart_count()
+  trash.start_meter()
   _ = trash.add(group_of(small))
   while not trash.is_empty() { trash.free_part() }
-  expect 1_000_000 < trash.freed_size < 1_200_000
+  expect 1_000_000 < trash.read_meter() < 1_200_000
 }
