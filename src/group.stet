@@ -5,24 +5,13 @@ must only panic explicitly
 import bytes { Bytes }
 import ./history { History }
 import ./pipelines { Pipelines }
+import ./refusal { Refusal }
 import ./terms { Cell, Mark, Name, not_started, Time, Value, Version }
 
 pub type Change = register(Name) | progress(Name, Time) | remove(Name) | write(Cell, Version)
 
 // The log's records hold these.
 pub Change is Bytes { is_saved = true }
-
-// A Group only says `late`, `early` or `unknown_pipeline`.
-pub type Refusal =
-  | late(watermark: Mark)                   // The write is at or below the watermark.
-  | early(watermark: Mark)                  // The read is above it.
-  | early_in(watermark: Mark, group: Name)  // The join is above that of its slowest group.
-  | future(watermark: Mark)                 // The report is too far ahead of the clock.
-  | unknown_pipeline
-  | too_many_pipelines
-  | unknown_group
-  | too_many_groups
-  | cannot_drop
 
 pub type Group {
   pub readonly pipelines: Pipelines = Pipelines.new(),

@@ -1,7 +1,8 @@
 // The text of requests and replies. README.md describes it for those who write clients.
 must only panic explicitly
 
-import ./group { Change, Refusal }
+import ./group { Change }
+import ./refusal { Refusal }
 import ./state { main_group, Update }
 import ./terms { Cell, Mark, Name, NameList, NameLists, not_started, Time, Value, Version }
 import ./trash { DropId }

@@ -2,7 +2,8 @@
 // or uses a port.
 must only panic explicitly
 
-import ./group { Change, Group, Refusal }
+import ./group { Change, Group }
+import ./refusal { Refusal }
 import ./terms { Cell, Mark, Name, NameList, not_started, Time, Value, Version }
 
 pub const main_group: Name = "main"
