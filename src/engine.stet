@@ -53,9 +53,9 @@ pub fn Core.new(take state: State, clock_unit: Unit?) -> Core {
 fn Core.run(edit self, request: Request) -> Reply {
   claim match request {
     :update(update) => @is_outcome(old @state, update, result)
-    :read(query) => if @state.groups.get(query.group) is some(group) {
-      if query.time <= group.watermark() {
-        result == :snapshot(query)
+    :read(read) => if @state.groups.get(read.group) is some(group) {
+      if read.time <= group.watermark() {
+        result == :read(read)
       } else {
         result == :refused(:early(group.watermark()))
       }
@@ -65,7 +65,7 @@ fn Core.run(edit self, request: Request) -> Reply {
     :join(join) => if @state.join_refusal(join.groups, join.time) is some(reason) {
       result == :refused(reason)
     } else {
-      result == :joined(join)
+      result == :join(join)
     }
     :watermark(name) => if @state.groups.get(name) is some(group) {
       result == :ok(group.watermark())
@@ -87,13 +87,13 @@ fn Core.run(edit self, request: Request) -> Reply {
   {
     match request {
       :update(update) => @make(update)
-      :read(query) => {
-        @state.group(query.group).check_readable(query.time)
-        :snapshot(query)
+      :read(read) => {
+        @state.group(read.group).check_readable(read.time)
+        :read(read)
       }
       :join(join) => {
         if @state.join_refusal(join.groups, join.time) is some(reason) { fail reason }
-        :joined(join)
+        :join(join)
       }
       :watermark(name) => :ok(@state.group(name).watermark())
       :pipelines(name) => :listing(

@@ -11,9 +11,9 @@ pub const max_line_size = 1 << 20
 pub const max_cells_per_read = 1_000_000
 
 // Asks for each of the features of each of the entities.
-pub data Query { group: Name, time: Time, entities: NameList, features: NameList }
+pub data Read { group: Name, time: Time, entities: NameList, features: NameList }
 
-fn Query.cell_count(self) -> i128 { i128(@entities.count(",") + 1) * (@features.count(",") + 1) }
+fn Read.cell_count(self) -> i128 { i128(@entities.count(",") + 1) * (@features.count(",") + 1) }
 
 // Asks for features of each entity from several groups. Each of the groups goes with the list of
 // features that has the same position.
@@ -25,7 +25,7 @@ fn Join.cell_count(self) -> i128 {
 
 pub type Request =
   | update(Update)
-  | read(Query)
+  | read(Read)
   | join(Join)
   | watermark(group: Name)
   | pipelines(group: Name)
@@ -34,8 +34,8 @@ pub type Request =
 pub type Reply =
   | ok(watermark: Mark)
   | dropped(DropId)              // The id isn't sent. It's for asking if the memory is free yet.
-  | snapshot(Query)              // The read is allowed. Its rows are looked up as they're sent.
-  | joined(Join)                 // So is this.
+  | read(Read)                   // The read is allowed. Its rows are looked up as they're sent.
+  | join(Join)                   // So is this.
   | listing(List<(Name, Mark)>)  // pipelines with their progress, or groups with their watermarks
   | refused(Refusal)
   | failed(Failure)
@@ -79,7 +79,7 @@ fn parse_in(group: Name, text: Str) -> Request? {
   match verb {
     "WATERMARK" if rest is none => :watermark(group)
     "PIPELINES" if rest is none => :pipelines(group)
-    "READ" => :read(try parse_query(group, try rest))
+    "READ" => :read(try parse_read(group, try rest))
     else => :update(:change(group, try parse_change(verb, try rest)))
   }
 }
@@ -107,17 +107,17 @@ fn parse_write(text: Str) -> Change? {
   )
 }
 
-fn parse_query(group: Name, text: Str) -> Query? {
+fn parse_read(group: Name, text: Str) -> Read? {
   (time, after_time) = try next_word(text)
   (entities, features) = try next_word(after_time)
-  query = Query {
+  read = Read {
     group,
     time: try parse_time(time),
     entities: try NameList.of(entities),
     features: try NameList.of(features),
   }
 
-  if query.cell_count() <= max_cells_per_read { query } else { none }
+  if read.cell_count() <= max_cells_per_read { read } else { none }
 }
 
 fn parse_join(text: Str) -> Join? {
@@ -175,8 +175,8 @@ pub fn Reply.text(self) -> Text {
   match self {
     :ok(watermark) => "OK {mark_text(watermark)}\n"
     :dropped(_) => "OK\n"
-    :snapshot(query) => "OK {query.cell_count()}\n"
-    :joined(join) => "OK {join.cell_count()}\n"
+    :read(read) => "OK {read.cell_count()}\n"
+    :join(join) => "OK {join.cell_count()}\n"
     :listing(marks) => {
       var text = "OK {marks.size}\n"
       for (name, mark) in marks.sorted() { text.add("{name} {mark_text(mark)}\n") }

@@ -6,7 +6,7 @@ import ./access { Access }
 import ./closing { send_goodbye, wait_for_close }
 import ./engine { Engine }
 import ./memory
-import ./protocol { failure_text, Join, max_line_size, Query, Reply }
+import ./protocol { failure_text, Join, max_line_size, Read, Reply }
 import ./terms { Cell, Name }
 import ./trash
 
@@ -43,8 +43,8 @@ pub fn handle_connection(edit connection: listener.Connection, who_may_connect: 
 
   // Rows are looked up after that sync, so they have to be at a time that was sealed before it.
   claim before Engine.read(group, _, time) {
-    (any Engine.run(_) returned :snapshot(query) { query.group == group and query.time == time })
-      or any Engine.run(_) returned :joined(join) {
+    (any Engine.run(_) returned :read(read) { read.group == group and read.time == time })
+      or any Engine.run(_) returned :join(join) {
         join.groups.parts(',').has(group) and join.time == time
       }
   }
@@ -132,21 +132,21 @@ fn send_replies(edit connection: listener.Connection, replies: [Reply]) {
   var output = ""
   for reply in replies {
     output.add(reply.text())
-    if reply is :snapshot(query) { add_rows(edit connection, edit output, query) }
-    if reply is :joined(join) { add_joined_rows(edit connection, edit output, join) }
+    if reply is :read(read) { add_rows(edit connection, edit output, read) }
+    if reply is :join(join) { add_joined_rows(edit connection, edit output, join) }
   }
 
   connection.send(output)
   connection.flush()
 }
 
-// Adds a snapshot's rows to `output`, which is sent whenever it's full. Other clients' changes go
+// Adds a read's rows to `output`, which is sent whenever it's full. Other clients' changes go
 // on in between, which is safe because none of them can alter a snapshot that may be read.
-fn add_rows(edit connection: listener.Connection, edit output: Text, query: Query) {
-  for entity in query.entities.split(',') {
-    for feature in query.features.split(',') {
+fn add_rows(edit connection: listener.Connection, edit output: Text, read: Read) {
+  for entity in read.entities.split(',') {
+    for feature in read.features.split(',') {
       cell = Cell { entity, feature }
-      output.add(protocol.row_text(cell, Engine.read(query.group, cell, query.time)))
+      output.add(protocol.row_text(cell, Engine.read(read.group, cell, read.time)))
       send_if_full(edit connection, edit output)
     }
   }
