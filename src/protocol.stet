@@ -207,14 +207,15 @@ spec fn shows_mark(line: [u8], opening: [u8], mark: Mark) -> Bool {
 
 pub fn failure_text(failure: Failure) -> Text { "ERR {failure.name}\n" }
 
-pub fn row_text(cell: Cell, found: Version?) -> Text {
-  version = found else return "{cell.entity} {cell.feature} none\n"
-  "{cell.entity} {cell.feature} {version.time} {version.value}\n"
-}
-
-pub fn joined_row_text(group: Name, cell: Cell, found: Version?) -> Text {
-  version = found else return "{cell.entity} {group} {cell.feature} none\n"
-  "{cell.entity} {group} {cell.feature} {version.time} {version.value}\n"
+// A join's row shows its group, and a read's doesn't.
+pub fn add_row(edit output: Text, cell: Cell, shown_group: Str?, found: Version?) {
+  output.add(cell.entity)
+  if shown_group is some(group) { output.add(" {group}") }
+  if found is some(version) {
+    output.add(" {cell.feature} {version.time} {version.value}\n")
+  } else {
+    output.add(" {cell.feature} none\n")
+  }
 }
 
 fn mark_text(mark: Mark) -> Text {

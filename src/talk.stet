@@ -7,7 +7,7 @@ import ./closing { send_goodbye, wait_for_close }
 import ./engine { Engine }
 import ./memory
 import ./protocol { failure_text, Join, max_line_size, Read, Reply }
-import ./terms { Cell, Name }
+import ./terms { Cell, Name, Time }
 import ./trash
 
 const max_batch_size = 1_024
@@ -132,27 +132,22 @@ fn send_replies(edit connection: listener.Connection, replies: [Reply]) {
   var output = ""
   for reply in replies {
     output.add(reply.text())
-    if reply is :read(read) { add_rows(edit connection, edit output, read) }
-    if reply is :join(join) { add_joined_rows(edit connection, edit output, join) }
+    if reply is :read(read) { add_read(edit connection, edit output, read) }
+    if reply is :join(join) { add_join(edit connection, edit output, join) }
   }
 
   connection.send(output)
   connection.flush()
 }
 
-// Adds a read's rows to `output`, which is sent whenever it's full. Other clients' changes go
-// on in between, which is safe because none of them can alter a snapshot that may be read.
-fn add_rows(edit connection: listener.Connection, edit output: Text, read: Read) {
-  for entity in read.entities.split(',') {
-    for feature in read.features.split(',') {
-      cell = Cell { entity, feature }
-      output.add(protocol.row_text(cell, Engine.read(read.group, cell, read.time)))
-      send_if_full(edit connection, edit output)
-    }
+fn add_read(edit connection: listener.Connection, edit output: Text, read: Read) {
+  Read { group, time, entities, features } = read
+  for entity in entities.split(',') {
+    add_rows(edit connection, edit output, Rows { group, time, entity, features })
   }
 }
 
-fn add_joined_rows(edit connection: listener.Connection, edit output: Text, join: Join) {
+fn add_join(edit connection: listener.Connection, edit output: Text, join: Join) {
   claim before Engine.read(group, _, time) {
     join.groups.parts(',').has(group) and time == join.time
   }
@@ -163,12 +158,22 @@ fn add_joined_rows(edit connection: listener.Connection, edit output: Text, join
       group: Name = name
       prove join.groups.parts(',')[at] == group
       features = feature_lists.next() else panic("each group was parsed with its features")
-      for feature in features.split(',') {
-        cell = Cell { entity, feature }
-        output.add(protocol.joined_row_text(group, cell, Engine.read(group, cell, join.time)))
-        send_if_full(edit connection, edit output)
-      }
+      rows = Rows { group, time: join.time, entity, features, shown_group: name }
+      add_rows(edit connection, edit output, rows)
     }
+  }
+}
+
+// The rows for one entity in one group, which are what reads and joins are both made of.
+data Rows { group: read Name, time: Time, entity: Str, features: Str, shown_group: Str? = none }
+
+// Looks up rows and adds them to `output`, which is sent whenever it's full. Other clients' changes
+// go on in between, which is safe because none of them can alter a time that may be read.
+fn add_rows(edit connection: listener.Connection, edit output: Text, rows: Rows) {
+  for feature in rows.features.split(',') {
+    cell = Cell { entity: rows.entity, feature }
+    protocol.add_row(edit output, cell, rows.shown_group, Engine.read(rows.group, cell, rows.time))
+    send_if_full(edit connection, edit output)
   }
 }
 
