@@ -92,7 +92,7 @@ type Meter { first_drop: DropId = 0, freed_bytes: Size = 0 }
 
 fn Meter.count(edit self, id: DropId, size: Int) {
   if id < @first_drop { return }
-  @freed_bytes = Size.of(@freed_bytes + size) else panic("no run frees 2^56 bytes")
+  @freed_bytes = Size.of(i128(@freed_bytes) + size) else panic("no run frees 2^56 bytes")
 }
 
 fn DroppedGroups.start_meter(edit self) { @meter = Meter { first_drop: @next_id } }
