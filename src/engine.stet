@@ -62,7 +62,7 @@ fn Core.run(edit self, request: Request) -> Reply {
     } else {
       result == :refused(:unknown_group)
     }
-    :join(join) => if @state.join_refusal(join.groups, join.time) is some(reason) {
+    :join(join) => if @state.join_refusal(join.pairs, join.time) is some(reason) {
       result == :refused(reason)
     } else {
       result == :join(join)
@@ -92,7 +92,7 @@ fn Core.run(edit self, request: Request) -> Reply {
         :read(read)
       }
       :join(join) => {
-        if @state.join_refusal(join.groups, join.time) is some(reason) { fail reason }
+        if @state.join_refusal(join.pairs, join.time) is some(reason) { fail reason }
         :join(join)
       }
       :watermark(name) => :ok(@state.group(name).watermark())

@@ -4,7 +4,7 @@ must only panic explicitly
 import ./group { Change }
 import ./refusal { Refusal }
 import ./state { main_group, Update }
-import ./terms { Cell, Mark, Name, NameList, NameLists, not_started, Time, Value, Version }
+import ./terms { Cell, Mark, Name, NameList, not_started, PairList, Time, Value, Version }
 import ./trash { DropId }
 
 pub const max_line_size = 1 << 20
@@ -15,12 +15,11 @@ pub data Read { group: Name, time: Time, entities: NameList, features: NameList 
 
 fn Read.cell_count(self) -> i128 { i128(@entities.count(",") + 1) * (@features.count(",") + 1) }
 
-// Asks for features of each entity from several groups. Each of the groups goes with the list of
-// features that has the same position.
-pub data Join { time: Time, entities: NameList, groups: NameList, features: NameLists }
+// Asks for features of each entity from several groups.
+pub data Join { time: Time, entities: NameList, pairs: PairList }
 
 fn Join.cell_count(self) -> i128 {
-  i128(@entities.count(",") + 1) * (i128(@features.count(",")) + @features.count(" ") + 1)
+  i128(@entities.count(",") + 1) * (i128(@pairs.count(",")) + @pairs.count("\n") + 1)
 }
 
 pub type Request =
@@ -123,25 +122,25 @@ fn parse_read(group: Name, text: Str) -> Read? {
 fn parse_join(text: Str) -> Join? {
   (time, after_time) = try next_word(text)
   (entities, pairs) = try next_word(after_time)
-  var groups = "", features = "", words = pairs.split(' ')
-  while words.next() is some(group) {
-    if not groups.is_empty() {
-      groups.push(',')
-      features.push(' ')
-    }
-
-    groups.add(try parse_name(group))
-    features.add(try words.next())
-  }
-
   join = Join {
     time: try parse_time(time),
     entities: try NameList.of(entities),
-    groups: try NameList.of(groups),
-    features: try NameLists.of(features),
+    pairs: try parse_pairs(pairs),
   }
 
   if join.cell_count() <= max_cells_per_read { join } else { none }
+}
+
+// Every second space ends a pair.
+fn parse_pairs(text: Str) -> PairList? {
+  var pairs = copy text.bytes, is_after_group = false
+  for edit byte in pairs {
+    if byte != ' ' { continue }
+    if is_after_group { byte = '\n' }
+    is_after_group = not is_after_group
+  }
+
+  PairList.of(try pairs.into_text())
 }
 
 // Returns what's before the first space, and what's after it.

@@ -83,7 +83,7 @@ test "a group's name has the same limits as any other name" {
 
 test "a join has one or more whole pairs" {
   expect parse("JOIN 1 a,b g x,y h z g x")
-    == :join(Join { time: 1, entities: "a,b", groups: "g,h,g", features: "x,y z x" })
+    == :join(Join { time: 1, entities: "a,b", pairs: "g x,y\nh z\ng x" })
   rest = each(
     "1",
     "1 e",
@@ -97,6 +97,7 @@ test "a join has one or more whole pairs" {
     "1 e, g f",
     "e g f",
     "1 e g  h f",
+    "1 e g f\nh f",
   )
   expect parse("JOIN {rest}") is none
 }

@@ -4,7 +4,9 @@ must only panic explicitly
 
 import ./group { Change, Group }
 import ./refusal { Refusal }
-import ./terms { Cell, Mark, Name, NameList, not_started, Time, Value, Version }
+import ./terms {
+  Cell, groups_in, Mark, Name, not_started, PairList, split_pair, Time, Value, Version,
+}
 
 pub const main_group: Name = "main"
 
@@ -190,36 +192,38 @@ pub spec fn State.is_readable(self, name: [u8], time: Time) -> Bool {
   @groups.get(name) is some(group) and time <= group.watermark()
 }
 
-// Returns why some groups can't all be read at a time, or none if they can.
-pub fn State.join_refusal(self, names: NameList, time: Time) -> Refusal? {
-  claim (result is none) == every name in names.parts(',') { @is_readable(name, time) }
-  claim (result is some(:unknown_group)) == any name in names.parts(',') { not @groups.has(name) }
+// Returns why a join's groups can't all be read at a time, or none if they can.
+pub fn State.join_refusal(self, pairs: PairList, time: Time) -> Refusal? {
+  claim (result is none) == every name in groups_in(pairs) { @is_readable(name, time) }
+  claim (result is some(:unknown_group)) == any name in groups_in(pairs) { not @groups.has(name) }
   claim result is none | some(:unknown_group | :early_in(_, _))
   claim if result is some(:early_in(watermark, name)) {
-    watermark < time and @is_slowest(names.parts(','), name, watermark)
+    watermark < time and @is_slowest(groups_in(pairs), name, watermark)
   }
 
   var lowest: Mark = time, refusal: Refusal? = none
-  spec parts = names.parts(',')
+  spec names = groups_in(pairs)
   spec var lowest_at = 0
-  for at, name in names.split(',') {
+  for at, pair in pairs.split('\n') {
     invariant every i in 0..at {
-      @groups.get(parts[i]) is some(it) and it.watermark() >= lowest
+      @groups.get(names[i]) is some(it) and it.watermark() >= lowest
     }
 
     invariant if refusal is some(:early_in(watermark, slowest)) {
       watermark == lowest
         and lowest < time
         and 0 <= lowest_at < at
-        and parts[lowest_at] == slowest
+        and names[lowest_at] == slowest
         and @groups.get(slowest)?.watermark() == lowest
         and every i in 0..lowest_at {
-          @groups.get(parts[i]) is some(it) and it.watermark() > lowest
+          @groups.get(names[i]) is some(it) and it.watermark() > lowest
         }
     } else {
       refusal is none and lowest == time
     }
 
+    (name, _) = split_pair(pair)
+    prove names[at] == name
     group = @groups.get(name) else return :unknown_group
     if group.watermark() < lowest {
       lowest = group.watermark()

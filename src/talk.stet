@@ -7,7 +7,7 @@ import ./closing { send_goodbye, wait_for_close }
 import ./engine { Engine }
 import ./memory
 import ./protocol { failure_text, Join, max_line_size, Read, Reply }
-import ./terms { Cell, Name, Time }
+import ./terms { Cell, groups_in, Name, split_pair, Time }
 import ./trash
 
 const max_batch_size = 1_024
@@ -45,7 +45,7 @@ pub fn handle_connection(edit connection: listener.Connection, who_may_connect: 
   claim before Engine.read(group, _, time) {
     (any Engine.run(_) returned :read(read) { read.group == group and read.time == time })
       or any Engine.run(_) returned :join(join) {
-        join.groups.parts(',').has(group) and join.time == time
+        groups_in(join.pairs).has(group) and join.time == time
       }
   }
 
@@ -149,15 +149,14 @@ fn add_read(edit connection: listener.Connection, edit output: Text, read: Read)
 
 fn add_join(edit connection: listener.Connection, edit output: Text, join: Join) {
   claim before Engine.read(group, _, time) {
-    join.groups.parts(',').has(group) and time == join.time
+    groups_in(join.pairs).has(group) and time == join.time
   }
 
   for entity in join.entities.split(',') {
-    var feature_lists = join.features.split(' ')
-    for at, name in join.groups.split(',') {
+    for at, pair in join.pairs.split('\n') {
+      (name, features) = split_pair(pair)
       group: Name = name
-      prove join.groups.parts(',')[at] == group
-      features = feature_lists.next() else panic("each group was parsed with its features")
+      prove groups_in(join.pairs)[at] == group
       rows = Rows { group, time: join.time, entity, features, shown_group: name }
       add_rows(edit connection, edit output, rows)
     }

@@ -14,9 +14,31 @@ fn is_name(text: Str) -> Bool {
 // twenty times the memory.
 pub type NameList = Text where it.split(',').all(name => is_name(name))
 
-// NameLists with spaces between them.
-pub type NameLists = Text
-  where it.split(' ').all(list => list.split(',').all(name => is_name(name)))
+// A join's pairs, with newlines between them. Each is a group, a space and a NameList of features.
+// This stays as text too, since a request can hold a quarter of a million pairs.
+pub type PairList = Text where it.split('\n').all(pair => is_pair(pair))
+
+fn is_pair(text: Str) -> Bool {
+  (group, features) = split_pair(text)
+  is_name(group) and features.split(',').all(name => is_name(name))
+}
+
+// Returns the group and its features. Text with no space has no features, and so isn't a pair.
+pub fn split_pair(text: Str) -> (Str, Str) {
+  claim result.0 == group_in(text)
+
+  (group, features) = text.cut(' ')
+  (group, features else "")
+}
+
+pub spec fn groups_in(pairs: PairList) -> [List<u8>] {
+  claim result.size == pairs.parts('\n').size
+  claim every at, pair in pairs.parts('\n') { result[at] == group_in(pair) }
+
+  pairs.parts('\n').map(pair => group_in(pair))
+}
+
+spec fn group_in(pair: [u8]) -> List<u8> { copy pair[..pair.find(' ') else pair.size] }
 
 // How far a pipeline or the watermark has got. It's either a Time or `not_started`.
 pub type Mark = Int
