@@ -1,101 +1,81 @@
 # Watermarked Snapshot Server
 
-A TCP server that stores timestamped feature values, and answers reads of them as they stood at a past time. Pipelines write, often late, and report their progress. The *watermark* is the earliest time that every registered pipeline has passed. Reads above it are refused, and so are writes at or below it, so a read that has been answered gets the same answer forever, across restarts too. Features can be kept in *groups*, each with its own pipelines, values and watermark, so that a new feature's history can be loaded, and a stalled pipeline holds back only its own group.
+A model has to be trained on features exactly as they stood at a past moment, or it learns from values that it couldn't have seen. This TCP server stores each value of a feature with the time at which it became true, and answers reads as of a past time.
 
-## Running it
+The programs that write are called *pipelines*. They often write late, so each also reports how far it has got. The *watermark* is the earliest time that every registered pipeline has passed. Reads above it are refused, and so are writes at or below it. So a read that has been answered gets the same answer forever, even after a restart.
+
+## Getting started
+Build the server, and start it on a new data folder. Leave out `--new` on every later start.
 
     stet build
     tmp/main --listen 127.0.0.1:7400 --data data --new
 
-That's the first start. Leave out `--new` on every later one. Then send it lines over TCP, as with `nc 127.0.0.1 7400`:
+Each request is a line of text, which any TCP client can send. To follow the examples, paste this function into bash in another terminal. It sends one request, and prints the reply.
 
-    > REGISTER billing
-    OK none
-    > WRITE ann plan 200 gold
-    OK none
-    > WRITE ann plan 100 free trial
-    OK none
-    > PROGRESS billing 150
-    OK 150
-    > READ 150 ann,bob plan
-    OK 2
-    ann plan 100 free trial
-    bob plan none
-    > READ 200 ann plan
-    ERR early 150
-    > WRITE ann plan 120 silver
-    ERR late 150
+    send() (
+      exec 3<>/dev/tcp/127.0.0.1/7400
+      echo "$*" >&3
+      while read -r -t 1 line <&3; do echo "$line"; done
+    )
 
-- **`--new` begins an empty log,** and creates the folder if need be. Without it, a folder that's missing or holds no log is refused, so a mistyped `--data` or a missing mount can't change old answers. With it, a folder that already holds a log is refused, even if that's empty or damaged. Both exit with 2, and change nothing.
-- **If the first start fails before it's listening,** it may have made its log already, so try without `--new`. If it's then said to be blank, with exit 4, remove `changes.0` and `changes.1` and use `--new` again.
-- **`--clock UNIT` refuses progress from the future.** It says that times count `s`, `ms`, `us` or `ns` from the start of 1970, UTC, and a report that's more than five minutes ahead of the server's clock then gets `ERR future W`. Without it, any time is accepted, so a report in the wrong unit can make ordinary writes late for good. The option isn't saved, so give it on every start. It doesn't undo a report that was already accepted, and a write may still have a future time.
-- **To serve other machines,** set `TOKENS=name:token,name:token`, with a long random token for each client. Without it, the server only starts on a loopback address. Any token may do anything, and there's no TLS, so keep it on a private network.
-- **Connections that haven't signed in take at most about 16 MB together,** or 4 MB if they're silent, besides the system's own buffers. That never counts against writes. Only the latest 300 are kept, and each one beyond that closes the oldest, so send `AUTH` as soon as you've connected.
-- **All values are kept in memory,** at about 240 bytes for each feature of each entity, and 50 for each further short value, in any order. That's up to 70 if many histories grow side by side, as when 85 million values of 2 million entities took 6.3 GB. `STET_MEMORY=8G` sets the limit. Near 70% of it, writes get `ERR full` in every group, while progress, `CREATE` and `DROP` go on, and so do reads that fit in what's left.
-- **A restart with the same limit leaves about as much room as there was.** If loading the log leaves much less, as it can after many values were overwritten, the server packs them again before it listens. That takes a few times as long, and room in the data folder for a temporary copy. If the data takes over about 84% of the limit, as after that's lowered, it exits with 2 and says to raise `STET_MEMORY`, having lost nothing. Nothing limits the loading itself, so in a container that's too small it may be killed first.
-- **Clients have no share of memory each.** When it's full, large reads that overlap may have their connections reset, and clients that leave large replies unread can keep others waiting. With `STET_MEMORY=150M` and full, 40 clients that each sent a 1 MB read at once were all answered, but 22 were reset if they were slow to take their replies. After a reset, wait a little, reconnect and send the read again, which gets the same answer. If it keeps happening, split the read up, send fewer at once or raise the limit.
-- **The data folder** holds the log, which needs room for a second copy while it's compacted, and more if writes pour in meanwhile. Ten million short values take 530 MB there, and about 4 s to load. A report adds about as much to that as a write, however many pipelines there are, so nine million from 10,000 pipelines added 2 s.
-- **SIGTERM** shuts it down within about 4 s however much it holds, or later if the disk is slow, since it waits for the last sync. It exits with 2 for a bad setting, a refused folder or too little memory, 3 if the data is in use, and 4 if it's damaged.
-- **Stop it before you copy the data folder.** Unless it was shut down cleanly, a log that has lost its end looks like a write that a crash cut off. The server then starts without those changes, so answers may differ. Even after a clean shutdown, a log that's cut to exactly its first line, and whose other file is lost or damaged too, passes for an empty one.
+Here the pipeline `billing` writes two values of the feature `plan` for the entity `ann`, and reports that it has written everything up to the time 150. That time can then be read, and can no longer be changed. The comments show the replies, most of which end with the watermark.
+
+    send REGISTER billing                  # OK none
+    send WRITE ann plan 200 gold           # OK none
+    send WRITE ann plan 100 free trial     # OK none
+    send PROGRESS billing 150              # OK 150
+    send READ 150 ann,bob plan             # OK 2
+                                           # ann plan 100 free trial
+                                           # bob plan none
+    send READ 200 ann plan                 # ERR early 150
+    send WRITE ann plan 120 silver         # ERR late 150
 
 ## Backfilling a new feature
-Carrying on from above, a new feature's history is below the watermark, so it's refused. Create a group for it, register its pipeline, load the history in any order, and then report progress:
+A new feature's history is below the watermark, so it would be refused. Load it into a new *group* instead. Each group has its own pipelines, values and watermark, so a stalled pipeline holds back only its own group. The requests above ran in the group `main`.
 
-    > WRITE ann score 90 0.2
-    ERR late 150
-    > CREATE risk
-    OK none
-    > IN risk REGISTER scorer
-    OK none
-    > IN risk WRITE ann score 140 0.7
-    OK none
-    > IN risk WRITE ann score 90 0.2
-    OK none
-    > JOIN 120 ann,bob risk score main plan
-    ERR early none risk
-    > IN risk PROGRESS scorer 150
-    OK 150
-    > JOIN 120 ann,bob risk score main plan
-    OK 4
-    ann risk score 90 0.2
-    ann main plan 100 free trial
-    bob risk score none
-    bob main plan none
+Create the group, register its pipeline, write the history in any order, and then report progress. A `JOIN` reads from several groups at once.
 
-Report a time only once all the history up to it is loaded, since the group then refuses the rest as late. The feature stays in `risk`, so its pipeline goes on using `IN risk`, and `READ 150 ann score` still finds none in `main`. Once `CREATE` has been used, a version of the server from before groups may refuse the data as damaged.
+    send WRITE ann score 90 0.2                   # ERR late 150
+    send CREATE risk                              # OK none
+    send IN risk REGISTER scorer                  # OK none
+    send IN risk WRITE ann score 140 0.7          # OK none
+    send IN risk WRITE ann score 90 0.2           # OK none
+    send JOIN 120 ann,bob risk score main plan    # ERR early none risk
+    send IN risk PROGRESS scorer 150              # OK 150
+    send JOIN 120 ann,bob risk score main plan    # OK 4
+                                                  # ann risk score 90 0.2
+                                                  # ann main plan 100 free trial
+                                                  # bob risk score none
+                                                  # bob main plan none
+
+Report a time only once all the history up to it is loaded, since the group then refuses the rest as late. The feature stays in `risk`, so its pipeline goes on using `IN risk`, and `READ 150 ann score` still finds none in `main`.
 
 ## Loading a backfill again
-If a backfill goes wrong, drop its group and start over. **Stop its pipelines' programs first.** A write doesn't say which load it belongs to, so one that's still running would write into the new group, and could report progress there too. Here the times were in the wrong unit:
+If a backfill goes wrong, drop its group and start over. **Stop its pipelines' programs first.** A write doesn't say which load it belongs to, so one that's still running would write into the new group, and could report progress there too.
 
-    > CREATE churn
-    OK none
-    > IN churn REGISTER loader
-    OK none
-    > IN churn WRITE ann left 110000 no
-    OK none
-    > DROP churn
-    OK
-    > CREATE churn
-    OK none
-    > IN churn REGISTER loader
-    OK none
-    > IN churn WRITE ann left 110 no
-    OK none
-    > IN churn PROGRESS loader 150
-    OK 150
-    > IN churn READ 120 ann left
-    OK 1
-    ann left 110 no
-    > DROP churn
-    ERR cannot_drop
+**A group can only be dropped while its watermark is `none`.** After that, reads of it may have been answered, so it keeps its values, its memory and its place for good. If its programs report as they go, first register one more pipeline, which holds the watermark at `none` until you remove it. Here that saves a load whose times were in the wrong unit:
 
-- **A group can only be dropped while its watermark is `none`.** After that, reads of it may have been answered, and they have to get the same answers forever. So check a load before you report its progress. If its programs report as they go, first register one more pipeline, which holds the watermark at `none` until you remove it.
-- **Its memory is free for other writes once it has its `OK`.** If it was loaded alongside values that stay, much larger or smaller ones may only be able to use part of it until a restart. Its values stay on disk until the log is next compacted, and a start before then needs the memory to load them.
-- **A large drop takes a while to answer,** and so do the lines that follow it on its connection. That was 6 s for 12 million features of entities, and 28 s for 85 million short values in 6 GB. The group is gone at once, and other clients are served meanwhile. They waited for 0.15 s at most.
-- Once `DROP` has been used, a version of the server from before it may refuse the data as damaged.
+    send CREATE churn                         # OK none
+    send IN churn REGISTER hold               # OK none
+    send IN churn REGISTER loader             # OK none
+    send IN churn WRITE ann left 110000 no    # OK none
+    send IN churn PROGRESS loader 150000      # OK none
+    send IN churn PIPELINES                   # OK 2
+                                              # hold none
+                                              # loader 150000
+    send DROP churn                           # OK
+    send CREATE churn                         # OK none
+    send IN churn REGISTER loader             # OK none
+    send IN churn WRITE ann left 110 no       # OK none
+    send IN churn PROGRESS loader 150         # OK 150
+    send IN churn READ 120 ann left           # OK 1
+                                              # ann left 110 no
+    send DROP churn                           # ERR cannot_drop
+
+**You can't read a load's values while it can still be dropped,** since every read of a group is refused until its watermark moves. What you can check is that every write got `OK none`, and that `PIPELINES` shows the progress that you expect. To see the values themselves, first try the load on a second server, with a data folder that you can throw away.
 
 ## The protocol
-A request is a line of UTF-8, of up to 1 MiB, with one space between its parts. `W` below is the group's watermark after the request, or `none` until it first moves.
+A request is a line of UTF-8, of up to 1 MiB, with one space between its parts. `W` below is the group's watermark after the request, or `none` until it first moves. Until then, every read of the group is refused, and no write to it is late.
 
 | Request | What it does | Reply |
 |-|-|-|
@@ -106,7 +86,7 @@ A request is a line of UTF-8, of up to 1 MiB, with one space between its parts. 
 | `WRITE entity feature time value` | Records that the value became true at `time` | `OK W` or `ERR late W` |
 | `READ time entity,… feature,…` | Reads each feature of each entity as of `time` | `OK n` and n rows, or `ERR early W` |
 | `WATERMARK` | Shows the watermark | `OK W` |
-| `PIPELINES` | Shows who is holding it back | `OK n`, and n lines of `pipeline progress` |
+| `PIPELINES` | Lists the pipelines by name, in byte order, to show who is holding the watermark back | `OK n`, and n lines of `pipeline progress` |
 | `CREATE group` | Makes an empty group, unless it exists | `OK W`, or `ERR too_many_groups` past 1,000, counting `main` |
 | `DROP group` | Throws a group away, with its values and its pipelines, and frees their places | `OK`, or `ERR cannot_drop` for `main` or a group whose watermark has moved |
 | `IN group request` | Runs one of the requests from `REGISTER` to `PIPELINES` in that group. Without it, they run in `main`, which always exists | That request's reply |
@@ -114,7 +94,7 @@ A request is a line of UTF-8, of up to 1 MiB, with one space between its parts. 
 | `GROUPS` | Lists the groups by name, in byte order | `OK n`, and n lines of `group W` |
 
 - A **time** is an integer from -(2^63 - 1) to 2^63 - 1. All clients have to use the same unit, such as milliseconds since 1970.
-- A **name** is 1 to 256 bytes, with no space, comma or ASCII control character. The same pipeline or feature name in two groups means two unrelated things.
+- A **name** is 1 to 256 bytes, with no space, comma or ASCII control character. Names are compared byte for byte. The same pipeline or feature name in two groups means two unrelated things.
 - A **token** is up to 16 KiB.
 - A **value** is the rest of the line: up to 64 KiB, possibly empty, with no CR or LF.
 - A **row** is `entity feature time value`, with the time at which the value became true, or `entity feature none`. Rows go entity by entity, in the order asked, and a read may have up to a million. If the connection ends before n whole rows, read again.
@@ -135,6 +115,57 @@ These errors close the connection, and no later line on it is run. So a progress
 | `unconfirmed` | The disk failed, or a shutdown ran out of time. Any request that has had no other reply may or may not have taken effect |
 
 After `unconfirmed` or a lost connection, send the unanswered requests again, in order. A repeated write counts as a new one, so it wins a tie, and it gets `ERR late` if the watermark has passed it since. A repeated `DROP` gets `ERR unknown_group` if the first was made, or drops the new group if that name has been created again.
+
+## Running it in production
+
+### Serving other machines
+Set `TOKENS=name:token,name:token`, with a long random token for each client. Without it, the server only starts on a loopback address. Any token may do anything, and there's no TLS, so keep the server on a private network.
+
+Only the latest 300 connections that haven't signed in are kept, and each one beyond that closes the oldest. So send `AUTH` as soon as you've connected.
+
+### Refusing progress from the future
+The watermark never moves back, so one report in the wrong unit can make ordinary writes late for good. To guard against that, pass `--clock UNIT`, which says that times count `s`, `ms`, `us` or `ns` from the start of 1970, UTC. A report that's more than five minutes ahead of the server's clock then gets `ERR future W`.
+
+The option isn't saved, so give it on every start. It doesn't undo a report that was already accepted, and a write may still have a future time.
+
+### Starting and stopping
+`--new` begins an empty log, and creates the folder if need be. Without it, a folder that's missing or holds no log is refused, so a mistyped `--data` or a missing mount can't change old answers. With it, a folder that already holds a log is refused, even if that's empty or damaged. Neither refusal changes anything.
+
+If the first start fails before it's listening, it may have made its log already, so try without `--new`. If the log is then said to be blank, remove `changes.0` and `changes.1`, and use `--new` again.
+
+SIGTERM shuts the server down within about 4 s however much it holds, or later if the disk is slow, since it waits for the last sync.
+
+| Exit code | Meaning |
+|-|-|
+| 0 | It was shut down. |
+| 2 | A setting is bad, the folder was refused, or there's too little memory. |
+| 3 | Another server is using the data. |
+| 4 | The log is damaged or blank. |
+| 1 | Something else failed, as when the port is taken. |
+
+### The data folder
+The folder holds a log of the changes. The server *compacts* that now and then, by rewriting it without what's obsolete. That needs room for a second copy, and more if writes pour in meanwhile. A dropped group's values stay on disk until then.
+
+Ten million short values take 530 MB there, and about 4 s to load. A report adds about as much to a start as a write does, however many pipelines there are, so nine million from 10,000 pipelines added 2 s.
+
+**Stop the server before you copy the folder.** Unless it was shut down cleanly, a log that has lost its end looks like a write that a crash cut off. The server then starts without those changes, so answers may differ. Even after a clean shutdown, a log that's cut to exactly its first line, and whose other file is lost or damaged too, passes for an empty one.
+
+Once `CREATE` or `DROP` has been used, a version of the server from before that request may refuse the data as damaged.
+
+### Memory
+**Every value is kept in memory,** unless its group is dropped. Allow about 240 bytes for each feature of each entity, and 50 for each further short value, in any order. That's up to 70 if many histories grow side by side, as when 85 million values of 2 million entities took 6.3 GB. `STET_MEMORY=8G` sets the limit.
+
+**Near 70% of the limit, writes get `ERR full`.** Progress, `CREATE` and `DROP` go on, and so do reads that fit in what's left.
+
+**Groups and clients all share the same memory.** One group can fill it, and so stop the writes of every other. When it's full, large reads that overlap may have their connections reset, and clients that leave large replies unread can have others reset or kept waiting. With `STET_MEMORY=150M` and full, 40 clients that each sent a 1 MB read at once were all answered, but 22 were reset if they were slow to take their replies. After a reset, wait a little, reconnect and send the read again, which gets the same answer. If it keeps happening, split the read up, send fewer at once or raise the limit.
+
+**Connections that haven't signed in never count against writes.** Together they take at most about 16 MB, or 4 MB if they're silent, besides the system's own buffers.
+
+**A dropped group's memory is free once the drop has its `OK`.** So a large drop takes a while to answer, and so do the lines that follow it on its connection. That was 6 s for 12 million features of entities, and 28 s for 85 million short values in 6 GB. The group is gone at once, and other clients are served meanwhile. They waited for 0.15 s at most. If the group was loaded alongside values that stay, much larger or smaller values may only be able to use part of its memory until a restart. A start before the next compaction still needs the memory to load the group.
+
+**A restart with the same limit leaves about as much room as there was.** If loading the log leaves much less, as it can after many values were overwritten, the server packs them again before it listens. That takes a few times as long, and room in the data folder for a temporary copy.
+
+**If the data takes over about 84% of the limit, the server won't start.** That can happen after the limit is lowered. It exits with 2 and says to raise `STET_MEMORY`, having lost nothing. Nothing limits the loading itself, so in a container that's too small it may be killed first.
 
 ## What's proved
 These hold for every input. They assume that Stet's log and listener do what they say, and that one request runs at a time. They leave out three things:
@@ -164,7 +195,7 @@ These hold for every input. They assume that Stet's log and listener do what the
 - Each change that's made is logged once, and nothing else is. Replaying its record makes the same change, and a record that can't be read or that breaks a rule is rejected.
 - After a request has been run, its client is sent nothing but `ERR unconfirmed` until the log has confirmed that every change so far is on disk.
 - After an error that closes a connection, no later line on it is run. Nor is a line skipped: each one that's read is run as it was parsed, or else gets such an error.
-- A compaction, which rewrites the log to shorten it, loses nothing, whatever clients change or drop meanwhile. Replaying what it wrote, and then all the changes since it began, gives the same groups, values, pipelines and watermarks. It reports success only once it has written everything.
+- A compaction loses nothing, whatever clients change or drop meanwhile. Replaying what it wrote, and then all the changes since it began, gives the same groups, values, pipelines and watermarks. It reports success only once it has written everything.
 
 That proof uses a plain list in place of the log's files. Swapping the files, picking out the changes to replay, and recovering from a crash partway are only tested.
 
@@ -177,25 +208,56 @@ That proof uses a plain list in place of the log's files. Swapping the files, pi
 - The server chooses to do without tokens only if `TOKENS` is unset and it's listening on a loopback address. An empty `TOKENS` counts as set. Recognizing a loopback address, and applying that choice to each connection, are only tested.
 
 ## What's only tested
-- Parsing, putting the rows of a read or a join together, and the rest of the replies' text, including the rows and the lines of `PIPELINES` and `GROUPS`.
-- That overlapping requests fit a one-at-a-time order. Simulated clients race with every kind of request, and their replies are checked against a plain model, also under crashes, power failures and disk faults.
-- That the whole server gives the same answers after a shutdown, a crash, a power failure or a compaction, including for empty values and the earliest and latest times.
-- That a drop outlasts a restart, a crash or a power failure, and that one during a compaction leaves its group either gone or whole, whatever fails.
-- That a compaction is given up if memory is short and a group was dropped during it.
-- That `main`'s changes are saved in the same bytes as before there were groups, so older data still opens.
-- That the server gives the model's replies while its clock jumps either way, and as `--clock` comes and goes between restarts.
-- The exit codes, and that it won't start on a log that's in use, holds a rejected record, or had a record changed or cut off after a clean shutdown.
-- That it won't start on a log whose files are missing or blank, that `--new` leaves any log as it was, and that a first start's log outlasts a crash or a power failure once it's listening.
-- That any token the server starts with is accepted, and that no token is logged or saved.
-- That only 300 connections are kept that haven't signed in, and that no crowd of them stops a write or keeps out 200 clients that connect at once.
-- That no change takes a search of all the pipelines, values or groups, and that a dropped group is freed in small parts.
-- That a restart leaves as much room, whatever order the values came in, that packing them again changes no answer, and that under any limit the server either answers or exits with 2.
-- The largest requests, 200 pipelines at once, 10,000 registered, 1,000 groups, full memory, a drop that frees it, and too many connections, which the scripts in test/ try on the built server.
-- That a drop of gigabytes holds up nobody for a second, and that a shutdown with as much takes under 4 s. Those scripts are in slow/, and take up to ten minutes each, so `stet test` leaves them out. Run one from an empty folder, with the built server's path in `PROGRAM` and a free port in `PORT`.
+These are tested in simulation, or on one module at a time:
+- Requests are parsed properly, and replies have the right text, including the rows of a read or a join and the lines of `PIPELINES` and `GROUPS`.
+- Overlapping requests fit a one-at-a-time order. Simulated clients race with every kind of request, and their replies are checked against a plain model, also under crashes, power failures and disk faults.
+- The whole server gives the same answers after a shutdown, a crash, a power failure or a compaction, or after packing its values again. That includes empty values, and the earliest and latest times.
+- A drop outlasts a restart, a crash or a power failure, and one during a compaction leaves its group either gone or whole, whatever fails.
+- A compaction is given up if memory is short and a group was dropped during it.
+- `main`'s changes are saved in the same bytes as before there were groups, so older data still opens.
+- The server gives the model's replies while its clock jumps either way, and as `--clock` comes and goes between restarts.
+- The exit codes are right. The server won't start on a log that's in use, missing or blank, that holds a rejected record, or that had a record changed or cut off after a clean shutdown.
+- `--new` leaves any log as it was, and a first start's log outlasts a crash or a power failure once the server is listening.
+- Any token that the server starts with is accepted, and no token is logged or saved. Only 300 connections are kept that haven't signed in.
+- No change takes a search of all the pipelines, values or groups, and a dropped group is freed in small parts.
+
+These are tested by scripts that run the built server:
+
+| Script | What it checks |
+|-|-|
+| test/largest_inputs.stet | The server copes with the largest requests, 200 pipelines at once, 10,000 registered, 1,000 groups, full memory and too many connections. |
+| test/drop_when_full.stet | A drop frees the memory of a full server. |
+| test/room_after_restart.stet | A restart leaves about as much room, whatever order the values came in. |
+| test/room_after_overwrites.stet | A restart leaves room after many values were overwritten. |
+| test/lowered_memory_limit.stet | Under each lower limit, the server either answers or exits with 2. |
+| test/strangers.stet | No crowd that hasn't signed in stops a write, or keeps out 200 clients that connect at once. |
+| test/end_to_end.stet | Each job works in turn on one crowded folder, across restarts and crashes. |
+| slow/large_drop.stet, slow/drop_shapes.stet | A drop of gigabytes holds up nobody for a second. |
+| slow/large_shutdown.stet | A shutdown with gigabytes of values takes under 4 s. |
 
 ## What's checked as it runs
 - On every start, each change in the log is checked against the rules again, and the server won't start if one breaks them.
 - Each row's time is checked against the watermark again as it's looked up. If that fails, which would take a bug, it panics.
 
+## Running the proofs and tests
+This runs everything but the scripts in slow/:
+
+    stet prove --thorough
+    stet test --thorough --scripts
+
+Each of those in slow/ takes up to ten minutes and 8 GB of memory, and needs an empty folder for its data. This runs one:
+
+    stet build
+    stet build slow/large_drop.stet
+    mkdir tmp/scratch
+    (cd tmp/scratch && PROGRAM=../main PORT=7401 ../large_drop)
+    rm -r tmp/scratch
+
 ## The code
-In src/, `state` holds the groups and the limits that they share. `group` has the rules within one, with `pipelines` and `tally` for the watermark, and `history` and `block` for one feature's values. `clock` says which times are in the future. `engine` shares the state and logs its changes, in the form that `records` gives them, and `compaction` shortens the log, with its proof in src/proofs/. `trash` frees dropped groups. `data_folder` opens or creates the log. `memory` says what there's room for, and `repack` makes more at a start. `talk` serves a connection, using `access`, `lobby` and `protocol`. `terms` has the ranges of names, times and values.
+The modules are in src/.
+- **The rules.** `state` holds the groups and the limits that they share. `group` has the rules within one, with `pipelines` and `tally` for the watermark, and `history` and `block` for one feature's values. `clock` says which times are in the future. `terms` has the ranges of names, times and values, and `refusal` the reasons to turn a request down.
+- **Requests.** `talk` serves a connection, `protocol` has its text, and `closing` ends it. `access` signs a client in, while it has a place in the `lobby`. `engine` runs each request on the shared state, and logs its change.
+- **The log.** `data_folder` opens or creates it, and `records` encodes and replays its changes. `compaction` lists what a shorter log needs, with its proof in src/proofs/, and `checkpoint` writes that.
+- **Memory.** `memory` has the budget, `trash` frees dropped groups, and `repack` makes more room at a start.
+
+A module's own tests are beside it. Those that run the whole server on a simulated machine are in src/scenes/, by topic, apart from those on starting, which are in src/main.tests. The plain model that they compare it with is src/model.tests.
